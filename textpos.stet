@@ -3,7 +3,13 @@
 
 pub module
 
+import ./src/samples
 import ./src/units
+
+pub type Marker = samples.Marker
 
 pub type Unit = units.Unit
 pub type Position = units.Position
+pub type Markers = samples.Markers
+pub type BadSample = samples.BadSample
+pub type SampleProblem = samples.SampleProblem
