@@ -11,3 +11,8 @@
 4. My function is only ever given validly encoded text, with a target made of whole visible characters.
 5. A function that does what it claims passes, and one that gives a wrong answer doesn't.
 6. An answer that splits a character is reported.
+
+## Other rules
+- A sample is refused if it has no target, an empty one, markers that don't pair up, or a marker inside a visible character.
+- "Inside" is the middle of the target. If the target is one character, the inserted one goes at its end, as part of it.
+- An insertion is left out if it would merge with an edge of the target, which then has no right position, or if it would make a new copy of the target, which a search could rightly find.

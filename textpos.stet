@@ -3,6 +3,8 @@
 
 pub module
 
+import ./src/catalog
+import ./src/probes
 import ./src/samples
 import ./src/units
 
@@ -13,3 +15,14 @@ pub type Position = units.Position
 pub type Markers = samples.Markers
 pub type BadSample = samples.BadSample
 pub type SampleProblem = samples.SampleProblem
+pub type Character = catalog.Character
+pub type Placement = probes.Placement
+pub type Insertion = probes.Insertion
+pub type Probe = probes.Probe
+
+// Returns the texts to try a function on: each sample as it is, and then with each character of
+// the catalog before, inside and after each target. Mark the targets as in "the [cat] sat".
+pub fn make_probes(marked: [Str], markers: Markers = Markers {}) -> List<Probe>
+    fails samples.BadSample {
+  probes.generate(marked, markers)
+}

@@ -1,0 +1,26 @@
+// Builds samples from pieces that merge with their neighbors, or with the catalog's characters.
+
+pub table Piece   | encoded: Str {
+  letter          | "o"
+  same_as_catalog | "x"
+  accented        | "\u{e9}"
+  accent          | "\u{308}"
+  emoji           | "\u{1f468}"
+  joiner          | "\u{200d}"
+  half_flag       | "\u{1f1ef}"
+  prefix_mark     | "\u{600}"
+  replacement     | "\u{fffd}"
+  cr              | "\r"
+  lf              | "\n"
+  next_line       | "\u{85}"
+}
+
+pub type Pieces = List<Piece> where it.size <= 4
+pub data AwkwardSample { before: Pieces, first: Piece, rest: Pieces, after: Pieces }
+
+fn joined(pieces: [Piece]) -> Text { pieces.map(piece => piece.encoded).join("") }
+
+// The markers may be inside a visible character, and then the package refuses the sample.
+pub fn AwkwardSample.marked(self) -> Text {
+  "{joined(@before)}[{@first.encoded}{joined(@rest)}]{joined(@after)}"
+}

@@ -1,0 +1,17 @@
+// The characters that are inserted into samples.
+
+// Each is one visible character. Between them, they tell every two units apart, and every two ways
+// of treating line endings.
+pub table Character | encoded: Str {
+  ascii_letter      | "x"
+  accented_letter   | "\u{e9}"
+  cjk_ideograph     | "\u{8a9e}"
+  emoji             | "\u{1f600}"
+  combining_accent  | "o\u{308}"
+  flag              | "\u{1f1ef}\u{1f1f5}"
+  joined_emoji      | "\u{1f468}\u{200d}\u{1f469}\u{200d}\u{1f467}"
+  lf                | "\n"
+  crlf              | "\r\n"
+  cr                | "\r"
+  line_separator    | "\u{2028}"
+}

@@ -1,0 +1,101 @@
+// Makes the texts that a function is tried on, by inserting characters around each target.
+
+import unicode
+import ./catalog { Character }
+import ./samples { Markers, Sample }
+import ./units { Position }
+
+// `before` and `after` touch the target. `text_start` may be on an earlier line. `inside` is the
+// middle of the target, or its end if it's a single character, and becomes part of the target.
+pub type Placement = text_start | before | inside | after
+
+// `at` is the byte offset of the inserted character.
+pub data Insertion { character: Character, placement: Placement, at: Size }
+
+// A text with one target, which runs from `start` up to but not including `end`. Without an
+// insertion, the text is the sample's own.
+pub type Probe {
+  pub readonly text: Text,
+  pub readonly start: Position,
+  pub readonly end: Position,
+  pub readonly insertion: Insertion?,
+} where start.bytes < end.bytes and text.is_boundary(start.bytes) and text.is_boundary(end.bytes)
+
+pub fn Probe.target(self) -> Str { @text[@start.bytes..@end.bytes] }
+
+// Returns the probes for every target in `marked`.
+pub fn generate(marked: [Str], markers: Markers) -> List<Probe> {
+  marked.flat_map(text => samples.parse(text, markers)).flat_map(sample => probes_for(sample))
+}
+
+fn probes_for(sample: Sample) -> List<Probe> {
+  var probes: List<Probe> = [measured(sample, none)]
+  for placement in Placement.all {
+    if placement is :text_start and sample.start == 0 { continue }  // It would repeat `before`.
+
+    at = insertion_point(sample, placement)
+    for character in Character.all {
+      insertion = Insertion { character, placement, at }
+      changed = inserted(sample, insertion)
+
+      // If the character merges with an edge of the target, as CR does with a target that starts
+      // with LF, there's no right position. If it makes a copy of the target, there are two, and a
+      // search would be blamed for finding the other one.
+      if changed.has_whole_target() and not adds_copy_of_target(changed, insertion) {
+        probes.push(measured(changed, insertion))
+      }
+    }
+  }
+
+  probes
+}
+
+fn insertion_point(sample: Sample, placement: Placement) -> Size {
+  match placement {
+    :text_start => 0
+    :before => sample.start
+    :inside => {
+      half = unicode.grapheme_count(sample.target()).ceil_div(2)
+      sample.start + unicode.first_graphemes(sample.target(), half).size
+    }
+    :after => sample.end
+  }
+}
+
+fn inserted(sample: Sample, insertion: Insertion) -> Sample {
+  added = insertion.character.encoded
+  text = sample.text[..insertion.at] + added + sample.text[insertion.at..]
+  match insertion.placement {
+    :text_start | :before => Sample {
+      text,
+      start: sample.start + added.size,
+      end: sample.end + added.size,
+    }
+    :inside => Sample { text, start: sample.start, end: sample.end + added.size }
+    :after => Sample { text, start: sample.start, end: sample.end }
+  }
+}
+
+// Returns true if the insertion that led to `changed` made the target appear somewhere new.
+fn adds_copy_of_target(changed: Sample, insertion: Insertion) -> Bool {
+  text = changed.text.bytes
+  target = changed.target()
+  if insertion.placement is :inside {
+    // The target itself is new, so any other copy is too.
+    return text[..changed.end - 1].contains(target) or text[changed.start + 1..].contains(target)
+  }
+
+  // A new copy has to overlap the inserted character.
+  reach = target.size - 1
+  insertion_end = insertion.at + insertion.character.encoded.size
+  text[max(insertion.at - reach, 0)..min(insertion_end + reach, text.size)].contains(target)
+}
+
+fn measured(sample: Sample, insertion: Insertion?) -> Probe {
+  Probe {
+    text: sample.text,
+    start: Position.after(sample.text[..sample.start]),
+    end: Position.after(sample.text[..sample.end]),
+    insertion,
+  }
+}
