@@ -4,6 +4,7 @@
 pub module
 
 import ./src/catalog
+import ./src/conventions
 import ./src/probes
 import ./src/samples
 import ./src/units
@@ -19,6 +20,10 @@ pub type Character = catalog.Character
 pub type Placement = probes.Placement
 pub type Insertion = probes.Insertion
 pub type Probe = probes.Probe
+pub type Convention = conventions.Convention
+pub type Base = conventions.Base
+pub type End = conventions.End
+pub type LineEndings = conventions.LineEndings
 
 // Returns the texts to try a function on: each sample as it is, and then with each character of
 // the catalog before, inside and after each target. Mark the targets as in "the [cat] sat".

@@ -1,0 +1,26 @@
+import ./probes
+import ./samples { Markers }
+
+fn answer(marked: Str, question: Question, convention: Convention) -> Answer {
+  expected_answer(convention, probes.generate([marked], Markers {})[0], question)
+}
+
+fn span(convention: Convention) -> Answer {
+  answer("\u{1f600}e\u{301}\r\n\n[é\r\nb]", :span, convention)
+}
+
+test span {
+  Convention { unit: :bytes }                         => :span(10, 15)
+  Convention { unit: :utf16 }                         => :span(7, 11)
+  Convention { unit: :code_points }                   => :span(6, 10)
+  Convention { unit: :graphemes }                     => :span(4, 7)
+  Convention { unit: :utf16, base: 1 }                => :span(8, 12)
+  Convention { unit: :utf16, end: :inclusive }        => :span(7, 10)
+  Convention { unit: :utf16, line_endings: :to_lf }   => :span(6, 9)
+  Convention { unit: :utf16, line_endings: :to_crlf } => :span(8, 12)
+  Convention { unit: :utf16, line_endings: :removed } => :span(4, 6)
+}
+
+test "a start doesn't depend on how ranges end" {
+  expect answer("é[a]", :start, Convention { unit: :bytes, base: 1, end: :inclusive }) == :offset(3)
+}
