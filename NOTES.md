@@ -16,3 +16,6 @@
 - A sample is refused if it has no target, an empty one, markers that don't pair up, or a marker inside a visible character.
 - "Inside" is the middle of the target. If the target is one character, the inserted one goes at its end, as part of it.
 - An insertion is left out if it would merge with an edge of the target, which then has no right position, or if it would make a new copy of the target, which a search could rightly find.
+- A function that passes gets no diagnoses.
+- Conventions that give the same answers on every text count as one diagnosis. It's listed with its unused settings at their defaults.
+- Checking with no probes panics, since any function would pass.

@@ -5,8 +5,11 @@ pub module
 
 import ./src/catalog
 import ./src/conventions
-import ./src/probes
+import ./src/probes as probing
+import ./src/questions
+import ./src/reports
 import ./src/samples
+import ./src/suspects
 import ./src/units
 
 pub type Marker = samples.Marker
@@ -17,17 +20,59 @@ pub type Markers = samples.Markers
 pub type BadSample = samples.BadSample
 pub type SampleProblem = samples.SampleProblem
 pub type Character = catalog.Character
-pub type Placement = probes.Placement
-pub type Insertion = probes.Insertion
-pub type Probe = probes.Probe
+pub type Placement = probing.Placement
+pub type Insertion = probing.Insertion
+pub type Probe = probing.Probe
 pub type Convention = conventions.Convention
 pub type Base = conventions.Base
 pub type End = conventions.End
 pub type LineEndings = conventions.LineEndings
+pub type Job = suspects.Job
+pub type Question = questions.Question
+pub type Answer = questions.Answer
+pub type Observation = questions.Observation
+pub type Report = reports.Report
 
 // Returns the texts to try a function on: each sample as it is, and then with each character of
 // the catalog before, inside and after each target. Mark the targets as in "the [cat] sat".
 pub fn make_probes(marked: [Str], markers: Markers = Markers {}) -> List<Probe>
     fails samples.BadSample {
-  probes.generate(marked, markers)
+  probing.generate(marked, markers)
+}
+
+// Tests a function that returns the offset at which a probe's target starts.
+pub fn check_search<E>(
+  probes: [Probe],
+  claimed: Convention,
+  find: fn(Probe) -> Int? fails E,
+) -> Report fails E {
+  check(:search, probes, claimed, probe => {
+    answer: Answer = if find(probe) is some(offset) { :offset(offset) } else { :nothing }
+    [Observation { probe, question: :start, answer }]
+  })
+}
+
+// Tests a function that returns the offsets at which a probe's target starts and ends.
+pub fn check_span<E>(
+  probes: [Probe],
+  claimed: Convention,
+  find: fn(Probe) -> (Int, Int)? fails E,
+) -> Report fails E {
+  check(:span, probes, claimed, probe => {
+    answer: Answer = if find(probe) is some((start, end)) { :span(start, end) } else { :nothing }
+    [Observation { probe, question: :span, answer }]
+  })
+}
+
+fn check<E>(
+  job: Job,
+  probes: [Probe],
+  claimed: Convention,
+  observe: fn(Frozen<Probe>) -> List<Observation> fails E,
+) -> Report fails E {
+  require not probes.is_empty()  // With nothing to try, any function would pass.
+
+  var observations = List<Observation>()
+  for probe in probes { observations.append(observe(Frozen.of(probe))) }
+  reports.judge(job, claimed, observations)
 }

@@ -1,0 +1,38 @@
+// Judges a function's answers, and finds the conventions that explain them.
+
+import ./conventions { Convention }
+import ./questions { Observation }
+import ./suspects { Job }
+
+pub type Report {
+  pub readonly job: Job,
+  pub readonly claimed: Convention,
+
+  // Every answer, in the order that they were given.
+  pub readonly observations: List<Observation>,
+
+  // Each convention that predicts all of the answers. It's empty if the function passed, and also
+  // if its answers are wrong in some other way.
+  pub readonly diagnoses: List<Convention>,
+}
+
+pub fn judge(job: Job, claimed: Convention, take observations: List<Observation>) -> Report {
+  diagnoses = if fits_all(claimed, observations) {
+    List<Convention>()
+  } else {
+    job.suspects().filter(suspect => fits_all(suspect, observations))
+  }
+
+  Report { job, claimed, observations, diagnoses }
+}
+
+fn fits_all(convention: Convention, observations: [Observation]) -> Bool {
+  observations.all(observation => observation.fits(convention))
+}
+
+// Returns true if every answer is the one that the claimed convention calls for.
+pub fn Report.passed(self) -> Bool { fits_all(@claimed, @observations) }
+
+pub fn Report.wrong_answers(self) -> List<Observation> {
+  @observations.filter(observation => not observation.fits(@claimed))
+}

@@ -1,0 +1,103 @@
+// These try the package on functions that are written the way that real ones are.
+
+import unicode
+
+const utf16 = Convention { unit: :utf16 }
+
+fn cat_probes() -> List<Probe> { make_probes(["the [cat] sat"]) }
+
+fn text_before_match(probe: Probe) -> Str { probe.text.cut_text(probe.target()).0 }
+
+fn length_in(unit: Unit, text: Str) -> Int {
+  match unit {
+    :bytes => text.bytes.size
+    :utf16 => text.to_utf16().size
+    :code_points => text.char_list().size
+    :graphemes => unicode.graphemes(text).count()
+  }
+}
+
+test "a search passes in its own unit, and that unit is the diagnosis in any other" {
+  claimed = each(Unit.all)
+  actual = each(Unit.all)
+  report = check_search(
+    cat_probes(),
+    Convention { unit: claimed },
+    probe => length_in(actual, text_before_match(probe)),
+  )
+
+  expect report.passed() == (claimed == actual)
+  expect report.diagnoses == if claimed == actual { [] } else { [Convention { unit: actual }] }
+}
+
+test "only the wrong answers are listed as wrong" {
+  report = check_search(cat_probes(), utf16, probe => text_before_match(probe).char_count())
+  wrong = report.wrong_answers().filter_map(observation => observation.probe.insertion)
+  expect report.observations.size == 45
+  expect wrong.map(each => (each.placement.name, each.character.name)) == [
+    ("text_start", "emoji"),
+    ("text_start", "flag"),
+    ("text_start", "joined_emoji"),
+    ("before", "emoji"),
+    ("before", "flag"),
+    ("before", "joined_emoji"),
+  ]
+}
+
+test "several mistakes are diagnosed together" {
+  report = check_search(
+    cat_probes(),
+    utf16,
+    probe => text_before_match(probe).replace("\r\n", "\n").size + 1,
+  )
+  expect report.diagnoses == [Convention { unit: :bytes, base: 1, line_endings: :to_lf }]
+}
+
+test "adding up the lengths of lines loses their endings" {
+  report = check_search(
+    cat_probes(),
+    utf16,
+    probe => text_before_match(probe).lines().sum(line => line.utf16_size()),
+  )
+  expect report.diagnoses == [Convention { ..utf16, line_endings: :removed }]
+}
+
+test "a span that includes its end is diagnosed" {
+  report = check_span(cat_probes(), utf16, probe => (probe.start.utf16, probe.end.utf16 - 1))
+  expect report.diagnoses == [Convention { ..utf16, end: :inclusive }]
+}
+
+test "a span whose start and length are in different units fails with no diagnosis" {
+  report = check_span(
+    cat_probes(),
+    utf16,
+    probe => (probe.start.utf16, probe.start.utf16 + probe.target().size),
+  )
+  expect not report.passed() and report.diagnoses.is_empty()
+}
+
+test "one answer that a convention doesn't predict rules it out" {
+  probes = cat_probes()
+  odd = probes[each(0..45)]
+  report = check_search(probes, utf16, probe => if probe == odd { none } else { probe.start.bytes })
+  expect not report.passed() and report.diagnoses.is_empty()
+}
+
+test "diagnoses that the probes can't tell apart are all listed" {
+  probes = cat_probes().filter(probe => probe.insertion?.character == :emoji)
+  report = check_search(probes, utf16, probe => probe.start.code_points)
+  expect report.diagnoses.map(each => (each.unit.name, each.line_endings.name)) == [
+    ("code_points", "as_written"),
+    ("code_points", "to_lf"),
+    ("code_points", "to_crlf"),
+    ("code_points", "removed"),
+    ("graphemes", "as_written"),
+    ("graphemes", "removed"),
+  ]
+}
+
+data Unavailable {}
+
+test "the function's own failure reaches the caller" {
+  expect check_search(cat_probes(), utf16, _ => fail Unavailable {}) fails Unavailable {}
+}
