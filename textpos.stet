@@ -5,6 +5,7 @@ pub module
 
 import ./src/catalog
 import ./src/conventions
+import ./src/lines
 import ./src/probes as probing
 import ./src/questions
 import ./src/reports
@@ -27,6 +28,7 @@ pub type Convention = conventions.Convention
 pub type Base = conventions.Base
 pub type End = conventions.End
 pub type LineEndings = conventions.LineEndings
+pub type LineBreaks = lines.LineBreaks
 pub type Job = suspects.Job
 pub type Question = questions.Question
 pub type Answer = questions.Answer
@@ -61,6 +63,22 @@ pub fn check_span<E>(
   check(:span, probes, claimed, probe => {
     answer: Answer = if find(probe) is some((start, end)) { :span(start, end) } else { :nothing }
     [Observation { probe, question: :span, answer }]
+  })
+}
+
+// Tests a function that returns the line and the column at which a probe's target starts.
+pub fn check_line_column<E>(
+  probes: [Probe],
+  claimed: Convention,
+  find: fn(Probe) -> (Int, Int)? fails E,
+) -> Report fails E {
+  check(:line_column, probes, claimed, probe => {
+    answer: Answer = match find(probe) {
+      some((line, column)) => :line_column(line, column)
+      none => :nothing
+    }
+
+    [Observation { probe, question: :line_column, answer }]
   })
 }
 

@@ -1,5 +1,6 @@
 // These try the package on functions that are written the way that real ones are.
 
+import scan
 import unicode
 
 const utf16 = Convention { unit: :utf16 }
@@ -94,6 +95,30 @@ test "diagnoses that the probes can't tell apart are all listed" {
     ("graphemes", "as_written"),
     ("graphemes", "removed"),
   ]
+}
+
+fn scan_position(probe: Probe) -> (Int, Int) {
+  position = scan.position(probe.text, probe.start.bytes)
+  (position.line, position.column)
+}
+
+test "a compiler's lines and columns aren't a language server's" {
+  probes = make_probes(["let a = 1\nlet [b] = 2"])
+  compiler = Convention { unit: :code_points, base: 1, line_base: 1 }
+  language_server = Convention { unit: :utf16, line_breaks: :lf_or_cr }
+  expect check_line_column(probes, compiler, probe => scan_position(probe)).passed()
+
+  report = check_line_column(probes, language_server, probe => scan_position(probe))
+  expect report.diagnoses == [compiler]
+}
+
+test "splitting at both CR and LF is diagnosed" {
+  report = check_line_column(cat_probes(), utf16, probe => {
+    rows = text_before_match(probe).split_in(ascii_set("\r\n"))
+    (rows.size - 1, rows[rows.size - 1].utf16_size())
+  })
+
+  expect report.diagnoses == [Convention { ..utf16, line_breaks: :lf_and_cr_apart }]
 }
 
 data Unavailable {}

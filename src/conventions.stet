@@ -1,12 +1,17 @@
 // The ways that a function might count. Its claim is one Convention, and so is each diagnosis.
 
+import ./lines { LineBreaks }
 import ./units { Unit }
 
 pub data Convention {
   unit: Unit,
-  base: Base = 0,  // The number of the first offset.
+  base: Base = 0,  // The number of the first offset or column.
   end: End = :exclusive,
   line_endings: LineEndings = :as_written,
+
+  // These are for a function that returns a line and a column.
+  line_base: Base = 0,
+  line_breaks: LineBreaks = :lf,
 }
 
 pub type Base = Int where 0 <= it <= 1
@@ -37,4 +42,6 @@ pub fn all() -> List<Convention> {
     .flat_map(each => [0, 1].map(base => Convention { ..each, base }))
     .flat_map(each => End.all.map(end => Convention { ..each, end }))
     .flat_map(each => LineEndings.all.map(line_endings => Convention { ..each, line_endings }))
+    .flat_map(each => [0, 1].map(line_base => Convention { ..each, line_base }))
+    .flat_map(each => LineBreaks.all.map(line_breaks => Convention { ..each, line_breaks }))
 }

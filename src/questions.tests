@@ -24,3 +24,14 @@ test span {
 test "a start doesn't depend on how ranges end" {
   expect answer("é[a]", :start, Convention { unit: :bytes, base: 1, end: :inclusive }) == :offset(3)
 }
+
+fn line_column(convention: Convention) -> Answer {
+  answer("é\r\na\r\u{1f600}[b]", :line_column, convention)
+}
+
+test line_column {
+  Convention { unit: :bytes }                         => :line_column(1, 6)
+  Convention { unit: :utf16, base: 1 }                => :line_column(1, 5)
+  Convention { unit: :graphemes, line_base: 1 }       => :line_column(2, 3)
+  Convention { unit: :utf16, line_breaks: :lf_or_cr } => :line_column(2, 2)
+}

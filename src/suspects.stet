@@ -3,7 +3,7 @@
 import ./conventions { Convention }
 
 // The kind of function that's being tested.
-pub type Job = search | span
+pub type Job = search | span | line_column
 
 // Returns one convention for each way that a function with this job could behave.
 pub fn Job.suspects(self) -> List<Convention> {
@@ -16,7 +16,13 @@ pub fn Job.simplest(self, convention: Convention) -> Convention {
   var simple = convention
   usual = Convention { unit: convention.unit }
 
-  if self is :search { simple.end = usual.end }
+  if self is :search | :line_column { simple.end = usual.end }
+  if self is :line_column {
+    simple.line_endings = usual.line_endings
+  } else {
+    simple.line_base = usual.line_base
+    simple.line_breaks = usual.line_breaks
+  }
 
   // Every kind of line ending is one visible character.
   if simple.unit is :graphemes and simple.line_endings is :to_lf | :to_crlf {
