@@ -19,3 +19,5 @@
 - A function that passes gets no diagnoses.
 - Conventions that give the same answers on every text count as one diagnosis. It's listed with its unused settings at their defaults.
 - Checking with no probes panics, since any function would pass.
+- Truncation is tried at the target's edges, at every offset in the inserted character (or in a plain sample's first target character), and once beyond a plain sample's end.
+- A function that converts line endings and returns text may return a piece of either the converted text or the original.

@@ -5,6 +5,7 @@ pub module
 
 import ./src/catalog
 import ./src/conventions
+import ./src/cuts
 import ./src/lines
 import ./src/probes as probing
 import ./src/questions
@@ -29,6 +30,8 @@ pub type Base = conventions.Base
 pub type End = conventions.End
 pub type LineEndings = conventions.LineEndings
 pub type LineBreaks = lines.LineBreaks
+pub type Rounding = cuts.Rounding
+pub type Overrun = cuts.Overrun
 pub type Job = suspects.Job
 pub type Question = questions.Question
 pub type Answer = questions.Answer
@@ -81,6 +84,37 @@ pub fn check_line_column<E>(
     [Observation { probe, question: :line_column, answer }]
   })
 }
+
+// Tests a function that's given a text and a limit, and returns the part of the text that it keeps.
+// The limit is an end offset, so it's a length unless the claim changes `base` or `end`.
+pub fn check_truncation<E>(
+  probes: [Probe],
+  claimed: Convention,
+  truncate: fn(Str, Int) -> List<u8>? fails E,
+) -> Report fails E {
+  check(:truncation, probes, claimed, probe => {
+    questions.truncation_limits(claimed, probe).map(limit => {
+      Observation { probe, question: :truncate(limit), answer: piece(truncate(probe.text, limit)) }
+    })
+  })
+}
+
+// Tests a function that's given a text and a target's start and end offsets, and returns the part
+// of the text that it highlights.
+pub fn check_highlight<E>(
+  probes: [Probe],
+  claimed: Convention,
+  highlight: fn(Str, Int, Int) -> List<u8>? fails E,
+) -> Report fails E {
+  check(:highlight, probes, claimed, probe => {
+    start = questions.start_offset(claimed, probe)
+    end = questions.end_offset(claimed, probe)
+    answer = piece(highlight(probe.text, start, end))
+    [Observation { probe, question: :highlight(start, end), answer }]
+  })
+}
+
+fn piece(take bytes: List<u8>?) -> Answer { :piece(bytes else return :nothing) }
 
 fn check<E>(
   job: Job,

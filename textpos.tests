@@ -121,6 +121,69 @@ test "splitting at both CR and LF is diagnosed" {
   expect report.diagnoses == [Convention { ..utf16, line_breaks: :lf_and_cr_apart }]
 }
 
+const bytes = Convention { unit: :bytes }
+
+fn cut_bytes(text: Str, limit: Int) -> List<u8> { text.bytes.first_items(limit) }
+
+test "a truncation that counts the right unit still fails if it splits a character" {
+  raw = check_truncation(cat_probes(), bytes, (text, limit) => cut_bytes(text, limit))
+  expect raw.diagnoses == [Convention { ..bytes, rounding: :raw }]
+
+  whole_code_points = Convention { ..bytes, rounding: :drop_code_point }
+  claimed = each(bytes, whole_code_points)
+  report =
+    check_truncation(cat_probes(), claimed, (text, limit) => copy text.first_bytes(limit).bytes)
+  expect report.diagnoses == if claimed == bytes { [whole_code_points] } else { [] }
+}
+
+test "a truncation that keeps visible characters whole passes" {
+  report = check_truncation(
+    cat_probes(),
+    bytes,
+    (text, limit) => cut_bytes(text, unicode.grapheme_start(text, limit)),
+  )
+  expect report.passed()
+}
+
+test "a truncation that counts the wrong unit, or is off by one, is diagnosed" {
+  report =
+    check_truncation(cat_probes(), utf16, (text, limit) => copy text.first_chars(limit - 1).bytes)
+  expect report.diagnoses
+    == [Convention { unit: :code_points, base: 1, rounding: :drop_code_point }]
+}
+
+test "a truncation that refuses awkward limits is diagnosed" {
+  report =
+    check_truncation(cat_probes(), bytes, (text, limit) => copy (try text.slice(0, limit)).bytes)
+  expect report.diagnoses == [Convention { ..bytes, rounding: :refuse, overrun: :refuse }]
+}
+
+fn slice_utf16(text: Str, start: Int, end: Int) -> List<u8> {
+  Text.from_utf16(text.to_utf16().first_items(end)[start..]).into_bytes()
+}
+
+test "a highlighter that's given offsets in another unit is diagnosed" {
+  expect check_highlight(cat_probes(), utf16, slice_utf16).passed()
+
+  // No range overruns the text, so the answers can't show what it would do with one.
+  report = check_highlight(cat_probes(), Convention { unit: :code_points }, slice_utf16)
+  actual = Convention { ..utf16, rounding: :replace }
+  expect report.diagnoses == [actual, Convention { ..actual, overrun: :refuse }]
+}
+
+test "a highlighter that converts line endings is diagnosed, and passes if it says so" {
+  to_lf = Convention { ..utf16, line_endings: :to_lf }
+  claimed = each(utf16, to_lf)
+  report = check_highlight(
+    cat_probes(),
+    claimed,
+    (text, start, end) => slice_utf16(text.replace("\r\n", "\n"), start, end),
+  )
+  expect report.passed() == (claimed == to_lf)
+  expect report.diagnoses.has(to_lf) == (claimed == utf16)
+  expect report.diagnoses.all(each => each.unit is :utf16 and each.line_endings is :to_lf)
+}
+
 data Unavailable {}
 
 test "the function's own failure reaches the caller" {

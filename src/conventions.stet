@@ -1,5 +1,6 @@
 // The ways that a function might count. Its claim is one Convention, and so is each diagnosis.
 
+import ./cuts { Overrun, Rounding }
 import ./lines { LineBreaks }
 import ./units { Unit }
 
@@ -12,6 +13,10 @@ pub data Convention {
   // These are for a function that returns a line and a column.
   line_base: Base = 0,
   line_breaks: LineBreaks = :lf,
+
+  // These are for a function that cuts text.
+  rounding: Rounding = :drop_grapheme,
+  overrun: Overrun = :clamp,
 }
 
 pub type Base = Int where 0 <= it <= 1
@@ -27,6 +32,10 @@ pub table End | shift: Int {
 pub type LineEndings = as_written | to_lf | to_crlf | removed
 
 pub fn LineEndings.convert(self, text: Str) -> Text {
+  @convert_bytes(text).into_text() else panic("only ASCII is changed")
+}
+
+pub fn LineEndings.convert_bytes(self, text: [u8]) -> List<u8> {
   match self {
     :as_written => text
     :to_lf => text.replace("\r\n", "\n").replace("\r", "\n")
@@ -44,4 +53,6 @@ pub fn all() -> List<Convention> {
     .flat_map(each => LineEndings.all.map(line_endings => Convention { ..each, line_endings }))
     .flat_map(each => [0, 1].map(line_base => Convention { ..each, line_base }))
     .flat_map(each => LineBreaks.all.map(line_breaks => Convention { ..each, line_breaks }))
+    .flat_map(each => Rounding.all.map(rounding => Convention { ..each, rounding }))
+    .flat_map(each => Overrun.all.map(overrun => Convention { ..each, overrun }))
 }

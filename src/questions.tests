@@ -1,5 +1,6 @@
 import ./probes
 import ./samples { Markers }
+import ./units { Unit }
 
 fn answer(marked: Str, question: Question, convention: Convention) -> Answer {
   expected_answer(convention, probes.generate([marked], Markers {})[0], question)
@@ -34,4 +35,16 @@ test line_column {
   Convention { unit: :utf16, base: 1 }                => :line_column(1, 5)
   Convention { unit: :graphemes, line_base: 1 }       => :line_column(2, 3)
   Convention { unit: :utf16, line_breaks: :lf_or_cr } => :line_column(2, 2)
+}
+
+fn limits(unit: Unit, text: Str) -> List<Int> {
+  probe = probes.generate(["ab [é]"], Markers {}).first_where(probe => probe.text == text)
+  truncation_limits(Convention { unit }, probe else panic("no such probe"))
+}
+
+test limits {
+  :bytes, "ab é"              => [3, 4, 5, 7]
+  :bytes, "\u{1f600}ab é"     => [0, 1, 2, 3, 4, 7, 9]
+  :utf16, "ab \u{1f600}é"     => [3, 4, 5, 6]
+  :graphemes, "ab \u{1f600}é" => [3, 4, 5]
 }

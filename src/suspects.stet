@@ -1,9 +1,11 @@
 // Lists the conventions that could explain a function's answers.
 
 import ./conventions { Convention }
+import ./cuts { Rounding }
+import ./units { Unit }
 
 // The kind of function that's being tested.
-pub type Job = search | span | line_column
+pub type Job = search | span | line_column | truncation | highlight
 
 // Returns one convention for each way that a function with this job could behave.
 pub fn Job.suspects(self) -> List<Convention> {
@@ -17,6 +19,13 @@ pub fn Job.simplest(self, convention: Convention) -> Convention {
   usual = Convention { unit: convention.unit }
 
   if self is :search | :line_column { simple.end = usual.end }
+
+  // A limit that counts from 1 and includes its end is a length, just as the usual one is.
+  if self is :truncation and simple.base == 1 and simple.end is :inclusive {
+    simple.base = usual.base
+    simple.end = usual.end
+  }
+
   if self is :line_column {
     simple.line_endings = usual.line_endings
   } else {
@@ -24,10 +33,28 @@ pub fn Job.simplest(self, convention: Convention) -> Convention {
     simple.line_breaks = usual.line_breaks
   }
 
-  // Every kind of line ending is one visible character.
-  if simple.unit is :graphemes and simple.line_endings is :to_lf | :to_crlf {
-    simple.line_endings = usual.line_endings
+  if self is :truncation | :highlight {
+    simple.rounding = simplest_rounding(self, simple.unit, simple.rounding)
+  } else {
+    simple.rounding = usual.rounding
+    simple.overrun = usual.overrun
+
+    // Every kind of line ending is one visible character, so converting them moves no offset.
+    if simple.unit is :graphemes and simple.line_endings is :to_lf | :to_crlf {
+      simple.line_endings = usual.line_endings
+    }
   }
 
   simple
+}
+
+// An offset can't fall inside its own unit, and a truncation has no start to move.
+table simplest_rounding(job: Job, unit: Unit, rounding: Rounding) -> Rounding {
+  _           | :graphemes   | _                   => :drop_grapheme
+  :truncation | _            | :back_to_grapheme   => :drop_grapheme
+  _           | _            | :drop_grapheme or :keep_grapheme or :back_to_grapheme => rounding
+  _           | :code_points | _                   => :drop_code_point
+  :truncation | _            | :back_to_code_point => :drop_code_point
+  _           | :utf16       | :raw                => :replace
+  _           | _            | _                   => rounding
 }
