@@ -2,6 +2,7 @@
 
 import scan
 import unicode
+import ./src/awkward { AwkwardSample }
 
 const utf16 = Convention { unit: :utf16 }
 
@@ -188,4 +189,46 @@ data Unavailable {}
 
 test "the function's own failure reaches the caller" {
   expect check_search(cat_probes(), utf16, _ => fail Unavailable {}) fails Unavailable {}
+}
+
+// Runs a function that follows `actual` to the letter.
+fn check_as(job: Job, probes: [Probe], claimed: Convention, actual: Convention) -> Report {
+  check(job, probes, claimed, probe => {
+    start = questions.start_offset(claimed, probe)
+    asked: List<Question> = match job {
+      :search => [:start]
+      :span => [:span]
+      :line_column => [:line_column]
+      :truncation => questions.truncation_limits(claimed, probe).map(limit => :truncate(limit))
+      :highlight => [:highlight(start, questions.end_offset(claimed, probe))]
+    }
+
+    asked.map(question => {
+      Observation { probe, question, answer: questions.expected_answer(actual, probe, question) }
+    })
+  })
+}
+
+test "a function that follows any convention passes, or has it among its diagnoses" (
+  sample: AwkwardSample,
+  job: Job,
+  claimed: Convention,
+  actual: Convention,
+) {
+  set_time_limit(120s)
+  probes = make_probes([sample.marked()]) catch _ { return }
+  expect check_as(job, probes, actual, actual).passed()
+  report = check_as(job, probes, claimed, actual)
+  expect report.passed() or report.diagnoses.has(job.simplest(actual))
+}
+
+test "a highlighter that does what it claims is expected to return the target" (
+  sample: AwkwardSample,
+  convention: Convention,
+) {
+  claimed = Convention { ..convention, line_endings: :as_written }
+  probes = make_probes([sample.marked()]) catch _ { return }
+  for observation in check_as(:highlight, probes, claimed, claimed).observations {
+    expect observation.answer == :piece(copy observation.probe.target().bytes)
+  }
 }
