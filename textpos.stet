@@ -11,6 +11,7 @@ import ./src/probes as probing
 import ./src/questions
 import ./src/reports
 import ./src/samples
+import ./src/splits
 import ./src/suspects
 import ./src/units
 
@@ -36,6 +37,7 @@ pub type Job = suspects.Job
 pub type Question = questions.Question
 pub type Answer = questions.Answer
 pub type Observation = questions.Observation
+pub type Split = splits.Split
 pub type Report = reports.Report
 
 // Returns the texts to try a function on: each sample as it is, and then with each character of

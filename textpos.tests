@@ -185,6 +185,21 @@ test "a highlighter that converts line endings is diagnosed, and passes if it sa
   expect report.diagnoses.all(each => each.unit is :utf16 and each.line_endings is :to_lf)
 }
 
+test "the characters that a function splits are reported, even if its claim allows that" {
+  claimed = Convention { unit: :utf16, rounding: each(Rounding.drop_grapheme, :replace) }
+  report = check_truncation(cat_probes(), claimed, (text, limit) => slice_utf16(text, 0, limit))
+  expect report.passed() == (claimed.rounding is :replace)
+  expect report.splits().map(split => (split.character, split.is_inside_code_point)) == [
+    ("\u{1f600}", true),
+    ("o\u{308}", false),
+    (Character.flag.encoded, true),
+    (Character.flag.encoded, false),
+    (Character.joined_emoji.encoded, true),
+    (Character.joined_emoji.encoded, false),
+    ("\r\n", false),
+  ]
+}
+
 data Unavailable {}
 
 test "the function's own failure reaches the caller" {
@@ -231,4 +246,21 @@ test "a highlighter that does what it claims is expected to return the target" (
   for observation in check_as(:highlight, probes, claimed, claimed).observations {
     expect observation.answer == :piece(copy observation.probe.target().bytes)
   }
+}
+
+test "a function that keeps characters whole isn't said to split one" (
+  sample: AwkwardSample,
+  job: Job,
+  convention: Convention,
+) {
+  // Removing line endings can join the characters on either side, and a target's edge with them.
+  line_endings = if convention.line_endings is :removed {
+    :as_written
+  } else {
+    convention.line_endings
+  }
+
+  claimed = Convention { ..convention, line_endings, rounding: :drop_grapheme }
+  probes = make_probes([sample.marked()]) catch _ { return }
+  expect check_as(job, probes, claimed, claimed).splits() == []
 }

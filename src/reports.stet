@@ -2,6 +2,7 @@
 
 import ./conventions { Convention }
 import ./questions { Observation }
+import ./splits { Split }
 import ./suspects { Job }
 
 pub type Report {
@@ -35,4 +36,15 @@ pub fn Report.passed(self) -> Bool { fits_all(@claimed, @observations) }
 
 pub fn Report.wrong_answers(self) -> List<Observation> {
   @observations.filter(observation => not observation.fits(@claimed))
+}
+
+// Returns the characters that an answer splits. A right answer has some only if the claim
+// allows that.
+pub fn Report.splits_in(self, observation: Observation) -> List<Split> {
+  splits.find(@claimed, observation)
+}
+
+// Returns each way that a character was split by any answer, in the order that they were seen.
+pub fn Report.splits(self) -> List<Split> {
+  Set.of(@observations.flat_map(observation => @splits_in(observation))).keys()
 }

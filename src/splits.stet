@@ -1,0 +1,117 @@
+// Finds the characters that an answer splits.
+
+import unicode
+import ./conventions { Convention }
+import ./cuts { Gap }
+import ./questions { Observation }
+
+// A visible character that an answer cuts in two. If the cut is inside one of its code points, as
+// in half of a surrogate pair, the pieces aren't even valid text.
+pub data Split { character: Text, is_inside_code_point: Bool }
+
+// What's left of a code point that was cut reads as this.
+const replacement = "\u{fffd}"
+
+// Returns what each edge of the answer splits, when it's read as `claimed` says.
+pub fn find(claimed: Convention, observation: Observation) -> List<Split> {
+  written = observation.probe.text
+  text = claimed.line_endings.convert(written)
+  match observation.answer {
+    :nothing => []
+    :offset(start) => at_offset(text, claimed, start, 0)
+    :span(start, end) =>
+      at_offset(text, claimed, start, 0) + at_offset(text, claimed, end, claimed.end.shift)
+    :line_column(line, column) => {
+      row = line_text(written, claimed, line) else return []
+      at_offset(row, claimed, column, 0)
+    }
+    :piece(bytes) => {
+      piece = if text.bytes.contains(bytes) {
+        bytes
+      } else {
+        claimed.line_endings.convert_bytes(bytes)
+      }
+
+      if observation.question is :truncate(_) { return at_end_of_prefix(text, piece) }
+
+      target_start = claimed.line_endings.convert(written[..observation.probe.start.bytes]).size
+      at_edges_of_piece(text, piece, target_start)
+    }
+  }
+}
+
+// The answer may be any number at all. One that's outside the text splits nothing.
+fn at_offset(text: Str, claimed: Convention, answer: Int, shift: Int) -> List<Split> {
+  first = claimed.base + shift
+  if not (first <= answer <= first + claimed.unit.count(text)) { return [] }
+  at_gap(text, cuts.locate(text, claimed.unit, answer - first))
+}
+
+fn line_text(text: Str, claimed: Convention, line: Int) -> Str? {
+  if line < claimed.line_base { return none }
+  index = line - claimed.line_base
+  starts = claimed.line_breaks.line_starts(text)
+  start = try starts.get(index)
+  text[start..starts.get(index + 1) else text.size]
+}
+
+fn at_gap(text: Str, gap: Gap) -> List<Split> {
+  whole = gap.to_graphemes(text)
+  if not whole.is_inside_character() { return [] }
+  [
+    Split {
+      character: text[whole.before..whole.after],
+      is_inside_code_point: gap.is_inside_character(),
+    },
+  ]
+}
+
+fn at_byte(text: Str, at: Size) -> List<Split> { at_gap(text, cuts.locate(text, :bytes, at)) }
+
+// A truncation cuts where it stops agreeing with the text, whatever it adds after that.
+fn at_end_of_prefix(text: Str, piece: [u8]) -> List<Split> {
+  if text.bytes.starts_with(piece) { return at_byte(text, piece.size) }
+
+  decoded = piece.utf8_lossy()
+  end = text.common_prefix(decoded).size
+  is_broken = decoded[end..].starts_with(replacement) and is_multibyte(text, end)
+  at_byte(text, if is_broken { end + 1 } else { end })
+}
+
+// A highlighter doesn't say where its piece came from, so it's taken to be the copy that's nearest
+// the target. A piece that's nowhere in the text splits nothing.
+fn at_edges_of_piece(text: Str, piece: [u8], target_start: Size) -> List<Split> {
+  if nearest(target_start, text.size, at => text.bytes[at..].starts_with(piece)) is some(start) {
+    return at_byte(text, start) + at_byte(text, start + piece.size)
+  }
+
+  // Look for what's between the replacement characters, next to code points that could be cut.
+  decoded = piece.utf8_lossy()
+  whole = unicode.trim_where(decoded, char => "{char}" == replacement)
+  cuts_start = decoded.starts_with(replacement) and not whole.is_empty()
+  cuts_end = decoded.ends_with(replacement)
+  start = nearest(target_start, text.size, at => {
+    text.is_boundary(at)
+      and text[at..].starts_with(whole)
+      and (not cuts_start or is_multibyte(text, at - 1))
+      and (not cuts_end or is_multibyte(text, at + whole.size))
+  }) else return []
+
+  end = start + whole.size
+  at_byte(text, if cuts_start { start - 1 } else { start })
+    + at_byte(text, if cuts_end { end + 1 } else { end })
+}
+
+// Returns true if the byte at `at` belongs to a code point of several bytes.
+fn is_multibyte(text: Str, at: Int) -> Bool { text.get(at) is some(byte) and byte >= 0x80 }
+
+// Returns the offset from 0 to `size` that passes the test and is closest to `center`.
+fn nearest(center: Size, size: Size, matches: fn(Size) -> Bool) -> Size? {
+  for distance in 0..=size {
+    for at in [center - distance, center + distance] {
+      if 0 <= at <= size and matches(at) { return at }
+    }
+  }
+
+  none
+}
