@@ -200,6 +200,45 @@ test "the characters that a function splits are reported, even if its claim allo
   ]
 }
 
+test "a report says that a function passed" {
+  report = check_search(cat_probes(), utf16, probe => probe.start.utf16)
+  expect "{report}" == "Passed: 45 of 45 answers are right."
+}
+
+test "a report says when nothing explains the answers" {
+  report = check_search(cat_probes()[..1], utf16, _ => none)
+  expect "{report}".lines() == [
+    "Failed: 1 of 1 answers are wrong.",
+    "No diagnosis predicts every answer.",
+    "For example:",
+    `  "the [cat] sat": expected 4, got no answer`,
+  ]
+}
+
+test "a report lists its diagnoses, some wrong answers and the split characters" {
+  probes = cat_probes().filter(probe => probe.insertion?.character != :joined_emoji)
+  report = check_highlight(probes, utf16, (text, start, end) => copy text.bytes[start..end])
+  expect "{report}".lines() == [
+    "Failed: 18 of 41 answers are wrong.",
+    "Every answer is predicted if the function:",
+    "  - counts bytes, not 16-bit units, and cuts through code points",
+    "  - counts bytes, not 16-bit units, and cuts through code points, and refuses a range that's "
+      + "outside the text",
+    "For example:",
+    `  "\u{e9}the [cat] sat" from 5 to 8: expected "cat", got " ca"`,
+    `  "\u{8a9e}the [cat] sat" from 5 to 8: expected "cat", got "e c"`,
+    `  "\u{1f600}the [cat] sat" from 6 to 9: expected "cat", got "e c"`,
+    "Split characters:",
+    `  "\u{e9}", inside a code point`,
+    `  "\u{8a9e}", inside a code point`,
+    `  "\u{1f600}", inside a code point`,
+    `  "o\u{308}", inside a code point`,
+    `  "\u{1f1ef}\u{1f1f5}", between code points`,
+    `  "\u{1f1ef}\u{1f1f5}", inside a code point`,
+    `  "\u{2028}", inside a code point`,
+  ]
+}
+
 data Unavailable {}
 
 test "the function's own failure reaches the caller" {

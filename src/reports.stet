@@ -4,6 +4,7 @@ import ./conventions { Convention }
 import ./questions { Observation }
 import ./splits { Split }
 import ./suspects { Job }
+import ./wording
 
 pub type Report {
   pub readonly job: Job,
@@ -15,6 +16,10 @@ pub type Report {
   // Each convention that predicts all of the answers. It's empty if the function passed, and also
   // if its answers are wrong in some other way.
   pub readonly diagnoses: List<Convention>,
+}
+
+Report is Shown {
+  fn text(self) -> Text { wording.describe(self) }
 }
 
 pub fn judge(job: Job, claimed: Convention, take observations: List<Observation>) -> Report {
