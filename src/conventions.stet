@@ -44,15 +44,53 @@ pub fn LineEndings.convert_bytes(self, text: [u8]) -> List<u8> {
   }
 }
 
+const combinations = Unit.all.size * 2 * End.all.size * LineEndings.all.size * 2
+  * LineBreaks.all.size * Rounding.all.size * Overrun.all.size
+
 // Returns every combination of the settings.
 pub fn all() -> List<Convention> {
-  Unit.all
-    .map(unit => Convention { unit })
-    .flat_map(each => [0, 1].map(base => Convention { ..each, base }))
-    .flat_map(each => End.all.map(end => Convention { ..each, end }))
-    .flat_map(each => LineEndings.all.map(line_endings => Convention { ..each, line_endings }))
-    .flat_map(each => [0, 1].map(line_base => Convention { ..each, line_base }))
-    .flat_map(each => LineBreaks.all.map(line_breaks => Convention { ..each, line_breaks }))
-    .flat_map(each => Rounding.all.map(rounding => Convention { ..each, rounding }))
-    .flat_map(each => Overrun.all.map(overrun => Convention { ..each, overrun }))
+  claim every convention: Convention { result.has(convention) }
+
+  found = List.filled_by(combinations, number => numbered(number))
+  prove every convention: Convention { found[number_of(convention)] == convention }
+  found
+}
+
+// A convention's number has a digit for each setting, with the unit as its most significant.
+fn numbered(number: Size) -> Convention {
+  var rest = number
+  overrun = Overrun.all[take_digit(edit rest, Overrun.all.size)]
+  rounding = Rounding.all[take_digit(edit rest, Rounding.all.size)]
+  line_breaks = LineBreaks.all[take_digit(edit rest, LineBreaks.all.size)]
+  line_base = take_digit(edit rest, 2)
+  line_endings = LineEndings.all[take_digit(edit rest, LineEndings.all.size)]
+  end = End.all[take_digit(edit rest, End.all.size)]
+  base = take_digit(edit rest, 2)
+  Convention {
+    unit: Unit.all[rest],
+    base,
+    end,
+    line_endings,
+    line_base,
+    line_breaks,
+    rounding,
+    overrun,
+  }
+}
+
+fn take_digit(edit number: Size, radix: Size) -> Size {
+  digit = number % radix
+  number /= radix
+  digit
+}
+
+spec fn number_of(convention: Convention) -> Int {
+  var number = Int(convention.unit)
+  number = number * 2 + convention.base
+  number = number * End.all.size + Int(convention.end)
+  number = number * LineEndings.all.size + Int(convention.line_endings)
+  number = number * 2 + convention.line_base
+  number = number * LineBreaks.all.size + Int(convention.line_breaks)
+  number = number * Rounding.all.size + Int(convention.rounding)
+  number * Overrun.all.size + Int(convention.overrun)
 }

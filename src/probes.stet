@@ -20,6 +20,7 @@ pub type Probe {
   pub readonly end: Position,
   pub readonly insertion: Insertion?,
 } where start.bytes < end.bytes and text.is_boundary(start.bytes) and text.is_boundary(end.bytes)
+  claim @start.is_exact_in(@text) and @end.is_exact_in(@text)
 
 pub fn Probe.target(self) -> Str { @text[@start.bytes..@end.bytes] }
 

@@ -17,12 +17,33 @@ pub type Report {
   // if its answers are wrong in some other way.
   pub readonly diagnoses: List<Convention>,
 }
+  // A diagnosis is given only if it predicts every answer.
+  claim every diagnosis in @diagnoses {
+    every observation in @observations { observation.fits(diagnosis) }
+  }
+
+  // If any answer is wrong, no convention that fits is left out, in its simplest form.
+  claim if any observation in @observations { not observation.fits(@claimed) } {
+    every convention: Convention {
+      if @job.simplest(convention) == convention
+          and every observation in @observations { observation.fits(convention) } {
+        @diagnoses.has(convention)
+      }
+    }
+  }
+
+  // A function that does what it claims isn't accused of anything.
+  claim if every observation in @observations { observation.fits(@claimed) } {
+    @diagnoses.is_empty()
+  }
 
 Report is Shown {
   fn text(self) -> Text { wording.describe(self) }
 }
 
 pub fn judge(job: Job, claimed: Convention, take observations: List<Observation>) -> Report {
+  claim result.job == job and result.claimed == claimed and result.observations == old observations
+
   diagnoses = if fits_all(claimed, observations) {
     List<Convention>()
   } else {
@@ -37,7 +58,11 @@ fn fits_all(convention: Convention, observations: [Observation]) -> Bool {
 }
 
 // Returns true if every answer is the one that the claimed convention calls for.
-pub fn Report.passed(self) -> Bool { fits_all(@claimed, @observations) }
+pub fn Report.passed(self) -> Bool {
+  claim result == every observation in @observations { observation.fits(@claimed) }
+
+  fits_all(@claimed, @observations)
+}
 
 pub fn Report.wrong_answers(self) -> List<Observation> {
   @observations.filter(observation => not observation.fits(@claimed))

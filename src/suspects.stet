@@ -9,6 +9,10 @@ pub type Job = search | span | line_column | truncation | highlight
 
 // Returns one convention for each way that a function with this job could behave.
 pub fn Job.suspects(self) -> List<Convention> {
+  claim every convention: Convention {
+    result.has(convention) == (@simplest(convention) == convention)
+  }
+
   conventions.all().filter(convention => @simplest(convention) == convention)
 }
 

@@ -33,6 +33,14 @@ pub fn Position.after(prefix: Str) -> Position {
   }
 }
 
+// Says what a position's counts mean, from the encodings themselves.
+pub spec fn Position.is_exact_in(self, text: Str) -> Bool {
+  text.is_boundary(@bytes)
+    and @utf16 == utf16_of_utf8(text[..@bytes]).size
+    and @code_points == utf8_chars(text[..@bytes]).size
+    and @graphemes == unicode.grapheme_count(text[..@bytes])
+}
+
 pub fn Position.offset(self, unit: Unit) -> Size {
   match unit {
     :bytes => @bytes
