@@ -21,6 +21,8 @@ pub type Probe {
   pub readonly insertion: Insertion?,
 } where start.bytes < end.bytes and text.is_boundary(start.bytes) and text.is_boundary(end.bytes)
   claim @start.is_exact_in(@text) and @end.is_exact_in(@text)
+  claim units.is_between_graphemes(@text, @start.bytes)
+    and units.is_between_graphemes(@text, @end.bytes)
 
 pub fn Probe.target(self) -> Str { @text[@start.bytes..@end.bytes] }
 
@@ -30,6 +32,8 @@ pub fn generate(marked: [Str], markers: Markers) -> List<Probe> {
 }
 
 fn probes_for(sample: Sample) -> List<Probe> {
+  require sample.has_whole_target()
+
   var probes: List<Probe> = [measured(sample, none)]
   for placement in Placement.all {
     if placement is :text_start and sample.start == 0 { continue }  // It would repeat `before`.
@@ -64,6 +68,22 @@ fn insertion_point(sample: Sample, placement: Placement) -> Size {
 }
 
 fn inserted(sample: Sample, insertion: Insertion) -> Sample {
+  require match insertion.placement {
+    :text_start | :before => insertion.at <= sample.start
+    :inside => sample.start <= insertion.at <= sample.end
+    :after => sample.end <= insertion.at
+  }
+
+  // The target is still the same text, with the new character in it if that went inside.
+  claim result.target()
+    == if insertion.placement is :inside {
+      sample.text.bytes[sample.start..insertion.at]
+        + insertion.character.encoded.bytes
+        + sample.text.bytes[insertion.at..sample.end]
+    } else {
+      sample.target().bytes
+    }
+
   added = insertion.character.encoded
   text = sample.text[..insertion.at] + added + sample.text[insertion.at..]
   match insertion.placement {
@@ -93,6 +113,9 @@ fn adds_copy_of_target(changed: Sample, insertion: Insertion) -> Bool {
 }
 
 fn measured(sample: Sample, insertion: Insertion?) -> Probe {
+  proved require sample.has_whole_target()
+  claim result.text == sample.text and result.target() == sample.target()
+
   Probe {
     text: sample.text,
     start: Position.after(sample.text[..sample.start]),

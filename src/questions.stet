@@ -24,10 +24,19 @@ pub fn expected_answer(convention: Convention, probe: Probe, question: Question)
 }
 
 pub fn start_offset(convention: Convention, probe: Probe) -> Int {
+  claim if convention.line_endings is :as_written {
+    result - convention.base == convention.unit.count(probe.text[..probe.start.bytes])
+  }
+
   units_before(convention, probe.text, probe.start) + convention.base
 }
 
 pub fn end_offset(convention: Convention, probe: Probe) -> Int {
+  claim if convention.line_endings is :as_written {
+    result - convention.base + (if convention.end is :inclusive { 1 } else { 0 })
+      == convention.unit.count(probe.text[..probe.end.bytes])
+  }
+
   units_before(convention, probe.text, probe.end) + convention.base + convention.end.shift
 }
 
