@@ -2,7 +2,6 @@ import ./awkward { AwkwardSample }
 import ./probes
 import ./questions { Answer, Question }
 import ./samples { Markers }
-import ./units { Unit }
 
 // Shows a split inside a code point with "!" after its character.
 fn shown(marked: Str, claimed: Convention, question: Question, answer: Answer) -> List<Text> {
