@@ -239,6 +239,23 @@ test "a report lists its diagnoses, some wrong answers and the split characters"
   ]
 }
 
+test "no answer is a wrong answer" {
+  probes = cat_probes()
+  report = each(check_span(probes, utf16, _ => none), check_line_column(probes, utf16, _ => none))
+  expect report.wrong_answers().size == probes.size and report.diagnoses.is_empty()
+}
+
+test "an inserted LF that takes a CR with it, when line endings are removed, is still tried" {
+  probes = make_probes(["[a\rb]"]).filter(probe => probe.text == "a\r\nb")
+  report = check_truncation(
+    probes,
+    Convention { ..bytes, line_endings: :removed },
+    (text, limit) => cut_bytes(text.lines().join(""), limit),
+  )
+  expect report.passed()
+  expect report.observations.map(each => each.question) == [:truncate(0), :truncate(2)]
+}
+
 data Unavailable {}
 
 test "the function's own failure reaches the caller" {
