@@ -22,4 +22,5 @@
 - Truncation is tried at the target's edges, at every offset in the inserted character (or in a plain sample's first target character), and once beyond a plain sample's end.
 - A function that converts line endings and returns text may return a piece of either the converted text or the original.
 - Splits are found by reading each answer as the claim says. They're reported even if the claim allows them, and then don't fail the check.
+- A truncation is taken to cut where it stops agreeing with the text, so a split after some other change to the text isn't reported.
 - A highlighted piece is taken to be the copy of it that's nearest the target. One that's nowhere in the text is wrong, but isn't reported as a split.

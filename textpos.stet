@@ -15,24 +15,28 @@ import ./src/splits
 import ./src/suspects
 import ./src/units
 
+// Samples and probes.
 pub type Marker = samples.Marker
-
-pub type Unit = units.Unit
-pub type Position = units.Position
 pub type Markers = samples.Markers
 pub type BadSample = samples.BadSample
 pub type SampleProblem = samples.SampleProblem
 pub type Character = catalog.Character
 pub type Placement = probing.Placement
 pub type Insertion = probing.Insertion
+pub type Position = units.Position
 pub type Probe = probing.Probe
+
+// A convention and its settings.
 pub type Convention = conventions.Convention
+pub type Unit = units.Unit
 pub type Base = conventions.Base
 pub type End = conventions.End
 pub type LineEndings = conventions.LineEndings
 pub type LineBreaks = lines.LineBreaks
 pub type Rounding = cuts.Rounding
 pub type Overrun = cuts.Overrun
+
+// Reports.
 pub type Job = suspects.Job
 pub type Question = questions.Question
 pub type Answer = questions.Answer
@@ -42,8 +46,7 @@ pub type Report = reports.Report
 
 // Returns the texts to try a function on: each sample as it is, and then with each character of
 // the catalog before, inside and after each target. Mark the targets as in "the [cat] sat".
-pub fn make_probes(marked: [Str], markers: Markers = Markers {}) -> List<Probe>
-    fails samples.BadSample {
+pub fn make_probes(marked: [Str], markers: Markers = Markers {}) -> List<Probe> fails BadSample {
   probing.generate(marked, markers)
 }
 
