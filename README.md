@@ -65,12 +65,12 @@ A claim and a diagnosis are both a Convention. Only `unit` has no default.
 So by default a truncation has to keep visible characters whole, whatever unit it counts. If the answers can't tell several conventions apart, all of them are listed. If a function is wrong in a way that no convention describes, it fails with no diagnosis.
 
 ## What's proved
-- A probe's positions are exact in bytes, 16-bit units and code points. They're between visible characters, and count them exactly, as Stet's `unicode` package divides them.
+- A probe's positions are exact in bytes, 16-bit units and code points. So is their count of visible characters, as Stet's `unicode` package divides them.
 - Inserting a character leaves the target's text as it was, apart from a character that goes inside it.
 - With line endings as written, the expected start and end offsets count the text before them.
 - A report passes exactly when the claimed convention predicts every answer, and then it has no diagnoses.
 - Each diagnosis predicts every answer, and a failed report lists every convention that does, in its simplest form.
 
-The last two take as given what a convention predicts. That is only tested for converted line endings, lines, columns and cuts. It's also only tested that a convention's simplest form behaves as it does, and so are reading samples, choosing what to ask, recording the answers, finding splits and the report's wording.
+The last two take as given what a convention predicts. That is only tested for converted line endings, lines, columns and cuts. It's also only tested that a convention's simplest form behaves as it does, and so are reading samples, choosing which probes to make and what to ask, recording the answers, finding splits and the report's wording.
 
-Generated text is valid UTF-8 because it's a `Text`, which can't hold anything else. A cut inside a code point while building one is checked for at run time.
+Generated text is valid UTF-8 because it's a `Text`, which can't hold anything else. That it's joined only between code points, and that a target is made of whole visible characters, is checked for every probe as it's made.
