@@ -1,3 +1,6 @@
+import ./awkward { AwkwardSample }
+import ./cuts { Rounding }
+import ./model
 import ./probes
 import ./samples { Markers }
 import ./units { Unit }
@@ -35,6 +38,37 @@ test line_column {
   Convention { unit: :utf16, base: 1 }                => :line_column(1, 5)
   Convention { unit: :graphemes, line_base: 1 }       => :line_column(2, 3)
   Convention { unit: :utf16, line_breaks: :lf_or_cr } => :line_column(2, 2)
+}
+
+test "offsets, lines and columns are the model's" (sample: AwkwardSample, convention: Convention) {
+  for probe in probes.generate([sample.marked()], Markers {}) catch _ { return } {
+    for question in [Question.start, :span, :line_column] {
+      expect expected_answer(convention, probe, question)
+        == model.answer(convention, probe, question)
+    }
+  }
+}
+
+fn expect_every_cut_as_modeled(convention: Convention, probe: Probe) {
+  beyond = model.start_after(convention, probe.text) + 2
+  for end in -2..beyond {
+    for question in [:truncate(end)]
+        + List.filled_by(beyond + 1, at => Question.highlight(at - 1, end)) {
+      expect expected_answer(convention, probe, question)
+        == model.answer(convention, probe, question)
+    }
+  }
+}
+
+test "every cut is the model's" (sample: AwkwardSample, convention: Convention) {
+  plain = (probes.generate([sample.marked()], Markers {}) catch _ { return })[0]
+  expect_every_cut_as_modeled(convention, plain)
+}
+
+test "every cut is the model's, for each unit and rounding" {
+  plain = probes.generate(["[é]\r\n😀\u{308}\n語"], Markers {})[0]
+  convention = Convention { unit: each(Unit.all), rounding: each(Rounding.all) }
+  expect_every_cut_as_modeled(convention, plain)
 }
 
 fn limits(unit: Unit, text: Str) -> List<Int> {

@@ -1,0 +1,128 @@
+// A slow, plain version of what each convention predicts, written from README.md. It walks the text
+// a character at a time. It mustn't call the package's functions, or one slip would change both.
+
+import unicode
+import ./conventions { Convention, LineEndings }
+import ./lines { LineBreaks }
+import ./probes { Probe }
+import ./questions { Answer, Question }
+import ./units { Unit }
+
+pub fn length(unit: Unit, text: Str) -> Int {
+  match unit {
+    :bytes => text.bytes.size
+    :utf16 => text.to_utf16().size
+    :code_points => text.char_list().size
+    :graphemes => unicode.graphemes(text).count()
+  }
+}
+
+pub fn visible_characters(text: Str) -> List<Text> {
+  unicode.graphemes(text).map(character => "{character}")
+}
+
+fn code_points(text: Str) -> List<Text> { text.char_list().map(char => "{char}") }
+
+// A line ending is always a visible character of its own.
+pub fn converted(line_endings: LineEndings, text: Str) -> Text {
+  var result = ""
+  for character in unicode.graphemes(text) {
+    match (line_endings, character) {
+      (:to_lf, "\r\n" | "\r") => result.add("\n")
+      (:to_crlf, "\n") => result.add("\r\n")
+      (:removed, "\n" | "\r\n") => {}
+      else => result.add(character)
+    }
+  }
+
+  result
+}
+
+// Returns the offset of whatever follows `prefix`.
+pub fn start_after(convention: Convention, prefix: Str) -> Int {
+  convention.base + length(convention.unit, converted(convention.line_endings, prefix))
+}
+
+// Returns the end offset of a range that stops where `prefix` does.
+pub fn end_of(convention: Convention, prefix: Str) -> Int {
+  start_after(convention, prefix) - if convention.end is :inclusive { 1 } else { 0 }
+}
+
+pub fn answer(convention: Convention, probe: Probe, question: Question) -> Answer {
+  before = probe.text[..probe.start.bytes]
+  match question {
+    :start => :offset(start_after(convention, before))
+    :span => :span(start_after(convention, before), end_of(convention, before + probe.target()))
+    :line_column => {
+      (line, column) = line_and_column(convention, before)
+      :line_column(line, column)
+    }
+    :truncate(limit) => :piece(truncate(convention, probe.text, limit) else return :nothing)
+    :highlight(start, end) => :piece(cut(convention, probe.text, start, end) else return :nothing)
+  }
+}
+
+pub table lines_ended(breaks: LineBreaks, character: Str) -> Int {
+  :lf_and_cr_apart                          | "\r\n" => 2
+  _                                         | "\r\n" => 1
+  :crlf_only                                | _      => 0
+  _                                         | "\n"   => 1
+  :lf_or_cr or :unicode or :lf_and_cr_apart | "\r"   => 1
+  :unicode                                  | "\u{b}" or "\u{c}" or "\u{85}" or "\u{2028}" or "\u{2029}" => 1
+  _                                         | _      => 0
+}
+
+// Returns the line and the column of whatever follows `prefix`.
+pub fn line_and_column(convention: Convention, prefix: Str) -> (Int, Int) {
+  var line: Int = convention.line_base, column: Int = convention.base
+  for character in unicode.graphemes(prefix) {
+    ended = lines_ended(convention.line_breaks, character)
+    line += ended
+    column = if ended > 0 { convention.base } else { column + length(convention.unit, character) }
+  }
+
+  (line, column)
+}
+
+pub fn truncate(convention: Convention, text: Str, limit: Int) -> List<u8>? {
+  cut(convention, text, convention.base, limit)
+}
+
+// Decides for each character in turn how much of it is kept.
+pub fn cut(convention: Convention, written: Str, start: Int, end: Int) -> List<u8>? {
+  unit = convention.unit
+  text = converted(convention.line_endings, written)
+  size = length(unit, text)
+  var first = start - convention.base
+  var last = end - convention.base + if convention.end is :inclusive { 1 } else { 0 }
+  if convention.overrun is :refuse and (first < 0 or last < first or last > size) { return none }
+  first = min(max(first, 0), size)
+  last = min(max(last, first), size)
+
+  by_grapheme =
+    unit is :graphemes or convention.rounding is :drop_grapheme | :keep_grapheme | :back_to_grapheme
+
+  var kept = List<u8>(), to = 0
+  for character in if by_grapheme { visible_characters(text) } else { code_points(text) } {
+    from = to
+    to += length(unit, character)
+    if not (from < first < to or from < last < to) {
+      if first <= from and to <= last { kept.extend(character) }
+      continue
+    }
+
+    match convention.rounding {
+      :drop_grapheme | :drop_code_point => {}
+      :keep_grapheme | :keep_code_point => kept.extend(character)
+      :back_to_grapheme | :back_to_code_point => if to <= last { kept.extend(character) }
+      :refuse => return none
+      :raw | :replace if first == last => {}
+      :raw | :replace if unit is :utf16 => kept.extend("\u{fffd}")
+      :raw => kept.extend(character.bytes[max(first, from) - from..min(last, to) - from])
+      :replace =>
+        kept.extend(character.bytes[max(first, from) - from..min(last, to) - from].utf8_lossy())
+    }
+  }
+
+  kept
+}
