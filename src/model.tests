@@ -84,6 +84,21 @@ pub fn line_and_column(convention: Convention, prefix: Str) -> (Int, Int) {
   (line, column)
 }
 
+// Returns the limits that NOTES.md says a truncation is tried at, in order.
+pub fn limits(claimed: Convention, probe: Probe) -> List<Int> {
+  at = probe.insertion?.at else probe.start.bytes
+  character = probe.insertion?.character.encoded else visible_characters(probe.target())[0]
+  first = end_of(claimed, probe.text[..at])
+  last = end_of(claimed, probe.text[..at] + character)
+
+  var tried = Set<Int>()
+  for limit in first..=last { tried.add(limit) }
+  tried.add(end_of(claimed, probe.text[..probe.start.bytes]))
+  tried.add(end_of(claimed, probe.text[..probe.end.bytes]))
+  if probe.insertion is none { tried.add(end_of(claimed, probe.text) + 2) }
+  tried.keys().sorted()
+}
+
 pub fn truncate(convention: Convention, text: Str, limit: Int) -> List<u8>? {
   cut(convention, text, convention.base, limit)
 }

@@ -69,6 +69,10 @@ fn piece(convention: Convention, text: Str, start: Int, end: Int) -> Answer {
 // the inserted character, since a function that splits it is only caught by a limit inside it. A
 // plain sample has its target's first character tried that way, and a limit beyond its end.
 pub fn truncation_limits(claimed: Convention, probe: Probe) -> List<Int> {
+  // Both edges of the target are tried, at the offsets that the claim gives them.
+  claim result.has(start_offset(claimed, probe) + claimed.end.shift)
+  claim result.has(end_offset(claimed, probe))
+
   (at, character) = match probe.insertion {
     some(insertion) => (insertion.at, insertion.character.encoded)
     none => (probe.start.bytes, unicode.first_graphemes(probe.target(), 1))

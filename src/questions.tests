@@ -82,3 +82,17 @@ test limits {
   :utf16, "ab \u{1f600}é"     => [3, 4, 5, 6]
   :graphemes, "ab \u{1f600}é" => [3, 4, 5]
 }
+
+test "a limit counts from the claim's base, and includes its end if the claim does" {
+  probe = probes.generate(["ab [é]"], Markers {})[0]
+  usual = Convention { unit: :bytes }
+  expect truncation_limits(Convention { ..usual, base: 1 }, probe) == [4, 5, 6, 8]
+  expect truncation_limits(Convention { ..usual, end: :inclusive }, probe) == [2, 3, 4, 6]
+  expect truncation_limits(Convention { ..usual, base: 1, end: :inclusive }, probe) == [3, 4, 5, 7]
+}
+
+test "the limits are the model's" (sample: AwkwardSample, claimed: Convention) {
+  for probe in probes.generate([sample.marked()], Markers {}) catch _ { return } {
+    expect truncation_limits(claimed, probe) == model.limits(claimed, probe)
+  }
+}
