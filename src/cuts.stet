@@ -21,6 +21,9 @@ pub type Rounding =
 // What a function does with a range that reaches outside the text, or ends before it starts.
 pub type Overrun = clamp | refuse
 
+// What's left of a code point that was cut reads as this.
+pub const replacement = "\u{fffd}"
+
 // The nearest byte offsets on either side of a place in a text. They're equal if the place is
 // between characters.
 pub data Gap { before: Size, after: Size }

@@ -5,7 +5,7 @@ import unicode
 import ./conventions { Convention, LineEndings }
 import ./lines { LineBreaks }
 import ./probes { Probe }
-import ./questions { Answer, Question }
+import ./questions { Answer, Observation, Question }
 import ./units { Unit }
 
 pub fn length(unit: Unit, text: Str) -> Int {
@@ -140,4 +140,44 @@ pub fn cut(convention: Convention, written: Str, start: Int, end: Int) -> List<u
   }
 
   kept
+}
+
+// Returns true if a function that follows `convention` may give this answer.
+pub fn predicts(convention: Convention, observation: Observation) -> Bool {
+  expected = answer(convention, observation.probe, observation.question)
+  if observation.answer == expected { return true }
+
+  // Otherwise it has to be a piece of the original, which can only differ in its line endings.
+  :piece(bytes) = observation.answer else return false
+  :piece(wanted) = expected else return false
+  line_endings = convention.line_endings
+  converted_bytes(line_endings, bytes) == wanted
+    and is_in_original(observation.probe.text, observation.question, line_endings, bytes)
+}
+
+// Reads the bytes as Latin-1, so that they needn't be UTF-8.
+fn converted_bytes(line_endings: LineEndings, bytes: [u8]) -> List<u8> {
+  text = bytes.map(byte => "{Char(byte)}").join("")
+  converted(line_endings, text).char_list().map(char => u8(Int(char)))
+}
+
+// Tries every range of the text. The piece may also have U+FFFD where it was cut.
+fn is_in_original(text: Str, question: Question, line_endings: LineEndings, piece: [u8]) -> Bool {
+  is_prefix = question is :truncate(_)
+  inside_crlf = text.bytes.find_all_bytes("\r\n").map(at => at + 1)
+  for start in 0..=text.size - piece.size {
+    end = start + piece.size
+    if inside_crlf.has(start) or (is_prefix and start > 0) { continue }
+    if inside_crlf.has(end) and line_endings is not :to_crlf { continue }
+    if text.bytes[start..end] == piece { return true }
+  }
+
+  if piece.strip_suffix("\u{fffd}") is some(rest)
+      and is_in_original(text, question, line_endings, rest) {
+    return true
+  }
+
+  not is_prefix
+    and piece.strip_prefix("\u{fffd}") is some(rest)
+    and is_in_original(text, question, line_endings, rest)
 }

@@ -1,7 +1,7 @@
 // What a function is asked about a probe, and what it would answer under each convention.
 
 import unicode
-import ./conventions { Convention }
+import ./conventions { Convention, LineEndings }
 import ./cuts
 import ./probes { Probe }
 import ./units { Position }
@@ -101,10 +101,60 @@ pub data Observation { probe: Frozen<Probe>, question: Question, answer: Answer 
 
 // Returns true if a function that followed `convention` would have given this answer.
 pub fn Observation.fits(self, convention: Convention) -> Bool {
+  // The expected answer fits. No other does, unless it's text and line endings are converted.
+  spec is_expected = @answer == expected_answer(convention, @probe, @question)
+  claim if is_expected { result }
+  claim if convention.line_endings is :as_written or @answer is not :piece(_) {
+    result == is_expected
+  }
+
+  // Any other text that fits converts to the expected piece, and wasn't made up.
+  claim if result and not is_expected and @answer is :piece(bytes) {
+    expected_answer(convention, @probe, @question) is :piece(wanted)
+      and wanted == convention.line_endings.convert_bytes(bytes)
+      and @probe.text.bytes.contains(@question.intact_part(bytes))
+  }
+
   expected = expected_answer(convention, @probe, @question)
 
   // A function that counts in converted text may return a piece of either that or the original.
   @answer == expected
     or (@answer is :piece(bytes)
-      and expected == :piece(convention.line_endings.convert_bytes(bytes)))
+      and expected == :piece(convention.line_endings.convert_bytes(bytes))
+      and is_from_original(@probe.text, @question, convention.line_endings, bytes))
+}
+
+// Returns true if `piece` could have been cut from `text` as it's written.
+fn is_from_original(
+  text: [u8],
+  question: Question,
+  line_endings: LineEndings,
+  piece: [u8],
+) -> Bool {
+  intact = question.intact_part(piece)
+  last_start = if question is :truncate(_) { 0 } else { text.size }
+  for start in 0..=last_start {
+    // Half of a CR LF converts as all of it does, except for a CR that `to_crlf` leaves alone.
+    if text[start..].starts_with(intact)
+        and not is_inside_crlf(text, start)
+        and (line_endings is :to_crlf or not is_inside_crlf(text, start + intact.size)) {
+      return true
+    }
+  }
+
+  false
+}
+
+fn is_inside_crlf(text: [u8], at: Size) -> Bool {
+  text[..at].ends_with("\r") and text[at..].starts_with("\n")
+}
+
+// Returns `piece` without the U+FFFD that a cut through a code point may have left at its ends. A
+// truncation only cuts at one end.
+pub fn Question.intact_part(self, piece: [u8]) -> [u8] {
+  var rest = piece
+  while rest.strip_suffix(cuts.replacement) is some(shorter) { rest = shorter }
+  if self is :truncate(_) { return rest }
+  while rest.strip_prefix(cuts.replacement) is some(shorter) { rest = shorter }
+  rest
 }

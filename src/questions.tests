@@ -96,3 +96,82 @@ test "the limits are the model's" (sample: AwkwardSample, claimed: Convention) {
     expect truncation_limits(claimed, probe) == model.limits(claimed, probe)
   }
 }
+
+// Highlights the target of `marked`, which is counted in bytes, and gets `piece` back.
+fn highlight_fits(marked: Str, line_endings: LineEndings, piece: Str) -> Bool {
+  probe = Frozen.of(probes.generate([marked], Markers {})[0])
+  convention = Convention { unit: :bytes, line_endings }
+  question = Question.highlight(start_offset(convention, probe), end_offset(convention, probe))
+  Observation { probe, question, answer: :piece(copy piece.bytes) }.fits(convention)
+}
+
+test highlight_fits {
+  "[a\r\nb]", :as_written, "a\r\nb" => true
+  "[a\r\nb]", :to_lf, "a\r\nb"      => true
+  "[a\r\nb]", :to_lf, "a\nb"        => true
+  "[a\nb]", :to_crlf, "a\nb"        => true
+  "[a\nb]", :to_crlf, "a\r\nb"      => true
+  "[a\nb]", :removed, "a\nb"        => true
+  "[a\nb]", :removed, "ab"          => true
+  "[a]\nb", :removed, "a\n"         => true
+
+  // These convert line endings in a way that the convention doesn't.
+  "[a\nb]", :as_written, "a\r\nb"   => false
+  "[a\r\nb]", :as_written, "a\nb"   => false
+  "[a\rb]", :to_crlf, "a\nb"        => false
+  "[a\r\nb]", :to_crlf, "a\nb"      => false
+
+  // These convert to the right piece, but have line endings that are in neither text.
+  "[a\nb]", :to_lf, "a\rb"          => false
+  "[a\nb]", :to_lf, "a\r\nb"        => false
+  "[ab]", :removed, "a\nb\n"        => false
+
+  // These take half of a CR LF for all of it.
+  "[a\r\n]", :to_lf, "a\r"          => false
+  "[\r\nb]", :to_crlf, "\nb"        => false
+  "\r\n[b]", :removed, "\nb"        => false
+}
+
+fn truncation_fits(marked: Str, line_endings: LineEndings, limit: Int, piece: Str) -> Bool {
+  probe = Frozen.of(probes.generate([marked], Markers {})[0])
+  Observation { probe, question: :truncate(limit), answer: :piece(copy piece.bytes) }.fits(
+    Convention { unit: :bytes, line_endings, rounding: :replace }
+  )
+}
+
+test truncation_fits {
+  "[\u{fffd}]\r\né", :to_lf, 5, "\u{fffd}\r\n\u{fffd}" => true
+  "[a]\nb\r\n", :to_crlf, 5, "a\nb\r"                  => true
+  "[a]\r\n", :to_lf, 2, "a\r"                          => false
+  "[a]\na\r", :to_lf, 2, "a\r"                         => false
+}
+
+test "a piece of the original may have a cut code point at each end" {
+  probe = Frozen.of(probes.generate(["[語]\r\n語"], Markers {})[0])
+  piece = copy "\u{fffd}\u{fffd}\r\n\u{fffd}".bytes
+  expect Observation { probe, question: :highlight(1, 5), answer: :piece(piece) }.fits(Convention {
+    unit: :bytes,
+    line_endings: :to_lf,
+    rounding: :replace,
+  })
+}
+
+// Returns every text of up to `size` letters, CRs and LFs.
+fn short_texts(size: Size) -> List<Text> {
+  if size == 0 { return [""] }
+  [""] + short_texts(size - 1).flat_map(text => ["a", "\r", "\n"].map(first => first + text))
+}
+
+test "the pieces that fit are the model's, in every short text" {
+  convention = Convention { unit: :bytes, line_endings: each(LineEndings.all), rounding: :raw }
+  question = each(Question.truncate(3), :highlight(1, 2), :highlight(1, 3), :highlight(2, 4))
+  pieces = short_texts(4)
+  for text in short_texts(4) {
+    probe = Frozen.of(probes.generate(["[b]{text}"], Markers {})[0])
+    for piece in pieces {
+      answer = Answer.piece(concat([if question is :truncate(_) { "b" } else { "" }, piece]))
+      observation = Observation { probe, question, answer }
+      expect observation.fits(convention) == model.predicts(convention, observation)
+    }
+  }
+}

@@ -2,15 +2,12 @@
 
 import unicode
 import ./conventions { Convention }
-import ./cuts { Gap }
+import ./cuts { Gap, replacement }
 import ./questions { Observation }
 
 // A visible character that an answer cuts in two. If the cut is inside one of its code points, as
 // in half of a surrogate pair, the pieces aren't even valid text.
 pub data Split { character: Text, is_inside_code_point: Bool }
-
-// What's left of a code point that was cut reads as this.
-const replacement = "\u{fffd}"
 
 // Returns what each edge of the answer splits, when it's read as `claimed` says.
 pub fn find(claimed: Convention, observation: Observation) -> List<Split> {
