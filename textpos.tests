@@ -3,6 +3,7 @@
 import scan
 import unicode
 import ./src/awkward { AwkwardSample }
+import ./src/model
 
 const utf16 = Convention { unit: :utf16 }
 
@@ -10,22 +11,13 @@ fn cat_probes() -> List<Probe> { make_probes(["the [cat] sat"]) }
 
 fn text_before_match(probe: Probe) -> Str { probe.text.cut_text(probe.target()).0 }
 
-fn length_in(unit: Unit, text: Str) -> Int {
-  match unit {
-    :bytes => text.bytes.size
-    :utf16 => text.to_utf16().size
-    :code_points => text.char_list().size
-    :graphemes => unicode.graphemes(text).count()
-  }
-}
-
 test "a search passes in its own unit, and that unit is the diagnosis in any other" {
   claimed = each(Unit.all)
   actual = each(Unit.all)
   report = check_search(
     cat_probes(),
     Convention { unit: claimed },
-    probe => length_in(actual, text_before_match(probe)),
+    probe => model.length(actual, text_before_match(probe)),
   )
 
   expect report.passed() == (claimed == actual)
@@ -262,22 +254,22 @@ test "the function's own failure reaches the caller" {
   expect check_search(cat_probes(), utf16, _ => fail Unavailable {}) fails Unavailable {}
 }
 
-// Runs a function that follows `actual` to the letter.
+// Runs a function that follows `actual` to the letter. It's the model, so it shares no code with
+// what judges it.
 fn check_as(job: Job, probes: [Probe], claimed: Convention, actual: Convention) -> Report {
-  check(job, probes, claimed, probe => {
-    start = questions.start_offset(claimed, probe)
-    asked: List<Question> = match job {
-      :search => [:start]
-      :span => [:span]
-      :line_column => [:line_column]
-      :truncation => questions.truncation_limits(claimed, probe).map(limit => :truncate(limit))
-      :highlight => [:highlight(start, questions.end_offset(claimed, probe))]
-    }
-
-    asked.map(question => {
-      Observation { probe, question, answer: questions.expected_answer(actual, probe, question) }
-    })
-  })
+  match job {
+    :search => check_search(probes, claimed, probe => model.span(actual, probe).0)
+    :span => check_span(probes, claimed, probe => model.span(actual, probe))
+    :line_column => check_line_column(
+      probes,
+      claimed,
+      probe => model.line_and_column(actual, probe.text[..probe.start.bytes]),
+    )
+    :truncation =>
+      check_truncation(probes, claimed, (text, limit) => model.truncate(actual, text, limit))
+    :highlight =>
+      check_highlight(probes, claimed, (text, start, end) => model.cut(actual, text, start, end))
+  }
 }
 
 test "a function that follows any convention passes, or has it among its diagnoses" (
@@ -293,6 +285,91 @@ test "a function that follows any convention passes, or has it among its diagnos
   expect report.passed() or report.diagnoses.has(job.simplest(actual))
 }
 
+test "a report records each question that was asked, and its answer" (
+  sample: AwkwardSample,
+  claimed: Convention,
+  actual: Convention,
+) {
+  set_time_limit(120s)
+  job = each(Job.all)
+  probes = make_probes([sample.marked()]) catch _ { return }
+  report = check_as(job, probes, claimed, actual)
+  expect report.job == job and report.claimed == claimed
+  expect report.observations == probes.flat_map(probe => {
+    model.questions_for(job, claimed, probe).map(question => {
+      Observation {
+        probe: Frozen.of(probe),
+        question,
+        answer: model.answer(actual, probe, question),
+      }
+    })
+  })
+}
+
+// With few probes, many conventions fit.
+type ProbeStep = Int where 1 <= it <= 20
+
+test "a report's verdict and diagnoses are the model's" (
+  sample: AwkwardSample,
+  job: Job,
+  claimed: Convention,
+  actual: Convention,
+  step: ProbeStep,
+) {
+  set_time_limit(120s)
+  probes = (make_probes([sample.marked()]) catch _ { return }).chunks(step).map(run => run[0])
+  report = check_as(job, probes, claimed, actual)
+  wrong = report.observations.filter(observation => not model.predicts(claimed, observation))
+  expect report.wrong_answers() == wrong
+  expect report.passed() == wrong.is_empty()
+  expect report.diagnoses == job.suspects().filter(suspect => {
+    not wrong.is_empty() and report.observations.all(each => model.predicts(suspect, each))
+  })
+}
+
+test "no convention explains a function that changes line endings after it cuts" {
+  claimed = Convention { ..bytes, line_endings: each(LineEndings.all) }
+  (from, to) = each(("\r\n", "\n"), ("\n", "\r"))
+  report = check_highlight(make_probes(["a [b\r\nc\rd\ne]"]), claimed, (text, start, end) => {
+    (try model.cut(claimed, text, start, end)).replace(from, to)
+  })
+
+  // A text whose line endings are converted may have none left to change.
+  is_changed = claimed.line_endings is :as_written | :to_crlf
+    or (claimed.line_endings is :to_lf and from == "\n")
+  expect report.passed() == not is_changed
+  expect report.diagnoses == []
+}
+
+// Keeps as many of the original's visible characters as fit when they're converted.
+fn truncate_original(claimed: Convention, text: Str, limit: Int) -> List<u8> {
+  var kept = ""
+  for character in unicode.graphemes(text) {
+    if model.end_of(claimed, kept + character) > limit { break }
+    kept.add(character)
+  }
+
+  kept.into_bytes()
+}
+
+test "a function that counts in converted text may return pieces of the original" (
+  sample: AwkwardSample,
+  convention: Convention,
+) {
+  // Removing line endings could join this sample's characters, so it gets an ordinary one.
+  marked = if convention.line_endings is :removed { "a\r\n[b\nc]\nd" } else { sample.marked() }
+  claimed = Convention { ..convention, rounding: :drop_grapheme, overrun: :clamp }
+  probes = make_probes([marked]) catch _ { return }
+  truncation =
+    check_truncation(probes, claimed, (text, limit) => truncate_original(claimed, text, limit))
+  expect truncation.passed()
+
+  for probe in probes {
+    highlight = check_highlight([probe], claimed, (_, _, _) => copy probe.target().bytes)
+    expect highlight.passed()
+  }
+}
+
 test "a highlighter that does what it claims is expected to return the target" (
   sample: AwkwardSample,
   convention: Convention,
@@ -301,6 +378,8 @@ test "a highlighter that does what it claims is expected to return the target" (
   probes = make_probes([sample.marked()]) catch _ { return }
   for observation in check_as(:highlight, probes, claimed, claimed).observations {
     expect observation.answer == :piece(copy observation.probe.target().bytes)
+    expect observation.answer
+      == questions.expected_answer(claimed, observation.probe, observation.question)
   }
 }
 

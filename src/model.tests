@@ -6,6 +6,7 @@ import ./conventions { Convention, LineEndings }
 import ./lines { LineBreaks }
 import ./probes { Probe }
 import ./questions { Answer, Observation, Question }
+import ./suspects { Job }
 import ./units { Unit }
 
 pub fn length(unit: Unit, text: Str) -> Int {
@@ -48,13 +49,31 @@ pub fn end_of(convention: Convention, prefix: Str) -> Int {
   start_after(convention, prefix) - if convention.end is :inclusive { 1 } else { 0 }
 }
 
-pub fn answer(convention: Convention, probe: Probe, question: Question) -> Answer {
+pub fn span(convention: Convention, probe: Probe) -> (Int, Int) {
   before = probe.text[..probe.start.bytes]
+  (start_after(convention, before), end_of(convention, before + probe.target()))
+}
+
+pub fn questions_for(job: Job, claimed: Convention, probe: Probe) -> List<Question> {
+  (start, end) = span(claimed, probe)
+  match job {
+    :search => [:start]
+    :span => [:span]
+    :line_column => [:line_column]
+    :truncation => limits(claimed, probe).map(limit => :truncate(limit))
+    :highlight => [:highlight(start, end)]
+  }
+}
+
+pub fn answer(convention: Convention, probe: Probe, question: Question) -> Answer {
   match question {
-    :start => :offset(start_after(convention, before))
-    :span => :span(start_after(convention, before), end_of(convention, before + probe.target()))
+    :start => :offset(span(convention, probe).0)
+    :span => {
+      (start, end) = span(convention, probe)
+      :span(start, end)
+    }
     :line_column => {
-      (line, column) = line_and_column(convention, before)
+      (line, column) = line_and_column(convention, probe.text[..probe.start.bytes])
       :line_column(line, column)
     }
     :truncate(limit) => :piece(truncate(convention, probe.text, limit) else return :nothing)

@@ -65,6 +65,11 @@ pub fn Report.passed(self) -> Bool {
 }
 
 pub fn Report.wrong_answers(self) -> List<Observation> {
+  claim every observation in @observations { observation.fits(@claimed) or result.has(observation) }
+  claim every observation in result {
+    @observations.has(observation) and not observation.fits(@claimed)
+  }
+
   @observations.filter(observation => not observation.fits(@claimed))
 }
 
