@@ -33,6 +33,8 @@ pub fn Gap.is_inside_character(self) -> Bool { @before != @after }
 // Returns the code point boundaries around `offset`.
 pub fn locate(text: Str, unit: Unit, offset: Size) -> Gap {
   require offset <= unit.count(text)
+  claim if unit is :code_points | :graphemes { result.before == result.after }
+  claim if offset == 0 and unit is not :graphemes { result.before == 0 and result.after == 0 }
 
   if unit is :graphemes {
     at = unicode.first_graphemes(text, offset).size
@@ -72,7 +74,7 @@ pub fn cut(
   last = end.clamp(first, size)
 
   var left = locate(text, unit, first), right = locate(text, unit, last)
-  if rounding is :drop_grapheme | :keep_grapheme | :back_to_grapheme {
+  if unit is not :graphemes and rounding is :drop_grapheme | :keep_grapheme | :back_to_grapheme {
     left = left.to_graphemes(text)
     right = right.to_graphemes(text)
   }

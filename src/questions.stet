@@ -4,7 +4,7 @@ import unicode
 import ./conventions { Convention, LineEndings }
 import ./cuts
 import ./probes { Probe }
-import ./units { Position }
+import ./units { Position, Unit }
 
 // `start`, `span` and `line_column` ask where the target is. `truncate` asks for the text up to an
 // end offset, and `highlight` for the text between two offsets.
@@ -42,7 +42,13 @@ pub fn end_offset(convention: Convention, probe: Probe) -> Int {
 
 fn units_before(convention: Convention, text: Str, position: Position) -> Size {
   if convention.line_endings is :as_written { return position.offset(convention.unit) }
-  convention.unit.count(convention.line_endings.convert(text[..position.bytes]))
+  converted_length(convention.unit, convention.line_endings, text[..position.bytes])
+}
+
+fn converted_length(unit: Unit, line_endings: LineEndings, text: Str) -> Size {
+  // Every kind of line ending is one visible character, so converting them moves no offset.
+  if unit is :graphemes and line_endings is :to_lf | :to_crlf { return unit.count(text) }
+  unit.count(line_endings.convert(text))
 }
 
 fn line_and_column(convention: Convention, prefix: Str) -> Answer {
@@ -91,7 +97,7 @@ pub fn truncation_limits(claimed: Convention, probe: Probe) -> List<Int> {
 }
 
 fn limit_to_keep(convention: Convention, prefix: Str) -> Int {
-  convention.unit.count(convention.line_endings.convert(prefix))
+  converted_length(convention.unit, convention.line_endings, prefix)
     + convention.base
     + convention.end.shift
 }

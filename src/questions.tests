@@ -3,7 +3,6 @@ import ./cuts { Rounding }
 import ./model
 import ./probes
 import ./samples { Markers }
-import ./units { Unit }
 
 fn answer(marked: Str, question: Question, convention: Convention) -> Answer {
   expected_answer(convention, probes.generate([marked], Markers {})[0], question)

@@ -32,16 +32,31 @@ pub type Report {
     }
   }
 
+  // Nor is one that isn't in its simplest form: that form is listed for it.
+  claim every convention: Convention {
+    if any observation in @observations { not observation.fits(@claimed) }
+        and predicts_all(convention, @observations) {
+      @diagnoses.has(@job.simplest(convention))
+    }
+  }
+
   // A function that does what it claims isn't accused of anything.
   claim if every observation in @observations { observation.fits(@claimed) } {
     @diagnoses.is_empty()
   }
+
+spec fn predicts_all(convention: Convention, observations: [Observation]) -> Bool {
+  every observation in observations {
+    observation.fits(convention) returns _ and observation.fits(convention)
+  }
+}
 
 Report is Shown {
   fn text(self) -> Text { wording.describe(self) }
 }
 
 pub fn judge(job: Job, claimed: Convention, take observations: List<Observation>) -> Report {
+  require observations.all(observation => job.asks(observation.question))
   claim result.job == job and result.claimed == claimed and result.observations == old observations
 
   diagnoses = if fits_all(claimed, observations) {
@@ -50,11 +65,34 @@ pub fn judge(job: Job, claimed: Convention, take observations: List<Observation>
     job.suspects().filter(suspect => fits_all(suspect, observations))
   }
 
+  prove every convention: Convention {
+    if not fits_all(claimed, observations) and predicts_all(convention, observations) {
+      diagnoses.has(job.simplest(convention))
+    }
+  } by {
+    suspects.simplest_is_final(job, convention)
+    prove job.suspects().has(job.simplest(convention))
+    prove fits_all(job.simplest(convention), observations) returns _
+    simplest_fits_all(job, convention, observations)
+  }
+
   Report { job, claimed, observations, diagnoses }
 }
 
 fn fits_all(convention: Convention, observations: [Observation]) -> Bool {
   observations.all(observation => observation.fits(convention))
+}
+
+proof fn simplest_fits_all(job: Job, convention: Convention, observations: [Observation]) {
+  require every observation in observations { job.asks(observation.question) }
+  require predicts_all(convention, observations)
+  claim if fits_all(job.simplest(convention), observations) returns all_fit { all_fit }
+
+  prove every observation in observations {
+    if observation.fits(job.simplest(convention)) returns fits { fits }
+  } by {
+    suspects.simplest_fits_alike(job, convention, observation)
+  }
 }
 
 // Returns true if every answer is the one that the claimed convention calls for.

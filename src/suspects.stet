@@ -2,10 +2,23 @@
 
 import ./conventions { Convention }
 import ./cuts { Rounding }
+import ./probes { Probe }
+import ./questions { Observation, Question }
 import ./units { Unit }
 
 // The kind of function that's being tested.
 pub type Job = search | span | line_column | truncation | highlight
+
+// Returns true if a function with this job is asked this kind of question.
+pub fn Job.asks(self, question: Question) -> Bool {
+  match self {
+    :search => question is :start
+    :span => question is :span
+    :line_column => question is :line_column
+    :truncation => question is :truncate(_)
+    :highlight => question is :highlight(_, _)
+  }
+}
 
 // Returns one convention for each way that a function with this job could behave.
 pub fn Job.suspects(self) -> List<Convention> {
@@ -61,4 +74,37 @@ table simplest_rounding(job: Job, unit: Unit, rounding: Rounding) -> Rounding {
   :truncation | _            | :back_to_code_point => :drop_code_point
   _           | :utf16       | :raw                => :replace
   _           | _            | _                   => rounding
+}
+
+// A simplest form is one of the suspects.
+pub proof fn simplest_is_final(job: Job, convention: Convention) {
+  claim job.simplest(job.simplest(convention)) == job.simplest(convention)
+}
+
+// A convention and its simplest form predict the same answer to each of the job's questions.
+pub proof fn simplest_answers_alike(
+  job: Job,
+  convention: Convention,
+  probe: Probe,
+  question: Question,
+) {
+  require job.asks(question)
+  claim if questions.expected_answer(convention, probe, question) returns answer
+      and questions.expected_answer(
+        job.simplest(convention),
+        probe,
+        question,
+      ) returns simplest_answer {
+    answer == simplest_answer
+  } by {
+    cases job
+  }
+}
+
+// So an answer that fits a convention also fits its simplest form.
+pub proof fn simplest_fits_alike(job: Job, convention: Convention, observation: Observation) {
+  require job.asks(observation.question) and observation.fits(convention)
+  claim if observation.fits(job.simplest(convention)) returns fits { fits }
+
+  simplest_answers_alike(job, convention, observation.probe, observation.question)
 }
