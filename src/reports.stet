@@ -71,8 +71,6 @@ pub fn judge(job: Job, claimed: Convention, take observations: List<Observation>
     }
   } by {
     suspects.simplest_is_final(job, convention)
-    prove job.suspects().has(job.simplest(convention))
-    prove fits_all(job.simplest(convention), observations) returns _
     simplest_fits_all(job, convention, observations)
   }
 
