@@ -6,6 +6,7 @@ import ./conventions { Convention, LineEndings }
 import ./lines { LineBreaks }
 import ./probes { Probe }
 import ./questions { Answer, Observation, Question }
+import ./splits { Split }
 import ./suspects { Job }
 import ./units { Unit }
 
@@ -199,4 +200,24 @@ fn is_in_original(text: Str, question: Question, line_endings: LineEndings, piec
   not is_prefix
     and piece.strip_prefix("\u{fffd}") is some(rest)
     and is_in_original(text, question, line_endings, rest)
+}
+
+// Returns the visible character that `offset` is inside, if there's one. Offsets count from 0.
+pub fn splits_at(unit: Unit, text: Str, offset: Int) -> List<Split> {
+  if unit is :graphemes { return [] }
+
+  var counted = 0
+  for character in visible_characters(text) {
+    for index, code_point in code_points(character) {
+      size = length(unit, code_point)
+      is_inside_code_point = counted < offset < counted + size
+      if is_inside_code_point or (index > 0 and offset == counted) {
+        return [Split { character, is_inside_code_point }]
+      }
+
+      counted += size
+    }
+  }
+
+  []
 }

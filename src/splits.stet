@@ -19,8 +19,10 @@ pub fn find(claimed: Convention, observation: Observation) -> List<Split> {
     :span(start, end) =>
       at_offset(text, claimed, start, 0) + at_offset(text, claimed, end, claimed.end.shift)
     :line_column(line, column) => {
-      row = line_text(written, claimed, line) else return []
-      at_offset(row, claimed, column, 0)
+      // A line may end between CR and LF, so the place is looked at in the whole text.
+      (start, end) = line_range(written, claimed, line) else return []
+      gap = locate_answer(written[start..end], claimed, column, 0) else return []
+      at_gap(written, Gap { before: start + gap.before, after: start + gap.after })
     }
     :piece(bytes) => {
       piece = if text.bytes.contains(bytes) {
@@ -37,19 +39,22 @@ pub fn find(claimed: Convention, observation: Observation) -> List<Split> {
   }
 }
 
-// The answer may be any number at all. One that's outside the text splits nothing.
 fn at_offset(text: Str, claimed: Convention, answer: Int, shift: Int) -> List<Split> {
-  first = claimed.base + shift
-  if not (first <= answer <= first + claimed.unit.count(text)) { return [] }
-  at_gap(text, cuts.locate(text, claimed.unit, answer - first))
+  at_gap(text, locate_answer(text, claimed, answer, shift) else return [])
 }
 
-fn line_text(text: Str, claimed: Convention, line: Int) -> Str? {
+// The answer may be any number at all. One that's outside the text splits nothing.
+fn locate_answer(text: Str, claimed: Convention, answer: Int, shift: Int) -> Gap? {
+  first = claimed.base + shift
+  if not (first <= answer <= first + claimed.unit.count(text)) { return none }
+  cuts.locate(text, claimed.unit, answer - first)
+}
+
+fn line_range(text: Str, claimed: Convention, line: Int) -> (Size, Size)? {
   if line < claimed.line_base { return none }
   index = line - claimed.line_base
   starts = claimed.line_breaks.line_starts(text)
-  start = try starts.get(index)
-  text[start..starts.get(index + 1) else text.size]
+  (try starts.get(index), starts.get(index + 1) else text.size)
 }
 
 fn at_gap(text: Str, gap: Gap) -> List<Split> {

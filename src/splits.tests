@@ -1,12 +1,15 @@
 import ./awkward { AwkwardSample }
-import ./probes
+import ./model
+import ./probes { Probe }
 import ./questions { Answer, Question }
 import ./samples { Markers }
+import ./units { Unit }
+
+fn plain_probe(marked: Str) -> Frozen<Probe> { Frozen.of(probes.generate([marked], Markers {})[0]) }
 
 // Shows a split inside a code point with "!" after its character.
 fn shown(marked: Str, claimed: Convention, question: Question, answer: Answer) -> List<Text> {
-  probe = Frozen.of(probes.generate([marked], Markers {})[0])
-  find(claimed, Observation { probe, question, answer })
+  find(claimed, Observation { probe: plain_probe(marked), question, answer })
     .map(split => split.character + if split.is_inside_code_point { "!" } else { "" })
 }
 
@@ -76,4 +79,63 @@ test "every cut in bytes is reported as what it splits" (sample: AwkwardSample) 
 
     start += grapheme.size
   }
+}
+
+test "every offset and span is reported as what it splits" (
+  sample: AwkwardSample,
+  convention: Convention,
+) {
+  claimed = Convention { ..convention, unit: each(Unit.all) }
+  probe = plain_probe(sample.marked()) catch _ { return }
+  text = model.converted(claimed.line_endings, probe.text)
+  beyond = model.length(claimed.unit, text) + 2
+  for first in -1..beyond {
+    start = first + claimed.base
+    at_start = model.splits_at(claimed.unit, text, first)
+    expect find(claimed, Observation { probe, question: :start, answer: :offset(start) })
+      == at_start
+
+    for last in -1..beyond {
+      end = last + claimed.base - if claimed.end is :inclusive { 1 } else { 0 }
+      expect find(claimed, Observation { probe, question: :span, answer: :span(start, end) })
+        == at_start + model.splits_at(claimed.unit, text, last)
+    }
+  }
+}
+
+fn split_by_column(
+  claimed: Convention,
+  probe: Frozen<Probe>,
+  line: Int,
+  column: Int,
+) -> List<Split> {
+  find(claimed, Observation { probe, question: :line_column, answer: :line_column(line, column) })
+}
+
+test "every line and column is reported as what it splits" (
+  sample: AwkwardSample,
+  convention: Convention,
+) {
+  claimed = Convention { ..convention, unit: each(Unit.all) }
+  probe = plain_probe(sample.marked()) catch _ { return }
+  var before = ""
+  for character in model.visible_characters(probe.text) {
+    (line, column) = model.line_and_column(claimed, before)
+    for offset in 0..=model.length(claimed.unit, character) {
+      if offset > 0 and model.lines_ended(claimed.line_breaks, character) == 2 { break }
+      expect split_by_column(claimed, probe, line, column + offset)
+        == model.splits_at(claimed.unit, character, offset)
+    }
+
+    before.add(character)
+  }
+}
+
+test "CR LF is split by a place between them, even if each ends a line" {
+  claimed = Convention { unit: each(Unit.all), line_breaks: :lf_and_cr_apart }
+  probe = plain_probe("[a]\r\nb")
+  crlf = [Split { character: "\r\n", is_inside_code_point: false }]
+  expect split_by_column(claimed, probe, 0, 2) == crlf
+  expect split_by_column(claimed, probe, 1, 0) == crlf
+  expect split_by_column(claimed, probe, 1, 1) + split_by_column(claimed, probe, 2, 0) == []
 }
