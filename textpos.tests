@@ -362,11 +362,11 @@ test "a function that counts in converted text may return pieces of the original
   probes = make_probes([marked]) catch _ { return }
   truncation =
     check_truncation(probes, claimed, (text, limit) => truncate_original(claimed, text, limit))
-  expect truncation.passed()
+  expect truncation.passed() and truncation.splits() == []
 
   for probe in probes {
     highlight = check_highlight([probe], claimed, (_, _, _) => copy probe.target().bytes)
-    expect highlight.passed()
+    expect highlight.passed() and highlight.splits() == []
   }
 }
 

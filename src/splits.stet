@@ -1,8 +1,9 @@
 // Finds the characters that an answer splits.
 
 import unicode
-import ./conventions { Convention }
+import ./conventions { Convention, LineEndings }
 import ./cuts { Gap, replacement }
+import ./probes { Probe }
 import ./questions { Observation }
 
 // A visible character that an answer cuts in two. If the cut is inside one of its code points, as
@@ -24,19 +25,29 @@ pub fn find(claimed: Convention, observation: Observation) -> List<Split> {
       gap = locate_answer(written[start..end], claimed, column, 0) else return []
       at_gap(written, Gap { before: start + gap.before, after: start + gap.after })
     }
-    :piece(bytes) => {
-      piece = if text.bytes.contains(bytes) {
-        bytes
+    :piece(bytes) if observation.question is :truncate(_) => {
+      intact = observation.question.intact_part(bytes)
+      if written.bytes.starts_with(intact) and not text.bytes.starts_with(intact) {
+        at_end_of_prefix(written, bytes)
       } else {
-        claimed.line_endings.convert_bytes(bytes)
+        at_end_of_prefix(text, claimed.line_endings.convert_bytes(bytes))
       }
-
-      if observation.question is :truncate(_) { return at_end_of_prefix(text, piece) }
-
-      target_start = claimed.line_endings.convert(written[..observation.probe.start.bytes]).size
-      at_edges_of_piece(text, piece, target_start)
     }
+    :piece(bytes) => in_highlight(observation.probe, claimed.line_endings, text, bytes) else []
   }
+}
+
+// Looks for the piece in the converted `text`, then in the original, and then converts it too.
+fn in_highlight(probe: Probe, line_endings: LineEndings, text: Str, piece: [u8]) -> List<Split>? {
+  if line_endings is :as_written { return at_edges_of_piece(text, piece, probe.start.bytes) }
+
+  // This is a right answer, though `to_crlf` would have it start inside a CR LF.
+  if piece == probe.target().bytes and piece.starts_with("\n") { return List<Split>() }
+
+  target_start = line_endings.convert(probe.text[..probe.start.bytes]).size
+  at_edges_of_piece(text, piece, target_start)
+    else at_edges_of_piece(probe.text, piece, probe.start.bytes)
+    else at_edges_of_piece(text, line_endings.convert_bytes(piece), target_start)
 }
 
 fn at_offset(text: Str, claimed: Convention, answer: Int, shift: Int) -> List<Split> {
@@ -81,8 +92,8 @@ fn at_end_of_prefix(text: Str, piece: [u8]) -> List<Split> {
 }
 
 // A highlighter doesn't say where its piece came from, so it's taken to be the copy that's nearest
-// the target. A piece that's nowhere in the text splits nothing.
-fn at_edges_of_piece(text: Str, piece: [u8], target_start: Size) -> List<Split> {
+// the target. Returns none for a piece that's nowhere in the text.
+fn at_edges_of_piece(text: Str, piece: [u8], target_start: Size) -> List<Split>? {
   if nearest(target_start, text.size, at => text.bytes[at..].starts_with(piece)) is some(start) {
     return at_byte(text, start) + at_byte(text, start + piece.size)
   }
@@ -92,12 +103,12 @@ fn at_edges_of_piece(text: Str, piece: [u8], target_start: Size) -> List<Split> 
   whole = unicode.trim_where(decoded, char => "{char}" == replacement)
   cuts_start = decoded.starts_with(replacement) and not whole.is_empty()
   cuts_end = decoded.ends_with(replacement)
-  start = nearest(target_start, text.size, at => {
+  start = try nearest(target_start, text.size, at => {
     text.is_boundary(at)
       and text[at..].starts_with(whole)
       and (not cuts_start or is_multibyte(text, at - 1))
       and (not cuts_end or is_multibyte(text, at + whole.size))
-  }) else return []
+  })
 
   end = start + whole.size
   at_byte(text, if cuts_start { start - 1 } else { start })

@@ -1,6 +1,7 @@
 import ./awkward { AwkwardSample }
+import ./cuts { Rounding }
 import ./model
-import ./probes { Probe }
+import ./probes
 import ./questions { Answer, Question }
 import ./samples { Markers }
 import ./units { Unit }
@@ -138,4 +139,116 @@ test "CR LF is split by a place between them, even if each ends a line" {
   expect split_by_column(claimed, probe, 0, 2) == crlf
   expect split_by_column(claimed, probe, 1, 0) == crlf
   expect split_by_column(claimed, probe, 1, 1) + split_by_column(claimed, probe, 2, 0) == []
+}
+
+fn split_by_cut(
+  claimed: Convention,
+  probe: Frozen<Probe>,
+  question: Question,
+  piece: [u8],
+) -> List<Split> {
+  find(claimed, Observation { probe, question, answer: :piece(piece) })
+}
+
+// Returns a function's cut from `first` to `last`, which doesn't spare any character.
+fn blunt_cut(unit: Unit, rounding: Rounding, text: Str, first: Int, last: Int) -> List<u8> {
+  model.cut(Convention { unit, rounding }, text, first, last) else panic("it clamps")
+}
+
+// A U+FFFD that's cut and replaced looks whole, so a text that has one is only cut raw.
+fn blunt_roundings(text: Str) -> List<Rounding> {
+  if text.contains("\u{fffd}") { [:raw] } else { [:raw, :replace] }
+}
+
+test "every truncation is reported as what it splits" (sample: AwkwardSample, claimed: Convention) {
+  unit = each(Unit.all)
+  probe = plain_probe(sample.marked()) catch _ { return }
+  converted = model.converted(claimed.line_endings, probe.text)
+  for text in [converted, probe.text] {
+    for rounding in blunt_roundings(text) {
+      for limit in 0..=model.length(unit, text) {
+        piece = blunt_cut(unit, rounding, text, 0, limit)
+
+        // A piece that starts both texts is read as the claim says, in the converted one.
+        intact = blunt_cut(unit, :drop_code_point, text, 0, limit)
+        if text != converted and converted.bytes.starts_with(intact) { continue }
+        expect split_by_cut(claimed, probe, :truncate(limit), piece)
+          == model.splits_at(unit, text, limit)
+      }
+    }
+  }
+}
+
+fn copies(text: Str, piece: [u8]) -> Int {
+  List.filled_by(text.size, at => text.bytes[at..].starts_with(piece)).count(is_copy => is_copy)
+}
+
+test "every highlight is reported as what it splits" (sample: AwkwardSample, claimed: Convention) {
+  set_time_limit(120s)
+  unit = each(Unit.all)
+  probe = plain_probe(sample.marked()) catch _ { return }
+  text = model.converted(claimed.line_endings, probe.text)
+  before = model.converted(claimed.line_endings, probe.text[..probe.start.bytes])
+  size = model.length(unit, text)
+  for rounding in blunt_roundings(text) {
+    for first in 0..size {
+      for last in first + 1..=size {
+        piece = blunt_cut(unit, rounding, text, first, last)
+        found = split_by_cut(claimed, probe, :highlight(first, last), piece)
+        expected = model.splits_at(unit, text, first) + model.splits_at(unit, text, last)
+        is_broken = expected.any(split => split.is_inside_code_point)
+        intact = blunt_cut(unit, :drop_code_point, text, first, last)
+
+        // Half of a surrogate pair can't be told from the text's own U+FFFD, and nor can a piece
+        // that starts inside a converted CR LF be told from a target that starts with LF.
+        if is_broken and text.contains("\u{fffd}") and unit is :utf16 { continue }
+        if piece == probe.target().bytes and piece.starts_with("\n") { continue }
+
+        // Repeated text may hide where a piece came from, but not that a code point was cut.
+        expect found.any(split => split.is_inside_code_point) == is_broken
+        if (not intact.is_empty() and copies(text, intact) == 1)
+            or (not is_broken and blunt_cut(unit, :raw, text, 0, first) == before.bytes) {
+          expect found == expected
+        }
+      }
+    }
+  }
+}
+
+fn split_by_original(
+  marked: Str,
+  line_endings: LineEndings,
+  question: Question,
+  piece: Str,
+) -> List<Text> {
+  shown(marked, Convention { unit: :bytes, line_endings }, question, :piece(copy piece.bytes))
+}
+
+test split_by_original {
+  "\n[o\u{308}]", :to_crlf, :truncate(0), "\no"               => ["o\u{308}"]
+  "[a]\r\n", :to_lf, :truncate(0), "a\r"                      => ["\r\n"]
+  "[a]\r\n", :removed, :truncate(0), "a\r"                    => ["\r\n"]
+  "[a]\r\n", :to_lf, :highlight(0, 0), "a\r"                  => ["\r\n"]
+  "\r\n[a]", :removed, :highlight(0, 0), "\na"                => ["\r\n"]
+  "\r\n[a]", :to_lf, :highlight(0, 0), "\na"                  => []
+  "a[\nb]", :to_crlf, :highlight(0, 0), "\nb"                 => []
+  "a[\r\nb]", :to_crlf, :highlight(0, 0), "\nb"               => ["\r\n"]
+  "\n[a]é", :to_crlf, :highlight(0, 0), "\na\u{fffd}"         => ["\r\n", "é!"]
+  "é\n[a]", :to_crlf, :highlight(0, 0), "\u{fffd}\na"         => ["é!"]
+  "o\u{308}\r\n[a]", :to_lf, :highlight(0, 0), "\u{308}\r\na" => ["o\u{308}"]
+
+  // These have line endings that are in neither text.
+  "\n[o\u{308}]", :to_lf, :truncate(0), "\r\no"               => ["o\u{308}"]
+  "\n[o\u{308}]", :to_lf, :highlight(0, 0), "\r\no"           => ["o\u{308}"]
+}
+
+fn split_by_repeated(marked: Str) -> List<Text> {
+  shown(marked, Convention { unit: :bytes }, :highlight(0, 0), :piece(['o']))
+}
+
+test split_by_repeated {
+  "o--o\u{308}[x]---o"        => ["o\u{308}"]
+  "o\u{308}--o[x]---o\u{308}" => []
+  "o\u{308}---[x]o"           => []
+  "o---[x]o\u{308}"           => ["o\u{308}"]
 }
