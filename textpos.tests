@@ -231,6 +231,25 @@ test "a report lists its diagnoses, some wrong answers and the split characters"
   ]
 }
 
+test "a report has a row for every diagnosis, with the nearest to the claim first" {
+  probes = cat_probes().filter(probe => probe.insertion?.character == :emoji)
+  claimed = Convention { ..utf16, line_endings: :removed }
+  report = check_search(probes, claimed, probe => probe.start.code_points)
+  expect "{report}".lines().filter(line => line.starts_with("  - ")) == [
+    "  - counts code points, not 16-bit units",
+    "  - counts visible characters, not 16-bit units",
+    "  - counts code points, not 16-bit units, and counts line endings as they're written",
+    "  - counts code points, not 16-bit units, and converts line endings to LF",
+    "  - counts code points, not 16-bit units, and converts line endings to CR LF",
+    "  - counts visible characters, not 16-bit units, and counts line endings as they're written",
+  ]
+}
+
+test "a truncation's example gives the limit" {
+  report = check_truncation(cat_probes()[..1], bytes, (text, _) => copy text.bytes)
+  expect "{report}".lines().has(`  "the [cat] sat" cut at 4: expected "the ", got "the cat sat"`)
+}
+
 test "no answer is a wrong answer" {
   probes = cat_probes()
   report = each(check_span(probes, utf16, _ => none), check_line_column(probes, utf16, _ => none))

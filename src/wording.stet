@@ -48,9 +48,11 @@ fn diagnosis_rows(report: Report) -> List<Text> {
     + explained.sorted_by(phrases => phrases.size).map(phrases => "  - {phrases.join(", and ")}")
 }
 
-// Returns a phrase for each setting in which `actual` departs from the claim, if it matters there.
-fn differences(job: Job, stated: Convention, actual: Convention) -> List<Text> {
-  claimed = job.simplest(stated)
+// Returns a phrase for each setting of the claim that has to change for it to be the diagnosis.
+fn differences(job: Job, claimed: Convention, diagnosis: Convention) -> List<Text> {
+  // A truncation's base and end can cancel out, so they're first put back as a pair.
+  rebased = Convention { ..diagnosis, base: claimed.base, end: claimed.end }
+  actual = if job.simplest(rebased) == diagnosis { rebased } else { diagnosis }
   first = if job is :line_column { "column" } else { "offset" }
 
   // Each row has `actual` with one setting put back to the claim's.
@@ -74,7 +76,7 @@ fn differences(job: Job, stated: Convention, actual: Convention) -> List<Text> {
     (Convention { ..actual, overrun: claimed.overrun }, overrun_phrase(actual.overrun)),
   ]
 
-  rows.filter(row => job.simplest(row.0) != actual).map(row => row.1)
+  rows.filter(row => job.simplest(row.0) != diagnosis).map(row => row.1)
 }
 
 table end_phrase(end: End) -> Str {

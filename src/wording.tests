@@ -1,3 +1,5 @@
+import ./units { Unit }
+
 test "text is escaped so that its encoding shows" {
   expect escaped("a \"\\\r\n\té😀") == `a \"\\\r\n\u{9}\u{e9}\u{1f600}`
   expect escaped([0xc3, 'a', 0xed, 0xa0, 0xbd]) == `\xc3a\xed\xa0\xbd`
@@ -29,4 +31,97 @@ test "a diagnosis always has something to say" (job: Job, claimed: Convention) {
   for suspect in job.suspects() {
     expect differences(job, claimed, suspect).is_empty() == (suspect == job.simplest(claimed))
   }
+}
+
+// Does to a claim what a reader would, on being told `phrase` about the function.
+fn corrected(job: Job, claimed: Convention, phrase: Str) -> Convention {
+  for unit in Unit.all {
+    if phrase == "counts {unit_name(unit)}, not {unit_name(claimed.unit)}" {
+      return Convention { ..claimed, unit }
+    }
+  }
+
+  var result = claimed
+  match phrase {
+    "numbers lines from 0" => result.line_base = 0
+    "numbers lines from 1" => result.line_base = 1
+    "numbers columns from 0" if job is :line_column => result.base = 0
+    "numbers columns from 1" if job is :line_column => result.base = 1
+    "numbers offsets from 0" if job is not :line_column => result.base = 0
+    "numbers offsets from 1" if job is not :line_column => result.base = 1
+    "leaves the end out of a range" => result.end = :exclusive
+    "includes the end in a range" => result.end = :inclusive
+    "counts line endings as they're written" => result.line_endings = :as_written
+    "converts line endings to LF" => result.line_endings = :to_lf
+    "converts line endings to CR LF" => result.line_endings = :to_crlf
+    "removes line endings" => result.line_endings = :removed
+    "ends lines only at LF or CR LF" => result.line_breaks = :lf
+    "ends lines at LF, CR LF or CR" => result.line_breaks = :lf_or_cr
+    "ends lines at any Unicode line ending" => result.line_breaks = :unicode
+    "ends lines only at CR LF" => result.line_breaks = :crlf_only
+    "takes CR LF for two line endings" => result.line_breaks = :lf_and_cr_apart
+    "drops a visible character that's cut" => result.rounding = :drop_grapheme
+    "keeps all of a visible character that's cut" => result.rounding = :keep_grapheme
+    "moves a cut back to the start of its visible character" => result.rounding = :back_to_grapheme
+    "cuts between code points, dropping any partial one" => result.rounding = :drop_code_point
+    "cuts between code points, completing any partial one" => result.rounding = :keep_code_point
+    "moves a cut back to the start of its code point" => result.rounding = :back_to_code_point
+    "cuts through code points" => result.rounding = :raw
+    "cuts through code points, leaving U+FFFD" => result.rounding = :replace
+    "refuses to cut through a code point" => result.rounding = :refuse
+    "clamps a range to the text" => result.overrun = :clamp
+    "refuses a range that's outside the text" => result.overrun = :refuse
+    else => panic("an unknown phrase")
+  }
+
+  result
+}
+
+table unit_name(unit: Unit) -> Str {
+  :bytes       => "bytes"
+  :utf16       => "16-bit units"
+  :code_points => "code points"
+  :graphemes   => "visible characters"
+}
+
+fn corrected_by_all(job: Job, claimed: Convention, phrases: [Text]) -> Convention {
+  var convention = claimed
+  for phrase in phrases { convention = corrected(job, convention, phrase) }
+  job.simplest(convention)
+}
+
+test "a claim that's corrected as the phrases say is the diagnosis, and needs each of them" (
+  claimed: Convention,
+) {
+  set_time_limit(120s)
+  job = each(Job.all)
+  for diagnosis in job.suspects() {
+    phrases = differences(job, claimed, diagnosis)
+    expect corrected_by_all(job, claimed, phrases) == diagnosis
+    for left_out in phrases {
+      expect corrected_by_all(job, claimed, phrases.filter(phrase => phrase != left_out))
+        != diagnosis
+    }
+  }
+}
+
+test "lines and columns each have their own base" {
+  claimed = Convention { unit: :bytes }
+  expect differences(:line_column, claimed, Convention { ..claimed, line_base: 1 })
+    == ["numbers lines from 1"]
+  expect differences(:line_column, claimed, Convention { ..claimed, base: 1 })
+    == ["numbers columns from 1"]
+}
+
+test "the phrases correct the claim as it was stated, and not its simplest form" {
+  length = Convention { unit: :bytes, base: 1, end: :inclusive }
+  expect differences(:truncation, length, Convention { unit: :bytes, base: 1 })
+    == ["leaves the end out of a range"]
+  expect differences(:truncation, length, Convention { unit: :utf16 })
+    == ["counts 16-bit units, not bytes"]
+  expect differences(
+    :search,
+    Convention { unit: :graphemes, line_endings: :to_lf },
+    Convention { unit: :bytes },
+  ) == ["counts bytes, not visible characters", "counts line endings as they're written"]
 }
