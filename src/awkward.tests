@@ -20,7 +20,13 @@ pub data AwkwardSample { before: Pieces, first: Piece, rest: Pieces, after: Piec
 
 fn joined(pieces: [Piece]) -> Text { pieces.map(piece => piece.encoded).join("") }
 
+// Returns the text before the target, the target, and the text after it.
+pub fn AwkwardSample.parts(self) -> (Text, Text, Text) {
+  (joined(@before), @first.encoded + joined(@rest), joined(@after))
+}
+
 // The markers may be inside a visible character, and then the package refuses the sample.
 pub fn AwkwardSample.marked(self) -> Text {
-  "{joined(@before)}[{@first.encoded}{joined(@rest)}]{joined(@after)}"
+  (before, target, after) = @parts()
+  "{before}[{target}]{after}"
 }

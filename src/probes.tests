@@ -1,4 +1,5 @@
 import ./awkward { AwkwardSample }
+import ./model
 
 fn Probe.marked(self) -> Text { "{@text[..@start.bytes]}[{@target()}]{@text[@end.bytes..]}" }
 
@@ -85,4 +86,76 @@ test "every probe is its sample plus one character, with exact positions" (sampl
     expect probe.text[..insertion.at] + rest == probes[0].text
     expect (probe.target() == probes[0].target()) == (insertion.placement != :inside)
   }
+}
+
+fn is_between_characters(text: Str, at: Size) -> Bool {
+  all_positions(text).any(position => position.bytes == at)
+}
+
+fn has_whole_target(before: Str, target: Str, after: Str) -> Bool {
+  text = before + target + after
+  is_between_characters(text, before.size)
+    and is_between_characters(text, before.size + target.size)
+}
+
+// Returns true if `target` appears in `text` anywhere but at `start`, and overlaps `from..to`.
+fn has_other_copy(text: Str, target: Str, start: Size, from: Size, to: Size) -> Bool {
+  for at in 0..text.size {
+    if at != start
+        and at < to
+        and at + target.size > from
+        and text.bytes[at..].starts_with(target) {
+      return true
+    }
+  }
+
+  false
+}
+
+// Returns the marked text with `added` in it, or none if NOTES.md says that it's left out.
+fn with_insertion(sample: AwkwardSample, placement: Placement, added: Str) -> Text? {
+  (before, target, after) = sample.parts()
+  characters = model.visible_characters(target)
+  middle = (characters.size + 1) / 2
+  (new_before, new_target, new_after, at) = match placement {
+    :text_start if before.is_empty() => return none
+    :text_start => (added + before, target, after, 0)
+    :before => (before + added, target, after, before.size)
+    :inside =>
+      (before, characters[..middle].join("") + added + characters[middle..].join(""), after, 0)
+    :after => (before, target, added + after, before.size + target.size)
+  }
+
+  // A target that has grown is new, and so is every copy of it.
+  text = new_before + new_target + new_after
+  end = if placement is :inside { text.size } else { at + added.size }
+  if has_other_copy(text, new_target, new_before.size, at, end) { return none }
+  if not has_whole_target(new_before, new_target, new_after) { return none }
+  "{new_before}[{new_target}]{new_after}"
+}
+
+test "no sample is refused, and no insertion is left out, without a reason" (
+  sample: AwkwardSample,
+) {
+  (before, target, after) = sample.parts()
+  if not has_whole_target(before, target, after) {
+    expect generate([sample.marked()], Markers {}) fails samples.BadSample {
+      problem: :splits_character,
+      ..,
+    }
+
+    return
+  }
+
+  expected = Placement.all.flat_map(placement => {
+    Character.all.filter_map(character => with_insertion(sample, placement, character.encoded))
+  })
+
+  expect generate([sample.marked()], Markers {}).map(probe => probe.marked())
+    == [sample.marked()] + expected
+}
+
+test "every sample is tried, in order" {
+  plain = generate(["[a] [b]", "[c]"], Markers {}).filter(probe => probe.insertion is none)
+  expect plain.map(probe => probe.marked()) == ["[a] b", "a [b]", "[c]"]
 }
