@@ -59,11 +59,12 @@ fn line_and_column(convention: Convention, prefix: Str) -> Answer {
 }
 
 fn piece(convention: Convention, text: Str, start: Int, end: Int) -> Answer {
+  // A caller may build a question from any number. All of those past an end of the text cut alike.
   bytes = cuts.cut(
     convention.line_endings.convert(text),
     convention.unit,
-    start - convention.base,
-    end - convention.base - convention.end.shift,
+    start.saturating_sub(convention.base),
+    end.saturating_sub(convention.base + convention.end.shift),
     convention.rounding,
     convention.overrun,
   )

@@ -1,4 +1,5 @@
 import ./awkward { AwkwardSample }
+import ./conventions { End }
 import ./cuts { Rounding }
 import ./model
 import ./probes
@@ -173,4 +174,13 @@ test "the pieces that fit are the model's, in every short text" {
       expect observation.fits(convention) == model.predicts(convention, observation)
     }
   }
+}
+
+test "any number can be asked for" {
+  convention = Convention { unit: :bytes, base: each(0, 1), end: each(End.all) }
+  (lowest, highest) = (Int.min_value(), Int.max_value())
+  expect answer("[ab]", :highlight(lowest, highest), convention) == :piece(['a', 'b'])
+  expect answer("[ab]", :highlight(highest, lowest), convention) == :piece([])
+  expect answer("[ab]", :truncate(highest), Convention { ..convention, overrun: :refuse })
+    == :nothing
 }
