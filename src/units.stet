@@ -12,6 +12,13 @@ pub table Unit | label: Str {
 
 // Returns the length of `text` in this unit. Bytes are those of UTF-8.
 pub fn Unit.count(self, text: Str) -> Size {
+  claim result == match self {
+    :bytes => text.bytes.size
+    :utf16 => utf16_of_utf8(text).size
+    :code_points => utf8_chars(text).size
+    :graphemes => unicode.grapheme_count(text)
+  }
+
   match self {
     :bytes => text.size
     :utf16 => text.utf16_size()
