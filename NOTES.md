@@ -24,6 +24,6 @@
 - Splits are found by reading each answer as the claim says. They're reported even if the claim allows them, and then don't fail the check.
 - If the claim converts line endings, a piece that's only in the original text is judged by what it splits there.
 - A truncation is taken to cut where it stops agreeing with the text, so a split after some other change to the text isn't reported.
-- A highlighted piece is taken to be the copy of it that's nearest the target. One that's nowhere in the text is wrong, but isn't reported as a split.
+- A highlighted piece is taken to be the copy of it that's nearest the target, or the earlier of two as near. One that's nowhere in the text is wrong, but isn't reported as a split.
 - If a text has a U+FFFD of its own, a cut that leaves U+FFFD may look like a whole piece of it, and then isn't reported as a split.
 - A diagnosis is worded as the changes to make to the claim as it was stated. Those with the fewest changes come first.

@@ -1,6 +1,8 @@
 // These try the package on functions that are written the way that real ones are.
 
 import scan
+import sim
+import tasks
 import unicode
 import ./src/awkward { AwkwardSample }
 import ./src/model
@@ -248,6 +250,44 @@ test "a report has a row for every diagnosis, with the nearest to the claim firs
 test "a truncation's example gives the limit" {
   report = check_truncation(cat_probes()[..1], bytes, (text, _) => copy text.bytes)
   expect "{report}".lines().has(`  "the [cat] sat" cut at 4: expected "the ", got "the cat sat"`)
+}
+
+test "a report is worded by the claim as it was stated" {
+  claimed = Convention { unit: :graphemes, base: 1, line_endings: :to_lf }
+  report = check_search(cat_probes(), claimed, probe => probe.start.bytes + 1)
+  expect "{report}".lines()[2..5] == [
+    "  - counts bytes, not visible characters, and counts line endings as they're written",
+    "For example:",
+    `  "\u{e9}the [cat] sat": expected 6, got 7`,
+  ]
+}
+
+test "a report that passes still lists the splits" {
+  probes = make_probes(["[a]"]).filter(probe => probe.text == "a\r\n" and probe.target() == "a")
+  claimed = Convention { ..bytes, rounding: :raw }
+  report = check_truncation(probes, claimed, (text, limit) => cut_bytes(text, limit))
+  expect "{report}".lines()
+    == ["Passed: 4 of 4 answers are right.", "Split characters:", `  "\r\n", between code points`]
+}
+
+test "other markers reach the samples" {
+  probe = make_probes(["xs[«i»]"], Markers { open: "«", close: "»" })[0]
+  expect probe.text == "xs[i]" and probe.target() == "i"
+}
+
+test "a wrong answer to the last of many probes fails the check" {
+  probes = make_probes(["a [b] ".repeat(50)])
+  last = probes[probes.size - 1]
+  report =
+    check_search(probes, bytes, probe => probe.start.bytes + if probe == last { 1 } else { 0 })
+  expect report.observations.size == 50 * 45 and not report.passed()
+}
+
+test "checking with no probes panics" {
+  sim.allow_panics(1)
+  expect tasks.isolated(() => check_search([], bytes, _ => none).passed()) fails tasks.StopReport {
+    ..,
+  }
 }
 
 test "no answer is a wrong answer" {

@@ -117,5 +117,9 @@ pub fn Report.splits_in(self, observation: Observation) -> List<Split> {
 
 // Returns each way that a character was split by any answer, in the order that they were seen.
 pub fn Report.splits(self) -> List<Split> {
+  claim every observation in @observations {
+    every split in @splits_in(observation) { result.has(split) }
+  }
+
   Set.of(@observations.flat_map(observation => @splits_in(observation))).keys()
 }

@@ -51,6 +51,7 @@ test split_by_piece {
   :truncate(0), "é-u…"                  => ["u\u{308}"]
   :truncate(0), "é-u\u{308}…"           => []
   :truncate(0), "é\u{fffd}"             => []
+  :truncate(0), "é-\u{fffd}"            => []
   :highlight(0, 0), ""                  => []
   :highlight(0, 0), "\u{308}-"          => ["u\u{308}"]
   :highlight(0, 0), "\u{fffd}-u"        => ["é!", "u\u{308}"]
@@ -240,6 +241,7 @@ test split_by_original {
   // These have line endings that are in neither text.
   "\n[o\u{308}]", :to_lf, :truncate(0), "\r\no"               => ["o\u{308}"]
   "\n[o\u{308}]", :to_lf, :highlight(0, 0), "\r\no"           => ["o\u{308}"]
+  "\no--\n[o\u{308}]", :to_lf, :highlight(0, 0), "\r\no"      => ["o\u{308}"]
 }
 
 fn split_by_repeated(marked: Str) -> List<Text> {
@@ -250,5 +252,6 @@ test split_by_repeated {
   "o--o\u{308}[x]---o"        => ["o\u{308}"]
   "o\u{308}--o[x]---o\u{308}" => []
   "o\u{308}---[x]o"           => []
+  "o\u{308}[x]--o"            => ["o\u{308}"]
   "o---[x]o\u{308}"           => ["o\u{308}"]
 }
