@@ -65,12 +65,27 @@ A claim and a diagnosis are both a Convention. Only `unit` has no default.
 So by default a truncation has to keep visible characters whole, whatever unit it counts. If the answers can't tell several conventions apart, all of them are listed. If a function is wrong in a way that no convention describes, it fails with no diagnosis.
 
 ## What's proved
-- A probe's positions are exact in bytes, 16-bit units and code points. So is their count of visible characters, as Stet's `unicode` package divides them.
+Visible characters are as Stet's `unicode` package divides them. The proofs cover the calls that return.
+
+- A probe's positions are exact in bytes, 16-bit units, code points and visible characters.
 - Inserting a character leaves the target's text as it was, apart from a character that goes inside it.
-- With line endings as written, the expected start and end offsets count the text before them.
-- A report passes exactly when the claimed convention predicts every answer, and then it has no diagnoses.
-- Each diagnosis predicts every answer, and a failed report lists every convention that does, in its simplest form.
+- With line endings as written, the expected start and end offsets count the text before them, and a truncation's limits include both edges of the target.
+- The expected answer always fits a convention. No other does, unless it's a piece of text and the convention converts line endings. Then it has to convert to the expected piece, and be found in the original text.
+- A report passes exactly when every answer fits the claimed convention, and then it has no diagnoses. Its wrong answers are the ones that don't fit.
+- Every answer fits each diagnosis. A failed report lists every convention that all its answers fit, in its simplest form, which expects the same answer to each of that check's questions.
+- A report's splits include those that were found in each answer.
 
-The last two take as given what a convention predicts. That is only tested for converted line endings, lines, columns and cuts. It's also only tested that a convention's simplest form behaves as it does, and so are reading samples, choosing which probes to make and what to ask, recording the answers, finding splits and the report's wording.
+### Where the proofs stop
+They take as given the answer that a convention expects, except for offsets with line endings as written. They also take as given how line endings are converted, and the trimming of U+FFFD from the ends of a piece before it's looked for in the original. The code assumes that converting line endings to LF or CR LF doesn't change a count of visible characters, and the proof about simplest forms rests on that.
 
-Generated text is valid UTF-8 because it's a `Text`, which can't hold anything else. That it's joined only between code points, and that a target is made of whole visible characters, is checked for every probe as it's made.
+### What's only tested
+These are compared on generated samples with plain versions, most of them in src/model.tests. Those share the `unicode` package with the code, and none of its logic.
+- The expected offsets, lines, columns and cuts under each convention, including that assumption about line endings.
+- Which pieces of the original text fit, and that a right one is accepted.
+- Which samples are refused for splitting a character, which probes are made, what a function is asked, and the recording of its answers.
+- Finding the splits in an offset, a span, a column, a truncation or a highlight, in every unit. NOTES.md says where repeated text or a U+FFFD can hide one.
+
+The phrases of a diagnosis are tested by applying them to the claim, which has to give that diagnosis. Reading markers is tested by putting them back, and the rest of a report's wording by examples.
+
+### What's checked at run time
+Generated text is valid UTF-8 because it's a `Text`, which can't hold anything else. That it's joined only between code points, and that a target is made of whole visible characters, is checked for every probe as it's made. Each check makes sure that it has probes, and that its questions are all of its own kind.

@@ -33,6 +33,8 @@ pub fn Gap.is_inside_character(self) -> Bool { @before != @after }
 // Returns the code point boundaries around `offset`.
 pub fn locate(text: Str, unit: Unit, offset: Size) -> Gap {
   require offset <= unit.count(text)
+
+  // These are why some roundings make no difference, as `Job.simplest` has it.
   claim if unit is :code_points | :graphemes { result.before == result.after }
   claim if offset == 0 and unit is not :graphemes { result.before == 0 and result.after == 0 }
 

@@ -1,5 +1,5 @@
-// A slow, plain version of what each convention predicts, written from README.md. It walks the text
-// a character at a time. It mustn't call the package's functions, or one slip would change both.
+// A slow, plain version of the rules in README.md and NOTES.md, which walks the text a character at
+// a time. It mustn't call the code that it checks, or one slip would change both.
 
 import unicode
 import ./conventions { Convention, LineEndings }
