@@ -153,6 +153,16 @@ test "a truncation that refuses awkward limits is diagnosed" {
   expect report.diagnoses == [Convention { ..bytes, rounding: :refuse, overrun: :refuse }]
 }
 
+test "a truncation that counts code points to see if a text already fits in bytes fails" {
+  probes = make_probes(["the [cat] sat on the mat by the door"])
+  report = check_truncation(probes, bytes, (text, limit) => {
+    if text.char_count() <= limit { return copy text.bytes }
+    cut_bytes(text, unicode.grapheme_start(text, limit))
+  })
+
+  expect not report.passed()
+}
+
 fn slice_utf16(text: Str, start: Int, end: Int) -> List<u8> {
   Text.from_utf16(text.to_utf16().first_items(end)[start..]).into_bytes()
 }
