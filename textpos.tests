@@ -375,6 +375,25 @@ test "a report records each question that was asked, and its answer" (
   })
 }
 
+test "a truncation fails if it would take any probe's text to be shorter than it is" (
+  sample: AwkwardSample,
+  claimed: Convention,
+  unit: Unit,
+  line_endings: LineEndings,
+) {
+  set_time_limit(120s)
+  measure = Convention { ..claimed, unit, line_endings }
+  probes = make_probes([sample.marked() + " and then a long way to the end"]) catch _ { return }
+  report = check_truncation(probes, claimed, (text, limit) => {
+    whole = model.end_of(claimed, text)
+    is_let_through = model.end_of(measure, text) <= limit < whole
+    model.truncate(claimed, text, if is_let_through { whole } else { limit })
+  })
+
+  expect report.passed()
+    == probes.all(probe => model.end_of(measure, probe.text) >= model.end_of(claimed, probe.text))
+}
+
 // With few probes, many conventions fit.
 type ProbeStep = Int where 1 <= it <= 20
 
