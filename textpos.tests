@@ -314,7 +314,8 @@ test "an inserted LF that takes a CR with it, when line endings are removed, is 
     (text, limit) => cut_bytes(text.lines().join(""), limit),
   )
   expect report.passed()
-  expect report.observations.map(each => each.question) == [:truncate(0), :truncate(2)]
+  expect report.observations.map(each => each.question)
+    == [:truncate(0), :truncate(1), :truncate(2)]
 }
 
 data Unavailable {}

@@ -115,6 +115,10 @@ pub fn limits(claimed: Convention, probe: Probe) -> List<Int> {
   for limit in first..=last { tried.add(limit) }
   tried.add(end_of(claimed, probe.text[..probe.start.bytes]))
   tried.add(end_of(claimed, probe.text[..probe.end.bytes]))
+  if not converted(claimed.line_endings, probe.text).is_empty() {
+    tried.add(end_of(claimed, probe.text) - 1)
+  }
+
   if probe.insertion is none { tried.add(end_of(claimed, probe.text) + 2) }
   tried.keys().sorted()
 }

@@ -74,7 +74,8 @@ fn piece(convention: Convention, text: Str, start: Int, end: Int) -> Answer {
 
 // Returns the limits to truncate a probe at. They're the edges of its target, and every offset in
 // the inserted character, since a function that splits it is only caught by a limit inside it. A
-// plain sample has its target's first character tried that way, and a limit beyond its end.
+// plain sample has its target's first character tried that way, and a limit beyond its end. Every
+// text gets a limit that it only just exceeds, which catches a function that thinks that it fits.
 pub fn truncation_limits(claimed: Convention, probe: Probe) -> List<Int> {
   // Both edges of the target are tried, at the offsets that the claim gives them.
   claim result.has(start_offset(claimed, probe) + claimed.end.shift)
@@ -90,7 +91,10 @@ pub fn truncation_limits(claimed: Convention, probe: Probe) -> List<Int> {
   var limits = List.filled_by(last - first + 1, step => first + step)
   limits.push(limit_to_keep(claimed, probe.text[..probe.start.bytes]))
   limits.push(end_offset(claimed, probe))
-  if probe.insertion is none { limits.push(limit_to_keep(claimed, probe.text) + 2) }
+
+  whole = limit_to_keep(claimed, probe.text)
+  if whole > limit_to_keep(claimed, "") { limits.push(whole - 1) }
+  if probe.insertion is none { limits.push(whole + 2) }
 
   limits.sort()
   limits.dedup()

@@ -78,7 +78,7 @@ fn limits(unit: Unit, text: Str) -> List<Int> {
 
 test limits {
   :bytes, "ab é"              => [3, 4, 5, 7]
-  :bytes, "\u{1f600}ab é"     => [0, 1, 2, 3, 4, 7, 9]
+  :bytes, "\u{1f600}ab é"     => [0, 1, 2, 3, 4, 7, 8, 9]
   :utf16, "ab \u{1f600}é"     => [3, 4, 5, 6]
   :graphemes, "ab \u{1f600}é" => [3, 4, 5]
 }
