@@ -459,6 +459,20 @@ test "a function that counts in converted text may return pieces of the original
   }
 }
 
+test "a highlighter fails if its piece of the original is from the wrong place" {
+  (marked, line_endings, piece) = each(
+    ("c\nat, [cat]", LineEndings.removed, "c\nat"),
+    ("[cat] and\ncat\r\n", :removed, "\ncat\r\n"),
+    ("a\r\nb [a\nb]", :to_lf, "a\r\nb"),
+    ("a\nb [a\r\nb]", :to_crlf, "a\nb"),
+    ("\r [\u{fffd}\n]", :to_lf, "\u{fffd}\r"),
+  )
+
+  claimed = Convention { ..bytes, line_endings }
+  report = check_highlight(make_probes([marked])[..1], claimed, (_, _, _) => copy piece.bytes)
+  expect not report.passed()
+}
+
 test "a highlighter that does what it claims is expected to return the target" (
   sample: AwkwardSample,
   convention: Convention,
