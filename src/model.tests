@@ -127,22 +127,31 @@ pub fn truncate(convention: Convention, text: Str, limit: Int) -> List<u8>? {
   cut(convention, text, convention.base, limit)
 }
 
+// Returns the range that's asked for, counting from 0, or none if it's refused.
+fn range_in(convention: Convention, text: Str, start: Int, end: Int) -> (Int, Int)? {
+  size = length(convention.unit, text)
+  var first = start - convention.base
+  last = end - convention.base + if convention.end is :inclusive { 1 } else { 0 }
+  if convention.overrun is :refuse and (first < 0 or last < first or last > size) { return none }
+  first = min(max(first, 0), size)
+  (first, min(max(last, first), size))
+}
+
+// Returns the characters that the convention's rounding is about.
+fn unbroken_parts(convention: Convention, text: Str) -> List<Text> {
+  by_grapheme = convention.unit is :graphemes
+    or convention.rounding is :drop_grapheme | :keep_grapheme | :back_to_grapheme
+  if by_grapheme { visible_characters(text) } else { code_points(text) }
+}
+
 // Decides for each character in turn how much of it is kept.
 pub fn cut(convention: Convention, written: Str, start: Int, end: Int) -> List<u8>? {
   unit = convention.unit
   text = converted(convention.line_endings, written)
-  size = length(unit, text)
-  var first = start - convention.base
-  var last = end - convention.base + if convention.end is :inclusive { 1 } else { 0 }
-  if convention.overrun is :refuse and (first < 0 or last < first or last > size) { return none }
-  first = min(max(first, 0), size)
-  last = min(max(last, first), size)
-
-  by_grapheme =
-    unit is :graphemes or convention.rounding is :drop_grapheme | :keep_grapheme | :back_to_grapheme
+  (first, last) = try range_in(convention, text, start, end)
 
   var kept = List<u8>(), to = 0
-  for character in if by_grapheme { visible_characters(text) } else { code_points(text) } {
+  for character in unbroken_parts(convention, text) {
     from = to
     to += length(unit, character)
     if not (from < first < to or from < last < to) {
@@ -166,44 +175,96 @@ pub fn cut(convention: Convention, written: Str, start: Int, end: Int) -> List<u
   kept
 }
 
+// A range of some text. Its unit is never graphemes, since those can change with the line endings.
+data Stretch { unit: Unit, from: Int, to: Int }
+
+// Returns the range of the converted text that's kept, once its edges are rounded.
+fn kept_range(convention: Convention, written: Str, question: Question) -> Stretch? {
+  unit = convention.unit
+  text = converted(convention.line_endings, written)
+  (first, last) = try match question {
+    :truncate(limit) => range_in(convention, text, convention.base, limit)
+    :highlight(start, end) => range_in(convention, text, start, end)
+    else => none
+  }
+
+  parts = unbroken_parts(convention, text)
+  if unit is :graphemes {
+    return Stretch {
+      unit: :bytes,
+      from: parts[..first].join("").size,
+      to: parts[..last].join("").size,
+    }
+  }
+
+  var from = first, to = last, after = 0
+  for character in parts {
+    before = after
+    after += length(unit, character)
+    (new_from, new_to) = match convention.rounding {
+      :drop_grapheme | :drop_code_point => (after, before)
+      :keep_grapheme | :keep_code_point => (before, after)
+      :back_to_grapheme | :back_to_code_point => (before, before)
+      :raw | :replace | :refuse => (first, last)
+    }
+
+    if before < first < after { from = new_from }
+    if before < last < after { to = new_to }
+  }
+
+  Stretch { unit, from, to: max(from, to) }
+}
+
+// Returns each offset of the original that's at `offset` once its line endings are converted.
+fn places(unit: Unit, line_endings: LineEndings, written: Str, offset: Int) -> List<Int> {
+  var found = List<Int>(), at = 0, counted = 0
+  for character in visible_characters(written) {
+    new = converted(line_endings, character)
+    if counted == offset or (new == character and counted < offset < counted + length(unit, new)) {
+      found.push(at + offset - counted)
+    }
+
+    at += length(unit, character)
+    counted += length(unit, new)
+  }
+
+  if counted == offset { found.push(at) }
+  found
+}
+
+// Returns the range of the original that's the piece, and is in the place that was asked for.
+fn original_range(convention: Convention, observation: Observation) -> Stretch? {
+  written = observation.probe.text
+  Stretch { unit, from, to } = try kept_range(convention, written, observation.question)
+  blunt = Convention { unit, rounding: if convention.rounding is :raw { :raw } else { :replace } }
+  for start in places(unit, convention.line_endings, written, from) {
+    for end in places(unit, convention.line_endings, written, to) {
+      if observation.question is :truncate(_) and start > 0 { continue }
+      if start <= end and observation.answer == :piece(try cut(blunt, written, start, end)) {
+        return Stretch { unit, from: start, to: end }
+      }
+    }
+  }
+
+  none
+}
+
 // Returns true if a function that follows `convention` may give this answer.
 pub fn predicts(convention: Convention, observation: Observation) -> Bool {
   expected = answer(convention, observation.probe, observation.question)
   if observation.answer == expected { return true }
 
-  // Otherwise it has to be a piece of the original, which can only differ in its line endings.
+  // Otherwise it has to be the same piece of the original, and only differ in its line endings.
   :piece(bytes) = observation.answer else return false
   :piece(wanted) = expected else return false
-  line_endings = convention.line_endings
-  converted_bytes(line_endings, bytes) == wanted
-    and is_in_original(observation.probe.text, observation.question, line_endings, bytes)
+  converted_bytes(convention.line_endings, bytes) == wanted
+    and original_range(convention, observation) is not none
 }
 
 // Reads the bytes as Latin-1, so that they needn't be UTF-8.
 fn converted_bytes(line_endings: LineEndings, bytes: [u8]) -> List<u8> {
   text = bytes.map(byte => "{Char(byte)}").join("")
   converted(line_endings, text).char_list().map(char => u8(Int(char)))
-}
-
-// Tries every range of the text. The piece may also have U+FFFD where it was cut.
-fn is_in_original(text: Str, question: Question, line_endings: LineEndings, piece: [u8]) -> Bool {
-  is_prefix = question is :truncate(_)
-  inside_crlf = text.bytes.find_all_bytes("\r\n").map(at => at + 1)
-  for start in 0..=text.size - piece.size {
-    end = start + piece.size
-    if inside_crlf.has(start) or (is_prefix and start > 0) { continue }
-    if inside_crlf.has(end) and line_endings is not :to_crlf { continue }
-    if text.bytes[start..end] == piece { return true }
-  }
-
-  if piece.strip_suffix("\u{fffd}") is some(rest)
-      and is_in_original(text, question, line_endings, rest) {
-    return true
-  }
-
-  not is_prefix
-    and piece.strip_prefix("\u{fffd}") is some(rest)
-    and is_in_original(text, question, line_endings, rest)
 }
 
 // Returns the visible character that `offset` is inside, if there's one. Offsets count from 0.

@@ -176,6 +176,31 @@ test "the pieces that fit are the model's, in every short text" {
   }
 }
 
+test "a piece of the original only fits in the place that was asked for" (
+  sample: AwkwardSample,
+  convention: Convention,
+) {
+  set_time_limit(120s)
+
+  // The text is there twice, so that every piece is also in a wrong place.
+  (before, target, after) = sample.parts()
+  marked = "{before}[{target}]{after}\r\n{before}\n{target}\r{after}"
+  probe = Frozen.of((probes.generate([marked], Markers {}) catch _ { return })[0])
+  blunt = Convention { unit: convention.unit, rounding: convention.rounding }
+  size = model.length(convention.unit, probe.text)
+  for first in 0..=size {
+    for last in first..=min(first + 6, size) {
+      answer = Answer.piece(model.cut(blunt, probe.text, first, last) else continue)
+      for start in -1..size {
+        for question in [Question.truncate(start), :highlight(start, start + 3)] {
+          observation = Observation { probe, question, answer }
+          expect observation.fits(convention) == model.predicts(convention, observation)
+        }
+      }
+    }
+  }
+}
+
 test "any number can be asked for" {
   convention = Convention { unit: :bytes, base: each(0, 1), end: each(End.all) }
   (lowest, highest) = (Int.min_value(), Int.max_value())
