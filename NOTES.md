@@ -20,7 +20,7 @@
 - Conventions that give the same answers on every text count as one diagnosis. It's listed with its unused settings at their defaults.
 - Checking with no probes panics, since any function would pass.
 - Truncation is tried at the target's edges, at every offset in the inserted character (or in a plain sample's first target character), one unit short of each text's end, and once beyond a plain sample's end.
-- A function that converts line endings and returns text may return a piece of either the converted text or the original. A piece of the original has to convert to the expected one, and be found in the text (at its start, for a truncation), apart from any U+FFFD where it was cut. Half of a CR LF doesn't count as all of it.
+- A function that converts line endings and returns text may return a piece of either the converted text or the original. A piece of the original has to be from the place that was asked for, and convert to the expected one. It may include removed line endings at its edges. Half of a CR LF doesn't count as all of it.
 - If a function converts LF to CR LF and is cut between the two, only the converted piece is right, since the original has no such place.
 - Splits are found by reading each answer as the claim says. They're reported even if the claim allows them, and then don't fail the check.
 - If the claim converts line endings, a piece that's only in the original text is judged by what it splits there.

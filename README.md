@@ -70,13 +70,13 @@ Visible characters are as Stet's `unicode` package divides them. The proofs cove
 - A probe's positions are exact in bytes, 16-bit units, code points and visible characters.
 - Inserting a character leaves the target's text as it was, apart from a character that goes inside it.
 - With line endings as written, the expected start and end offsets count the text before them, and a truncation's limits include both edges of the target.
-- The expected answer always fits a convention. No other does, unless it's a piece of text and the convention converts line endings. Then it has to convert to the expected piece, and be found in the original text.
+- The expected answer always fits a convention. No other does, unless it's a piece of text and the convention converts line endings. Then it has to convert to the expected piece, and be a cut of the original text.
 - A report passes exactly when every answer fits the claimed convention, and then it has no diagnoses. Its wrong answers are the ones that don't fit.
 - Every answer fits each diagnosis. A failed report lists every convention that all its answers fit, in its simplest form, which expects the same answer to each of that check's questions.
 - A report's splits include those that were found in each answer.
 
 ### Where the proofs stop
-They take as given the answer that a convention expects, except for offsets with line endings as written. They also take as given how line endings are converted, and the trimming of U+FFFD from the ends of a piece before it's looked for in the original. The code assumes that converting line endings to LF or CR LF doesn't change a count of visible characters, and the proof about simplest forms rests on that.
+They take as given the answer that a convention expects, except for offsets with line endings as written. They also take as given how line endings are converted, and which place in the original a cut is at. The code assumes that converting line endings to LF or CR LF doesn't change a count of visible characters, and the proof about simplest forms rests on that.
 
 ### What's only tested
 These are compared on generated samples with plain versions, most of them in src/model.tests. Those share the `unicode` package with the code, and none of its logic.

@@ -44,6 +44,31 @@ pub fn LineEndings.convert_bytes(self, text: [u8]) -> List<u8> {
   }
 }
 
+// Returns each byte offset of `written` that's at `offset` once it's converted. There are several
+// next to line endings that are removed, and none inside a CR LF that was written as LF.
+pub fn LineEndings.origins(self, written: [u8], offset: Size) -> List<Size> {
+  var found = List<Size>(), at = 0, counted = 0
+  while counted <= offset {
+    if counted == offset { found.push(at) }
+    if at == written.size { break }
+
+    is_crlf = written[at..].starts_with("\r\n")
+    is_lone_lf = written[at] == '\n' and not written[..at].ends_with("\r")
+    (size, converted_size) = match self {
+      :to_lf if is_crlf => (2, 1)
+      :to_crlf if is_lone_lf => (1, 2)
+      :removed if is_crlf => (2, 0)
+      :removed if is_lone_lf => (1, 0)
+      else => (1, 1)
+    }
+
+    at += size
+    counted += converted_size
+  }
+
+  found
+}
+
 const combinations = Unit.all.size * 2 * End.all.size * LineEndings.all.size * 2
   * LineBreaks.all.size * Rounding.all.size * Overrun.all.size
 

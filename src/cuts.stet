@@ -61,15 +61,26 @@ pub fn Gap.to_graphemes(self, text: Str) -> Gap {
   Gap { before, after: before + unicode.first_graphemes(text[before..], 1).size }
 }
 
-// Returns the bytes from `start` up to but not including `end`, or none if the cut is refused.
-pub fn cut(
+// The range of bytes that a cut keeps. If it's lossy, what's left of a code point at either edge
+// becomes U+FFFD.
+pub data Cut { start: Size, end: Size, is_lossy: Bool = false } where start <= end
+
+pub fn Cut.piece(self, text: Str) -> List<u8> {
+  require @end <= text.size
+
+  kept = text.bytes[@start..@end]
+  if @is_lossy { kept.utf8_lossy().into_bytes() } else { kept }
+}
+
+// Returns what's kept from `start` up to but not including `end`, or none if the cut is refused.
+pub fn place(
   text: Str,
   unit: Unit,
   start: Int,
   end: Int,
   rounding: Rounding,
   overrun: Overrun,
-) -> List<u8>? {
+) -> Cut? {
   size = unit.count(text)
   if overrun is :refuse and not (0 <= start <= end <= size) { return none }
   first = start.clamp(0, size)
@@ -82,18 +93,28 @@ pub fn cut(
   }
 
   if not left.is_inside_character() and not right.is_inside_character() {
-    return copy text.bytes[left.before..right.before]
+    return Cut { start: left.before, end: right.before }
   }
 
   match rounding {
-    :drop_grapheme | :drop_code_point => copy text.bytes[left.after..max(left.after, right.before)]
-    :keep_grapheme | :keep_code_point => copy text.bytes[left.before..right.after]
-    :back_to_grapheme | :back_to_code_point => copy text.bytes[left.before..right.before]
+    :drop_grapheme | :drop_code_point => Cut {
+      start: left.after,
+      end: max(left.after, right.before),
+    }
+    :keep_grapheme | :keep_code_point => Cut { start: left.before, end: right.after }
+    :back_to_grapheme | :back_to_code_point => Cut { start: left.before, end: right.before }
     :refuse => none
 
     // Only bytes and 16-bit units can fall inside a code point.
-    :raw | :replace if unit is :utf16 => Text.from_utf16(text.to_utf16()[first..last]).into_bytes()
-    :raw => copy text.bytes[first..last]
-    :replace => text.bytes[first..last].utf8_lossy().into_bytes()
+    :raw | :replace if unit is :utf16 => Cut {
+      start: left.between_surrogates(),
+      end: right.between_surrogates(),
+      is_lossy: true,
+    }
+    :raw | :replace => Cut { start: first, end: last, is_lossy: rounding is :replace }
   }
 }
+
+// A code point that's cut before its last byte leaves one U+FFFD on each side, as half of a
+// surrogate pair does.
+fn Gap.between_surrogates(self) -> Size { max(@before, @after - 1) }

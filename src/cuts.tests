@@ -1,3 +1,14 @@
+fn cut(
+  text: Str,
+  unit: Unit,
+  start: Int,
+  end: Int,
+  rounding: Rounding,
+  overrun: Overrun,
+) -> List<u8>? {
+  (try place(text, unit, start, end, rounding, overrun)).piece(text)
+}
+
 // In bytes, the accents are at 1..3 and 5..7, and the range ends are in the middle of each.
 fn cut_through_accents(rounding: Rounding) -> Text? {
   cut("o\u{308}-u\u{308}", :bytes, 2, 6, rounding, :clamp).map(bytes => bytes.utf8_lossy())

@@ -2,7 +2,7 @@
 
 import unicode
 import ./conventions { Convention, LineEndings }
-import ./cuts
+import ./cuts { Cut }
 import ./probes { Probe }
 import ./units { Position, Unit }
 
@@ -18,8 +18,11 @@ pub fn expected_answer(convention: Convention, probe: Probe, question: Question)
     :start => :offset(start_offset(convention, probe))
     :span => :span(start_offset(convention, probe), end_offset(convention, probe))
     :line_column => line_and_column(convention, probe.text[..probe.start.bytes])
-    :truncate(limit) => piece(convention, probe.text, convention.base, limit)
-    :highlight(start, end) => piece(convention, probe.text, start, end)
+    :truncate(_) | :highlight(_, _) => {
+      text = convention.line_endings.convert(probe.text)
+      cut = expected_cut(convention, text, question) else return :nothing
+      :piece(cut.piece(text))
+    }
   }
 }
 
@@ -58,18 +61,24 @@ fn line_and_column(convention: Convention, prefix: Str) -> Answer {
   :line_column(line + convention.line_base, column + convention.base)
 }
 
-fn piece(convention: Convention, text: Str, start: Int, end: Int) -> Answer {
+// Returns where `text` is cut, once its line endings are converted. Returns none if the cut is
+// refused, or if the question doesn't ask for one.
+pub fn expected_cut(convention: Convention, text: Str, question: Question) -> Cut? {
+  (start, end): (Int, Int) = match question {
+    :truncate(limit) => (convention.base, limit)
+    :highlight(from, to) => (from, to)
+    :start | :span | :line_column => return none
+  }
+
   // A caller may build a question from any number. All of those past an end of the text cut alike.
-  bytes = cuts.cut(
-    convention.line_endings.convert(text),
+  cuts.place(
+    text,
     convention.unit,
     start.saturating_sub(convention.base),
     end.saturating_sub(convention.base + convention.end.shift),
     convention.rounding,
     convention.overrun,
   )
-
-  :piece(bytes else return :nothing)
 }
 
 // Returns the limits to truncate a probe at. They're the edges of its target, and every offset in
@@ -123,7 +132,8 @@ pub fn Observation.fits(self, convention: Convention) -> Bool {
   claim if result and not is_expected and @answer is :piece(bytes) {
     expected_answer(convention, @probe, @question) is :piece(wanted)
       and wanted == convention.line_endings.convert_bytes(bytes)
-      and @probe.text.bytes.contains(@question.intact_part(bytes))
+      and @original_cut(convention) is some(cut)
+      and cut.piece(@probe.text) == bytes
   }
 
   expected = expected_answer(convention, @probe, @question)
@@ -132,40 +142,24 @@ pub fn Observation.fits(self, convention: Convention) -> Bool {
   @answer == expected
     or (@answer is :piece(bytes)
       and expected == :piece(convention.line_endings.convert_bytes(bytes))
-      and is_from_original(@probe.text, @question, convention.line_endings, bytes))
+      and @original_cut(convention) is not none)
 }
 
-// Returns true if `piece` could have been cut from `text` as it's written.
-fn is_from_original(
-  text: [u8],
-  question: Question,
-  line_endings: LineEndings,
-  piece: [u8],
-) -> Bool {
-  intact = question.intact_part(piece)
-  last_start = if question is :truncate(_) { 0 } else { text.size }
-  for start in 0..=last_start {
-    // Half of a CR LF converts as all of it does, except for a CR that `to_crlf` leaves alone.
-    if text[start..].starts_with(intact)
-        and not is_inside_crlf(text, start)
-        and (line_endings is :to_crlf or not is_inside_crlf(text, start + intact.size)) {
-      return true
-    }
+// Returns the cut of the text as it's written that's in the expected place and gives this answer.
+fn Observation.original_cut(self, convention: Convention) -> Cut? {
+  :piece(bytes) = @answer else return none
+  line_endings = convention.line_endings
+  text = line_endings.convert(@probe.text)
+  expected = try expected_cut(convention, text, @question)
+  ends = line_endings.origins(@probe.text, expected.end)
+
+  // What's left of a code point is the same in either text, so the piece's size gives the range's.
+  size = try Size.of(expected.end - expected.start + bytes.size - expected.piece(text).size)
+  for start in line_endings.origins(@probe.text, expected.start) {
+    if @question is :truncate(_) and start > 0 { break }
+    cut = Cut { ..expected, start, end: start + size }
+    if ends.has(cut.end) and cut.piece(@probe.text) == bytes { return cut }
   }
 
-  false
-}
-
-fn is_inside_crlf(text: [u8], at: Size) -> Bool {
-  text[..at].ends_with("\r") and text[at..].starts_with("\n")
-}
-
-// Returns `piece` without the U+FFFD that a cut through a code point may have left at its ends. A
-// truncation only cuts at one end.
-pub fn Question.intact_part(self, piece: [u8]) -> [u8] {
-  var rest = piece
-  while rest.strip_suffix(cuts.replacement) is some(shorter) { rest = shorter }
-  if self is :truncate(_) { return rest }
-  while rest.strip_prefix(cuts.replacement) is some(shorter) { rest = shorter }
-  rest
+  none
 }

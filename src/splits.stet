@@ -26,7 +26,7 @@ pub fn find(claimed: Convention, observation: Observation) -> List<Split> {
       at_gap(written, Gap { before: start + gap.before, after: start + gap.after })
     }
     :piece(bytes) if observation.question is :truncate(_) => {
-      intact = observation.question.intact_part(bytes)
+      intact = intact_part(bytes)
       if written.bytes.starts_with(intact) and not text.bytes.starts_with(intact) {
         at_end_of_prefix(written, bytes)
       } else {
@@ -80,6 +80,13 @@ fn at_gap(text: Str, gap: Gap) -> List<Split> {
 }
 
 fn at_byte(text: Str, at: Size) -> List<Split> { at_gap(text, cuts.locate(text, :bytes, at)) }
+
+// Returns a truncation without the U+FFFD that a cut through a code point may have left at its end.
+fn intact_part(piece: [u8]) -> [u8] {
+  var rest = piece
+  while rest.strip_suffix(replacement) is some(shorter) { rest = shorter }
+  rest
+}
 
 // A truncation cuts where it stops agreeing with the text, whatever it adds after that.
 fn at_end_of_prefix(text: Str, piece: [u8]) -> List<Split> {
