@@ -189,6 +189,27 @@ test "a highlighter that converts line endings is diagnosed, and passes if it sa
   expect report.diagnoses.all(each => each.unit is :utf16 and each.line_endings is :to_lf)
 }
 
+test "replacing CR LF with LF is diagnosed, even if the sample has a CR LF of its own" {
+  to_lf = Convention { ..utf16, line_endings: :to_lf, rounding: :replace }
+  claimed = each(Convention { ..to_lf, line_endings: :as_written }, to_lf)
+  probes = make_probes([each("a [b\r\nc] d", "a [bc\r\nd] e")])
+  report = each(
+    check_truncation(
+      probes,
+      claimed,
+      (text, limit) => slice_utf16(text.replace("\r\n", "\n"), 0, limit),
+    ),
+    check_highlight(
+      probes,
+      claimed,
+      (text, start, end) => slice_utf16(text.replace("\r\n", "\n"), start, end),
+    ),
+  )
+
+  expect report.passed() == (claimed == to_lf)
+  expect report.diagnoses.has(to_lf) == (claimed != to_lf)
+}
+
 test "the characters that a function splits are reported, even if its claim allows that" {
   claimed = Convention { unit: :utf16, rounding: each(Rounding.drop_grapheme, :replace) }
   report = check_truncation(cat_probes(), claimed, (text, limit) => slice_utf16(text, 0, limit))
