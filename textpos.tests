@@ -480,6 +480,32 @@ test "a function that counts in converted text may return pieces of the original
   }
 }
 
+test "a function that counts CR LF as LF passes, though it leaves a lone CR alone" (
+  sample: AwkwardSample,
+  convention: Convention,
+) {
+  set_time_limit(120s)
+  claimed = Convention { ..convention, line_endings: :to_lf }
+  plain = Convention { ..convention, line_endings: :as_written }
+
+  // CR CR LF becomes one visible character, so a function that looks at those really does miscount.
+  sees_graphemes = claimed.unit is :graphemes
+    or claimed.rounding is :drop_grapheme | :keep_grapheme | :back_to_grapheme
+  probes = (make_probes([sample.marked(), "a\r\n[b\r\nc]"]) catch _ { return }).filter(
+    probe => not (sees_graphemes and probe.text.contains("\r\r\n"))
+  )
+
+  truncation = check_truncation(probes, claimed, (text, limit) => {
+    model.truncate(plain, text.replace("\r\n", "\n"), limit)
+  })
+
+  highlight = check_highlight(probes, claimed, (text, start, end) => {
+    model.cut(plain, text.replace("\r\n", "\n"), start, end)
+  })
+
+  expect truncation.passed() and highlight.passed()
+}
+
 test "a highlighter fails if its piece of the original is from the wrong place" {
   (marked, line_endings, piece) = each(
     ("c\nat, [cat]", LineEndings.removed, "c\nat"),

@@ -232,15 +232,20 @@ fn places(unit: Unit, line_endings: LineEndings, written: Str, offset: Int) -> L
   found
 }
 
+// Cuts a range that's already rounded.
+fn blunt(convention: Convention, unit: Unit) -> Convention {
+  Convention { unit, rounding: if convention.rounding is :raw { :raw } else { :replace } }
+}
+
 // Returns the range of the original that's the piece, and is in the place that was asked for.
 fn original_range(convention: Convention, observation: Observation) -> Stretch? {
   written = observation.probe.text
   Stretch { unit, from, to } = try kept_range(convention, written, observation.question)
-  blunt = Convention { unit, rounding: if convention.rounding is :raw { :raw } else { :replace } }
   for start in places(unit, convention.line_endings, written, from) {
     for end in places(unit, convention.line_endings, written, to) {
       if observation.question is :truncate(_) and start > 0 { continue }
-      if start <= end and observation.answer == :piece(try cut(blunt, written, start, end)) {
+      if start <= end
+          and observation.answer == :piece(try cut(blunt(convention, unit), written, start, end)) {
         return Stretch { unit, from: start, to: end }
       }
     }
@@ -249,10 +254,23 @@ fn original_range(convention: Convention, observation: Observation) -> Stretch? 
   none
 }
 
+// Returns true if the answer is the range that was asked for, of a text that only had CR LF
+// changed.
+fn keeps_lone_cr(convention: Convention, observation: Observation) -> Bool {
+  written = observation.probe.text
+  if answer(convention, observation.probe, observation.question) is :nothing { return false }
+  Stretch { unit, from, to } =
+    kept_range(convention, written, observation.question) else return false
+  text = visible_characters(written).map(each => if each == "\r\n" { "\n" } else { each }).join("")
+  observation.answer == :piece(cut(blunt(convention, unit), text, from, to) else return false)
+}
+
 // Returns true if a function that follows `convention` may give this answer.
 pub fn predicts(convention: Convention, observation: Observation) -> Bool {
   expected = answer(convention, observation.probe, observation.question)
   if observation.answer == expected { return true }
+
+  if convention.line_endings is :to_lf and keeps_lone_cr(convention, observation) { return true }
 
   // Otherwise it has to be the same piece of the original, and only differ in its line endings.
   :piece(bytes) = observation.answer else return false
