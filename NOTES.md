@@ -21,6 +21,7 @@
 - Checking with no probes panics, since any function would pass.
 - Truncation is tried at the target's edges, at every offset in the inserted character (or in a plain sample's first target character), one unit short of each text's end, and once beyond a plain sample's end.
 - A function that converts line endings and returns text may return a piece of either the converted text or the original. A piece of the original has to be from the place that was asked for, and convert to the expected one. It may include removed line endings at its edges. Half of a CR LF doesn't count as all of it.
+- Under `:to_lf`, a function may replace only CR LF, and leave every lone CR in its piece. It still has to count CR CR LF as two visible characters.
 - If a function converts LF to CR LF and is cut between the two, only the converted piece is right, since the original has no such place.
 - Splits are found by reading each answer as the claim says. They're reported even if the claim allows them, and then don't fail the check.
 - If the claim converts line endings, a piece that's only in the original text is judged by what it splits there.

@@ -70,7 +70,7 @@ Visible characters are as Stet's `unicode` package divides them. The proofs cove
 - A probe's positions are exact in bytes, 16-bit units, code points and visible characters.
 - Inserting a character leaves the target's text as it was, apart from a character that goes inside it.
 - With line endings as written, the expected start and end offsets count the text before them, and a truncation's limits include both edges of the target.
-- The expected answer always fits a convention. No other does, unless it's a piece of text and the convention converts line endings. Then it has to convert to the expected piece, and be a cut of the original text.
+- The expected answer always fits a convention. No other does, unless it's a piece of text and the convention converts line endings. Then it has to be the expected piece apart from its line endings, and be a cut of the original text, or under `:to_lf` of the text with only CR LF replaced.
 - A report passes exactly when every answer fits the claimed convention, and then it has no diagnoses. Its wrong answers are the ones that don't fit.
 - Every answer fits each diagnosis. A failed report lists every convention that all its answers fit, in its simplest form, which expects the same answer to each of that check's questions.
 - A report's splits include those that were found in each answer.

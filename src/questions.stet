@@ -128,21 +128,40 @@ pub fn Observation.fits(self, convention: Convention) -> Bool {
     result == is_expected
   }
 
-  // Any other text that fits converts to the expected piece, and wasn't made up.
+  // Any other text that fits is the expected piece with other line endings, and wasn't made up.
   claim if result and not is_expected and @answer is :piece(bytes) {
     expected_answer(convention, @probe, @question) is :piece(wanted)
-      and wanted == convention.line_endings.convert_bytes(bytes)
-      and @original_cut(convention) is some(cut)
-      and cut.piece(@probe.text) == bytes
+      and ((wanted == convention.line_endings.convert_bytes(bytes)
+          and @original_cut(convention) is some(cut)
+          and cut.piece(@probe.text) == bytes)
+        or (convention.line_endings is :to_lf
+          and wanted == bytes.replace("\r", "\n")
+          and piece_with_lone_crs(convention, @probe.text, @question) == bytes))
   }
 
   expected = expected_answer(convention, @probe, @question)
+  if @answer == expected { return true }
+  :piece(bytes) = @answer else return false
+  :piece(wanted) = expected else return false
 
   // A function that counts in converted text may return a piece of either that or the original.
-  @answer == expected
-    or (@answer is :piece(bytes)
-      and expected == :piece(convention.line_endings.convert_bytes(bytes))
-      and @original_cut(convention) is not none)
+  if wanted == convention.line_endings.convert_bytes(bytes)
+      and @original_cut(convention) is not none {
+    return true
+  }
+
+  // A lone CR counts the same as the LF that it would become, so it may be left alone.
+  convention.line_endings is :to_lf
+    and wanted == bytes.replace("\r", "\n")
+    and piece_with_lone_crs(convention, @probe.text, @question) == bytes
+}
+
+// Returns the expected piece, from a text in which only CR LF has become LF.
+fn piece_with_lone_crs(convention: Convention, written: Str, question: Question) -> List<u8>? {
+  require convention.line_endings is :to_lf
+
+  cut = try expected_cut(convention, convention.line_endings.convert(written), question)
+  cut.piece(written.replace("\r\n", "\n"))
 }
 
 // Returns the cut of the text as it's written that's in the expected place and gives this answer.
