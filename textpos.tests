@@ -225,6 +225,34 @@ test "the characters that a function splits are reported, even if its claim allo
   ]
 }
 
+test "a highlighter isn't said to split a character that it can't have" {
+  probes = make_probes(["😀😀é[a]é"])
+  report = check_highlight(probes, Convention { unit: :code_points }, slice_utf16)
+
+  // Only a code point of four bytes has two 16-bit units to come between.
+  for split in report.splits() {
+    expect not split.is_inside_code_point
+      or split.character.chars.any(char => char.utf8_size() == 4)
+  }
+}
+
+test "a split is reported though the function changed a line ending before it" {
+  report = check_truncation(make_probes(["one\r\n[é]"])[..1], bytes, (text, limit) => {
+    cut_bytes(text.replace("\r\n", "\n"), limit)
+  })
+
+  expect report.splits() == [Split { character: "é", is_inside_code_point: true }]
+}
+
+test "a split is reported though what's left of the character is the same U+FFFD" {
+  claimed = Convention { ..bytes, rounding: :replace }
+  report = check_truncation(make_probes(["[\u{fffd}]"])[..1], claimed, (text, limit) => {
+    cut_bytes(text, limit).utf8_lossy().into_bytes()
+  })
+
+  expect report.splits() == [Split { character: "\u{fffd}", is_inside_code_point: true }]
+}
+
 test "a report says that a function passed" {
   report = check_search(cat_probes(), utf16, probe => probe.start.utf16)
   expect "{report}" == "Passed: 45 of 45 answers are right."
