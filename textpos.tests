@@ -577,3 +577,19 @@ test "a function that keeps characters whole isn't said to split one" (
   probes = make_probes([sample.marked()]) catch _ { return }
   expect check_as(job, probes, claimed, claimed).splits() == []
 }
+
+test "a piece is reported to split what its function cut, and nothing that no diagnosis cuts" (
+  sample: AwkwardSample,
+  claimed: Convention,
+  actual: Convention,
+) {
+  set_time_limit(120s)
+  probes = make_probes([sample.marked()]) catch _ { return }
+  report = check_as(each(Job.truncation, :highlight), probes, claimed, actual)
+  explanations: List<Convention> = if report.passed() { [claimed] } else { report.diagnoses }
+  for observation in report.observations {
+    found = Set.of(report.splits_in(observation))
+    expect found == Set.of(explanations.flat_map(each => model.splits_by_cut(each, observation)))
+    expect report.passed() or found.has_all(Set.of(model.splits_by_cut(actual, observation)))
+  }
+}

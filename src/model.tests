@@ -304,3 +304,18 @@ pub fn splits_at(unit: Unit, text: Str, offset: Int) -> List<Split> {
 
   []
 }
+
+// Returns what's split by a piece that `convention` predicts, in the text that it was taken from.
+pub fn splits_by_cut(convention: Convention, observation: Observation) -> List<Split> {
+  written = observation.probe.text
+  var text = converted(convention.line_endings, written)
+  var range = kept_range(convention, written, observation.question) else return []
+  if observation.answer != answer(convention, observation.probe, observation.question)
+      and original_range(convention, observation) is some(original) {
+    text = written
+    range = original
+  }
+
+  if observation.answer is :nothing or range.from == range.to { return [] }
+  splits_at(range.unit, text, range.from) + splits_at(range.unit, text, range.to)
+}
