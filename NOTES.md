@@ -23,9 +23,11 @@
 - A function that converts line endings and returns text may return a piece of either the converted text or the original. A piece of the original has to be from the place that was asked for, and convert to the expected one. It may include removed line endings at its edges. Half of a CR LF doesn't count as all of it.
 - Under `:to_lf`, a function may replace only CR LF, and leave every lone CR in its piece. It still has to count CR CR LF as two visible characters.
 - If a function converts LF to CR LF and is cut between the two, only the converted piece is right, since the original has no such place.
-- Splits are found by reading each answer as the claim says. They're reported even if the claim allows them, and then don't fail the check.
-- If the claim converts line endings, a piece that's only in the original text is judged by what it splits there.
-- A truncation is taken to cut where it stops agreeing with the text, so a split after some other change to the text isn't reported.
-- A highlighted piece is taken to be the copy of it that's nearest the target, or the earlier of two as near. One that's nowhere in the text is wrong, but isn't reported as a split.
-- If a text has a U+FFFD of its own, a cut that leaves U+FFFD may look like a whole piece of it, and then isn't reported as a split.
+- Splits are reported even if the claim allows them, and then don't fail the check.
+- An offset, a span or a column is read as the claim says, to see what it splits.
+- A piece of text splits whatever a diagnosis cuts through to make it. With no diagnosis, the claim is used in the same way for each piece that's right. A piece that's only in the original text is judged by what it splits there.
+- Where a wrong piece was cut has to be guessed if there's no diagnosis:
+  - A truncation is taken to cut where it stops agreeing with the text, so a split after some other change to the text isn't reported.
+  - A highlighted piece is taken to be the copy of it that's nearest the target, or the earlier of two as near, so the wrong character may be named. One that's nowhere in the text isn't reported as a split.
+  - If a text has a U+FFFD of its own, a cut that leaves U+FFFD may look like a whole piece of it, and then isn't reported as a split.
 - A diagnosis is worded as the changes to make to the claim as it was stated. Those with the fewest changes come first.

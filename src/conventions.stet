@@ -46,7 +46,7 @@ pub fn LineEndings.convert_bytes(self, text: [u8]) -> List<u8> {
 
 // Returns each byte offset of `written` that's at `offset` once it's converted. There are several
 // next to line endings that are removed, and none inside a CR LF that was written as LF.
-pub fn LineEndings.origins(self, written: [u8], offset: Size) -> List<Size> {
+internal fn LineEndings.origins(self, written: [u8], offset: Size) -> List<Size> {
   var found = List<Size>(), at = 0, counted = 0
   while counted <= offset {
     if counted == offset { found.push(at) }

@@ -165,7 +165,7 @@ fn piece_with_lone_crs(convention: Convention, written: Str, question: Question)
 }
 
 // Returns the cut of the text as it's written that's in the expected place and gives this answer.
-fn Observation.original_cut(self, convention: Convention) -> Cut? {
+internal fn Observation.original_cut(self, convention: Convention) -> Cut? {
   :piece(bytes) = @answer else return none
   line_endings = convention.line_endings
   text = line_endings.convert(@probe.text)

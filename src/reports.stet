@@ -112,7 +112,7 @@ pub fn Report.wrong_answers(self) -> List<Observation> {
 // Returns the characters that an answer splits. A right answer has some only if the claim
 // allows that.
 pub fn Report.splits_in(self, observation: Observation) -> List<Split> {
-  splits.find(@claimed, observation)
+  splits.in_answer(@claimed, @diagnoses, observation)
 }
 
 // Returns each way that a character was split by any answer, in the order that they were seen.

@@ -2,7 +2,7 @@
 
 import unicode
 import ./conventions { Convention, LineEndings }
-import ./cuts { Gap, replacement }
+import ./cuts { Cut, Gap, replacement }
 import ./probes { Probe }
 import ./questions { Observation }
 
@@ -10,8 +10,41 @@ import ./questions { Observation }
 // in half of a surrogate pair, the pieces aren't even valid text.
 pub data Split { character: Text, is_inside_code_point: Bool }
 
-// Returns what each edge of the answer splits, when it's read as `claimed` says.
-pub fn find(claimed: Convention, observation: Observation) -> List<Split> {
+// Returns what an answer splits. A piece of text doesn't say where it was cut, but each convention
+// that predicts it does, so its place is only guessed if there's none.
+pub fn in_answer(
+  claimed: Convention,
+  diagnoses: [Convention],
+  observation: Observation,
+) -> List<Split> {
+  if observation.answer is not :piece(_) { return find(claimed, observation) }
+
+  var fitting = diagnoses.filter(diagnosis => observation.fits(diagnosis))
+  if fitting.is_empty() and observation.fits(claimed) { fitting.push(claimed) }
+  if fitting.is_empty() { return find(claimed, observation) }
+  Set.of(fitting.flat_map(convention => at_predicted_cut(convention, observation))).keys()
+}
+
+// A piece that's only in the original text is judged by what it splits there.
+fn at_predicted_cut(convention: Convention, observation: Observation) -> List<Split> {
+  text = convention.line_endings.convert(observation.probe.text)
+  cut = questions.expected_cut(convention, text, observation.question) else panic("it fits")
+  if observation.answer != :piece(cut.piece(text))
+      and observation.original_cut(convention) is some(original) {
+    return at_edges_of_cut(observation.probe.text, original)
+  }
+
+  at_edges_of_cut(text, cut)
+}
+
+fn at_edges_of_cut(text: Str, cut: Cut) -> List<Split> {
+  if cut.start == cut.end { return [] }
+  at_byte(text, cut.start) + at_byte(text, cut.end)
+}
+
+// Returns what each edge of the answer splits, when it's read as `claimed` says. A piece is looked
+// for in the text.
+fn find(claimed: Convention, observation: Observation) -> List<Split> {
   written = observation.probe.text
   text = claimed.line_endings.convert(written)
   match observation.answer {
@@ -40,9 +73,6 @@ pub fn find(claimed: Convention, observation: Observation) -> List<Split> {
 // Looks for the piece in the converted `text`, then in the original, and then converts it too.
 fn in_highlight(probe: Probe, line_endings: LineEndings, text: Str, piece: [u8]) -> List<Split>? {
   if line_endings is :as_written { return at_edges_of_piece(text, piece, probe.start.bytes) }
-
-  // This is a right answer, though `to_crlf` would have it start inside a CR LF.
-  if piece == probe.target().bytes and piece.starts_with("\n") { return List<Split>() }
 
   target_start = line_endings.convert(probe.text[..probe.start.bytes]).size
   at_edges_of_piece(text, piece, target_start)

@@ -200,10 +200,8 @@ test "every highlight is reported as what it splits" (sample: AwkwardSample, cla
         is_broken = expected.any(split => split.is_inside_code_point)
         intact = blunt_cut(unit, :drop_code_point, text, first, last)
 
-        // Half of a surrogate pair can't be told from the text's own U+FFFD, and nor can a piece
-        // that starts inside a converted CR LF be told from a target that starts with LF.
+        // Half of a surrogate pair can't be told from the text's own U+FFFD.
         if is_broken and text.contains("\u{fffd}") and unit is :utf16 { continue }
-        if piece == probe.target().bytes and piece.starts_with("\n") { continue }
 
         // Repeated text may hide where a piece came from, but not that a code point was cut.
         expect found.any(split => split.is_inside_code_point) == is_broken
@@ -232,7 +230,6 @@ test split_by_original {
   "[a]\r\n", :to_lf, :highlight(0, 0), "a\r"                  => ["\r\n"]
   "\r\n[a]", :removed, :highlight(0, 0), "\na"                => ["\r\n"]
   "\r\n[a]", :to_lf, :highlight(0, 0), "\na"                  => []
-  "a[\nb]", :to_crlf, :highlight(0, 0), "\nb"                 => []
   "a[\r\nb]", :to_crlf, :highlight(0, 0), "\nb"               => ["\r\n"]
   "\n[a]é", :to_crlf, :highlight(0, 0), "\na\u{fffd}"         => ["\r\n", "é!"]
   "é\n[a]", :to_crlf, :highlight(0, 0), "\u{fffd}\na"         => ["é!"]
@@ -242,6 +239,13 @@ test split_by_original {
   "\n[o\u{308}]", :to_lf, :truncate(0), "\r\no"               => ["o\u{308}"]
   "\n[o\u{308}]", :to_lf, :highlight(0, 0), "\r\no"           => ["o\u{308}"]
   "\no--\n[o\u{308}]", :to_lf, :highlight(0, 0), "\r\no"      => ["o\u{308}"]
+}
+
+test "a target that starts with LF doesn't split the CR LF that it would become" {
+  claimed = Convention { unit: :bytes, line_endings: :to_crlf }
+  answer = Answer.piece(copy "\nb".bytes)
+  observation = Observation { probe: plain_probe("a[\nb]"), question: :highlight(1, 4), answer }
+  expect in_answer(claimed, [], observation) == []
 }
 
 fn split_by_repeated(marked: Str) -> List<Text> {
