@@ -3,6 +3,10 @@
 ## Open questions
 - SPEC.md doesn't say which languages import the package. It's built for Stet programs.
 - SPEC.md doesn't define a "whole visible character". It's taken to be Unicode's extended grapheme cluster, so CR LF is one.
+- Should a wrong piece with no diagnosis be reported as a split whenever it isn't valid UTF-8? Today a split has to name its character, and that's a guess which can miss (see "Other rules"). So a truncation that also changes letters to capitals fails, but may have no splits listed. This is the exception to rule 6.
+- Should there be conventions that remove a lone CR, or convert it to CR LF? Today a function that strips every CR fails with no diagnosis. More conventions would make the lists of diagnoses longer.
+- Under `:removed`, should characters that were on different lines count as one? Today they do, since they're joined in the text that the function sees. So in "जगत्\n[स]" the target is half of a character, and a highlighter that drops cut characters is expected to return nothing.
+- Should an insertion that copies the target be left out only for searches? Today it's left out for every check. So a target of LF is never tried after an inserted CR LF, and a search for it can pass though it converts line endings.
 
 ## Rules that must always hold
 1. The position that I'm told to expect is exact, in bytes, 16-bit units, code points and visible characters.

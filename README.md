@@ -33,7 +33,7 @@ In a test, write `expect report.passed()`. A report also has `diagnoses`, `split
 - A probe has its `text`, its `target()`, and the target's `start` and `end` in every unit, as in `probe.start.utf16`.
 - If a sample has brackets of its own, pass other markers, such as `Markers { open: "«", close: "»" }`.
 - If a target appears twice in a sample, mark the one that your function should find.
-- To leave out what your function isn't meant for, filter the probes. A whole-word search could use `probes.filter(probe => probe.insertion?.placement == :text_start)`.
+- To leave out what your function isn't meant for, filter the probes. A whole-word search could use `probes.filter(probe => probe.insertion?.placement == :text_start)`. That needs text before the target, since an insertion that touches it counts as `:before`.
 
 ## Checks
 Each takes the probes, the claimed Convention and a closure that calls your function. The closure returns none for no answer.
@@ -45,6 +45,8 @@ Each takes the probes, the claimed Convention and a closure that calls your func
 | `check_line_column` | a probe | its line and column |
 | `check_truncation` | a text and a limit | the bytes that are kept, without any ellipsis |
 | `check_highlight` | a text, a start and an end | the bytes that are highlighted, without any markup |
+
+A highlighter is only asked for whole targets, so a pass says nothing about its `rounding` or `overrun`.
 
 A failure or a panic in the closure ends the check. To diagnose a function that panics, isolate it and return none, as demo/main.tests does.
 
@@ -62,7 +64,9 @@ A claim and a diagnosis are both a Convention. Only `unit` has no default.
 | `rounding` | `:drop_grapheme`, `:keep_grapheme`, `:back_to_grapheme`, `:drop_code_point`, `:keep_code_point`, `:back_to_code_point`, `:raw`, `:replace`, `:refuse`: what happens to a character that a cut falls inside | cuts |
 | `overrun` | `:clamp`, `:refuse`: what happens to a range outside the text | cuts |
 
-So by default a truncation has to keep visible characters whole, whatever unit it counts. If the answers can't tell several conventions apart, all of them are listed. If a function is wrong in a way that no convention describes, it fails with no diagnosis.
+`:to_lf` covers CR LF, with or without a lone CR. `:to_crlf` and `:removed` cover LF and CR LF, and leave a lone CR alone.
+
+By default a truncation has to keep visible characters whole, whatever unit it counts. If the answers can't tell several conventions apart, all of them are listed. If a function is wrong in a way that no convention describes, it fails with no diagnosis.
 
 ## What's proved
 Visible characters are as Stet's `unicode` package divides them. The proofs cover the calls that return.
@@ -70,20 +74,20 @@ Visible characters are as Stet's `unicode` package divides them. The proofs cove
 - A probe's positions are exact in bytes, 16-bit units, code points and visible characters.
 - Inserting a character leaves the target's text as it was, apart from a character that goes inside it.
 - With line endings as written, the expected start and end offsets count the text before them, and a truncation's limits include both edges of the target.
-- The expected answer always fits a convention. No other does, unless it's a piece of text and the convention converts line endings. Then it has to be the expected piece apart from its line endings, and be a cut of the original text, or under `:to_lf` of the text with only CR LF replaced.
+- The expected answer always fits a convention. No other does, unless it's a piece of text and the convention converts line endings. Then it may differ from the expected piece only in its line endings, and has to be cut from the original text. Under `:to_lf` it may also be cut from the text with only CR LF replaced.
 - A report passes exactly when every answer fits the claimed convention, and then it has no diagnoses. Its wrong answers are the ones that don't fit.
 - Every answer fits each diagnosis. A failed report lists every convention that all its answers fit, in its simplest form, which expects the same answer to each of that check's questions.
 - A report's splits include those that were found in each answer.
 
 ### Where the proofs stop
-They take as given the answer that a convention expects, except for offsets with line endings as written. They also take as given how line endings are converted, and which place in the original a cut is at. The code assumes that converting line endings to LF or CR LF doesn't change a count of visible characters, and the proof about simplest forms rests on that.
+They take as given the answer that a convention expects, except for offsets with line endings as written. They also take as given how line endings are converted. That a piece with other line endings comes from the right place is only tested. The code assumes that converting line endings to LF or CR LF doesn't change a count of visible characters, and the proof about simplest forms rests on that.
 
 ### What's only tested
 These are compared on generated samples with plain versions, most of them in src/model.tests. Those share the `unicode` package with the code, and none of its logic.
 - The expected offsets, lines, columns and cuts under each convention, including that assumption about line endings.
-- Which pieces of the original text fit, and that a right one is accepted.
+- That a piece with other line endings fits exactly when it's from the place that was asked for.
 - Which samples are refused for splitting a character, which probes are made, what a function is asked, and the recording of its answers.
-- Finding the splits in an offset, a span, a column, a truncation or a highlight, in every unit. NOTES.md says where repeated text or a U+FFFD can hide one.
+- Finding the splits in an offset, a span, a column, a truncation or a highlight, in every unit. If a wrong piece has no diagnosis, where it was cut is a guess, and NOTES.md says how that can miss.
 
 The phrases of a diagnosis are tested by applying them to the claim, which has to give that diagnosis. Reading markers is tested by putting them back, and the rest of a report's wording by examples.
 
