@@ -98,7 +98,9 @@ pub fn truncation_limits(claimed: Convention, probe: Probe) -> List<Int> {
   first = limit_to_keep(claimed, probe.text[..at])
   last = limit_to_keep(claimed, probe.text[..at + character.size])
   var limits = List.filled_by(last - first + 1, step => first + step)
-  limits.push(limit_to_keep(claimed, probe.text[..probe.start.bytes]))
+  up_to_target = limit_to_keep(claimed, probe.text[..probe.start.bytes])
+  prove up_to_target == start_offset(claimed, probe) + claimed.end.shift
+  limits.push(up_to_target)
   limits.push(end_offset(claimed, probe))
 
   whole = limit_to_keep(claimed, probe.text)
@@ -136,7 +138,9 @@ pub fn Observation.fits(self, convention: Convention) -> Bool {
           and cut.piece(@probe.text) == bytes)
         or (convention.line_endings is :to_lf
           and wanted == bytes.replace("\r", "\n")
-          and piece_with_lone_crs(convention, @probe.text, @question) == bytes))
+          and expected_cut(convention, LineEndings.to_lf.convert(@probe.text), @question)
+            is some(same)
+          and same.piece(@probe.text.replace("\r\n", "\n")) == bytes))
   }
 
   expected = expected_answer(convention, @probe, @question)
