@@ -163,6 +163,19 @@ test "a truncation that counts code points to see if a text already fits in byte
   expect not report.passed()
 }
 
+test "a truncation that shortens a text that just fits fails" {
+  report = check_truncation(cat_probes(), bytes, (text, limit) => {
+    cut_bytes(
+      text,
+      unicode.grapheme_start(text, if limit == text.size { limit - 1 } else { limit }),
+    )
+  })
+
+  expect not report.passed()
+  expect "{report}".lines()[..2]
+    == ["Failed: 45 of 388 answers are wrong.", "No diagnosis predicts every answer."]
+}
+
 fn slice_utf16(text: Str, start: Int, end: Int) -> List<u8> {
   Text.from_utf16(text.to_utf16().first_items(end)[start..]).into_bytes()
 }
