@@ -457,6 +457,29 @@ test "a truncation fails if it would take any probe's text to be shorter than it
     == probes.all(probe => model.end_of(measure, probe.text) >= model.end_of(claimed, probe.text))
 }
 
+type Change = shorten | add_ellipsis | refuse
+
+test "a truncation is wrong for every probe whose text it changes though it exactly fits" (
+  sample: AwkwardSample,
+  claimed: Convention,
+  change: Change,
+) {
+  set_time_limit(120s)
+  probes = make_probes([sample.marked()]) catch _ { return }
+  report = check_truncation(probes, claimed, (text, limit) => {
+    if limit != model.end_of(claimed, text) { return model.truncate(claimed, text, limit) }
+    whole = model.visible_characters(model.converted(claimed.line_endings, text))
+    match change {
+      :shorten if not whole.is_empty() => whole[..whole.size - 1].join("").into_bytes()
+      :shorten | :add_ellipsis => concat([whole.join(""), "…"])
+      :refuse => none
+    }
+  })
+
+  expect report.wrong_answers().map(observation => observation.probe)
+    == probes.map(probe => Frozen.of(probe))
+}
+
 // With few probes, many conventions fit.
 type ProbeStep = Int where 1 <= it <= 20
 

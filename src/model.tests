@@ -115,6 +115,7 @@ pub fn limits(claimed: Convention, probe: Probe) -> List<Int> {
   for limit in first..=last { tried.add(limit) }
   tried.add(end_of(claimed, probe.text[..probe.start.bytes]))
   tried.add(end_of(claimed, probe.text[..probe.end.bytes]))
+  tried.add(end_of(claimed, probe.text))
   if not converted(claimed.line_endings, probe.text).is_empty() {
     tried.add(end_of(claimed, probe.text) - 1)
   }

@@ -90,6 +90,10 @@ pub fn truncation_limits(claimed: Convention, probe: Probe) -> List<Int> {
   claim result.has(start_offset(claimed, probe) + claimed.end.shift)
   claim result.has(end_offset(claimed, probe))
 
+  // So is the whole text's own length, and no limit is tried twice.
+  claim result.has(limit_to_keep(claimed, probe.text))
+  claim every at in 1..result.size { result[at - 1] < result[at] }
+
   (at, character) = match probe.insertion {
     some(insertion) => (insertion.at, insertion.character.encoded)
     none => (probe.start.bytes, unicode.first_graphemes(probe.target(), 1))
@@ -113,6 +117,11 @@ pub fn truncation_limits(claimed: Convention, probe: Probe) -> List<Int> {
 }
 
 fn limit_to_keep(convention: Convention, prefix: Str) -> Int {
+  claim if convention.line_endings is :as_written {
+    result - convention.base + (if convention.end is :inclusive { 1 } else { 0 })
+      == convention.unit.count(prefix)
+  }
+
   converted_length(convention.unit, convention.line_endings, prefix)
     + convention.base
     + convention.end.shift
