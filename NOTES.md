@@ -15,6 +15,7 @@
 4. My function is only ever given validly encoded text, with a target made of whole visible characters.
 5. A function that does what it claims passes, and one that gives a wrong answer doesn't.
 6. An answer that splits a character is reported.
+7. A truncation that changes a text which exactly fits its limit fails, unless the claim allows that change.
 
 ## Other rules
 - A sample is refused if it has no target, an empty one, markers that don't pair up, or a marker inside a visible character.
@@ -23,7 +24,7 @@
 - A function that passes gets no diagnoses.
 - Conventions that give the same answers on every text count as one diagnosis. It's listed with its unused settings at their defaults.
 - Checking with no probes panics, since any function would pass.
-- Truncation is tried at the target's edges, at every offset in the inserted character (or in a plain sample's first target character), one unit short of each text's end, and once beyond a plain sample's end.
+- Truncation is tried at the target's edges, at every offset in the inserted character (or in a plain sample's first target character), at the limit that keeps exactly each whole text under the claim, one unit short of that, and once beyond a plain sample's end. No limit is asked twice for a probe.
 - A function that converts line endings and returns text may return a piece of either the converted text or the original. A piece of the original has to be from the place that was asked for, and convert to the expected one. It may include removed line endings at its edges. Half of a CR LF doesn't count as all of it.
 - Under `:to_lf`, a function may replace only CR LF, and leave every lone CR in its piece. It still has to count CR CR LF as two visible characters.
 - If a function converts LF to CR LF and is cut between the two, only the converted piece is right, since the original has no such place.

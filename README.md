@@ -73,7 +73,7 @@ Visible characters are as Stet's `unicode` package divides them. The proofs cove
 
 - A probe's positions are exact in bytes, 16-bit units, code points and visible characters.
 - Inserting a character leaves the target's text as it was, apart from a character that goes inside it.
-- With line endings as written, the expected start and end offsets count the text before them, and a truncation's limits include both edges of the target.
+- With line endings as written, the expected start and end offsets count the text before them, and a truncation's limits include both edges of the target and the text's own length. No limit is asked twice for a probe.
 - The expected answer always fits a convention. No other does, unless it's a piece of text and the convention converts line endings. Then it may differ from the expected piece only in its line endings, and has to be cut from the original text. Under `:to_lf` it may also be cut from the text with only CR LF replaced.
 - A report passes exactly when every answer fits the claimed convention, and then it has no diagnoses. Its wrong answers are the ones that don't fit.
 - Every answer fits each diagnosis. A failed report lists every convention that all its answers fit, in its simplest form, which expects the same answer to each of that check's questions.
@@ -86,6 +86,7 @@ They take as given the answer that a convention expects, except for offsets with
 These are compared on generated samples with plain versions, most of them in src/model.tests. Those share the `unicode` package with the code, and none of its logic.
 - The expected offsets, lines, columns and cuts under each convention, including that assumption about line endings.
 - That a piece with other line endings fits exactly when it's from the place that was asked for.
+- That a truncation fails if it shortens, adds to or refuses a text that exactly fits.
 - Which samples are refused for splitting a character, which probes are made, what a function is asked, and the recording of its answers.
 - Finding the splits in an offset, a span, a column, a truncation or a highlight, in every unit. If a wrong piece has no diagnosis, where it was cut is a guess, and NOTES.md says how that can miss.
 

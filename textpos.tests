@@ -137,7 +137,7 @@ test "a truncation that keeps visible characters whole passes" {
     bytes,
     (text, limit) => cut_bytes(text, unicode.grapheme_start(text, limit)),
   )
-  expect report.passed()
+  expect "{report}" == "Passed: 388 of 388 answers are right."
 }
 
 test "a truncation that counts the wrong unit, or is off by one, is diagnosed" {

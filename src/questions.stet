@@ -84,7 +84,8 @@ pub fn expected_cut(convention: Convention, text: Str, question: Question) -> Cu
 // Returns the limits to truncate a probe at. They're the edges of its target, and every offset in
 // the inserted character, since a function that splits it is only caught by a limit inside it. A
 // plain sample has its target's first character tried that way, and a limit beyond its end. Every
-// text gets a limit that it only just exceeds, which catches a function that thinks that it fits.
+// text gets the limit that it just fits and the one that it just exceeds, which catch a function
+// that's wrong about whether it fits.
 pub fn truncation_limits(claimed: Convention, probe: Probe) -> List<Int> {
   // Both edges of the target are tried, at the offsets that the claim gives them.
   claim result.has(start_offset(claimed, probe) + claimed.end.shift)
@@ -108,6 +109,7 @@ pub fn truncation_limits(claimed: Convention, probe: Probe) -> List<Int> {
   limits.push(end_offset(claimed, probe))
 
   whole = limit_to_keep(claimed, probe.text)
+  limits.push(whole)
   if whole > limit_to_keep(claimed, "") { limits.push(whole - 1) }
   if probe.insertion is none { limits.push(whole + 2) }
 

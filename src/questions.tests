@@ -83,6 +83,11 @@ test limits {
   :graphemes, "ab \u{1f600}é" => [3, 4, 5]
 }
 
+test "a sample that goes on after its target is tried on both sides of its end, and at it" {
+  plain = probes.generate(["the [cat] sat"], Markers {})[0]
+  expect truncation_limits(Convention { unit: :bytes }, plain) == [4, 5, 7, 10, 11, 13]
+}
+
 test "a limit counts from the claim's base, and includes its end if the claim does" {
   probe = probes.generate(["ab [é]"], Markers {})[0]
   usual = Convention { unit: :bytes }
