@@ -266,6 +266,59 @@ test "a split is reported though what's left of the character is the same U+FFFD
   expect report.splits() == [Split { character: "\u{fffd}", is_inside_code_point: true }]
 }
 
+fn is_invalid(observation: Observation) -> Bool {
+  observation.answer is :piece(piece) and piece.utf8() is none
+}
+
+fn splits_code_point(report: Report, observation: Observation) -> Bool {
+  report.splits_in(observation).any(split => split.is_inside_code_point)
+}
+
+test "a preview's broken pieces are splits, though it puts something before them" {
+  is_lossy = each(false, true)
+  report = check_truncation(cat_probes(), bytes, (text, limit) => {
+    preview = concat(["> ", cut_bytes(text, limit)])
+    if is_lossy { preview.utf8_lossy().into_bytes() } else { preview }
+  })
+
+  broken = report.observations.filter(observation => {
+    observation.answer is :piece(piece) and piece.utf8_lossy().contains("\u{fffd}")
+  })
+
+  expect broken.size == 112
+  expect report.observations.filter(observation => splits_code_point(report, observation)) == broken
+
+  lines = "{report}".lines()
+  expect lines[..2]
+    == ["Failed: 388 of 388 answers are wrong.", "No diagnosis predicts every answer."]
+  expect lines.last_items(2) == ["Split characters:", "  an unknown character, inside a code point"]
+}
+
+test "a truncation's invalid pieces are splits, though it turns line endings into spaces" {
+  report = check_truncation(make_probes(["one\nthe [cat] sat"]), bytes, (text, limit) => {
+    cut_bytes(text.replace("\r", " ").replace("\n", " "), limit)
+  })
+
+  invalid = report.observations.filter(observation => is_invalid(observation))
+  expect invalid.size == 112
+  expect invalid.count(observation => not splits_code_point(report, observation)) == 0
+}
+
+test "a highlighter's broken piece is a split, though it's nowhere in the text" {
+  report = check_highlight(cat_probes(), utf16, (text, start, end) => {
+    text.bytes[start..end].upper_ascii()
+  })
+
+  broken = report.observations.first_where(each => each.probe.text == "the écat sat")
+    else panic("é is inserted before the target")
+  expect broken.question == :highlight(5, 8) and broken.answer == :piece([0xa9, 'C', 'A'])
+  expect report.splits_in(broken) == [Split { character: "", is_inside_code_point: true }]
+
+  plain = report.observations[0]
+  expect plain.answer == :piece(['C', 'A', 'T']) and report.wrong_answers().has(plain)
+  expect report.splits_in(plain) == []
+}
+
 test "a report says that a function passed" {
   report = check_search(cat_probes(), utf16, probe => probe.start.utf16)
   expect "{report}" == "Passed: 45 of 45 answers are right."
