@@ -682,3 +682,47 @@ test "a piece is reported to split what its function cut, and nothing that no di
     expect report.passed() or found.has_all(Set.of(model.splits_by_cut(actual, observation)))
   }
 }
+
+// What a function might put around its piece.
+type Extra = nothing | quote_mark | replacement | first_byte | last_byte
+
+fn Extra.encoded(self) -> List<u8> {
+  match self {
+    :nothing => []
+    :quote_mark => copy "> ".bytes
+    :replacement => copy "\u{fffd}".bytes
+    :first_byte => [0xc3]
+    :last_byte => [0xa9]
+  }
+}
+
+test "every broken piece splits a code point, which is unknown only if none is named" (
+  sample: AwkwardSample,
+  claimed: Convention,
+  actual: Convention,
+  before: Extra,
+  after: Extra,
+) {
+  set_time_limit(120s)
+  probes = make_probes([sample.marked()]) catch _ { return }
+  truncation = check_truncation(probes, claimed, (text, limit) => {
+    before.encoded() + (try model.truncate(actual, text, limit)) + after.encoded()
+  })
+
+  highlight = check_highlight(probes, claimed, (text, start, end) => {
+    before.encoded() + (try model.cut(actual, text, start, end)) + after.encoded()
+  })
+
+  for report in [truncation, highlight] {
+    for observation in report.observations {
+      found = report.splits_in(observation)
+      is_named = found.any(split => split.is_inside_code_point and split.character != "")
+      expect found.filter(split => split.character == "")
+        == if model.is_broken(observation) and not is_named {
+          [Split { character: "", is_inside_code_point: true }]
+        } else {
+          []
+        }
+    }
+  }
+}

@@ -286,6 +286,14 @@ fn converted_bytes(line_endings: LineEndings, bytes: [u8]) -> List<u8> {
   converted(line_endings, text).char_list().map(char => u8(Int(char)))
 }
 
+// Returns true for a piece that isn't UTF-8, or has a U+FFFD that can't have come from the text.
+pub fn is_broken(observation: Observation) -> Bool {
+  :piece(bytes) = observation.answer else return false
+  decoded = bytes.utf8_lossy()
+  decoded.bytes != bytes
+    or (code_points(decoded).has("\u{fffd}") and not code_points(observation.probe.text).has("\u{fffd}"))
+}
+
 // Returns the visible character that `offset` is inside, if there's one. Offsets count from 0.
 pub fn splits_at(unit: Unit, text: Str, offset: Int) -> List<Split> {
   if unit is :graphemes { return [] }
