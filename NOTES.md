@@ -3,7 +3,6 @@
 ## Open questions
 - SPEC.md doesn't say which languages import the package. It's built for Stet programs.
 - SPEC.md doesn't define a "whole visible character". It's taken to be Unicode's extended grapheme cluster, so CR LF is one.
-- Should a wrong piece with no diagnosis be reported as a split whenever it isn't valid UTF-8? Today a split has to name its character, and that's a guess which can miss (see "Other rules"). So a truncation that also changes letters to capitals fails, but may have no splits listed. This is the exception to rule 6.
 - Should there be conventions that remove a lone CR, or convert it to CR LF? Today a function that strips every CR fails with no diagnosis. More conventions would make the lists of diagnoses longer.
 - Under `:removed`, should characters that were on different lines count as one? Today they do, since they're joined in the text that the function sees. So in "जगत्\n[स]" the target is half of a character, and a highlighter that drops cut characters is expected to return nothing.
 - Should an insertion that copies the target be left out only for searches? Today it's left out for every check. So a target of LF is never tried after an inserted CR LF, and a search for it can pass though it converts line endings.
@@ -14,8 +13,9 @@
 3. Every diagnosis that fits is listed.
 4. My function is only ever given validly encoded text, with a target made of whole visible characters.
 5. A function that does what it claims passes, and one that gives a wrong answer doesn't.
-6. An answer that splits a character is reported.
+6. An answer that splits a character is reported. With no diagnosis, the guess at where a wrong piece was cut can miss (see "Other rules").
 7. A truncation that changes a text which exactly fits its limit fails, unless the claim allows that change.
+8. Every broken piece is reported as a split inside a code point. A truncated or highlighted piece is broken if it isn't valid UTF-8, or if it has a U+FFFD and the probe's text has none.
 
 ## Other rules
 - A sample is refused if it has no target, an empty one, markers that don't pair up, or a marker inside a visible character.
@@ -32,7 +32,8 @@
 - An offset, a span or a column is read as the claim says, to see what it splits.
 - A piece of text splits whatever a diagnosis cuts through to make it. With no diagnosis, the claim is used in the same way for each piece that's right. A piece that's only in the original text is judged by what it splits there.
 - Where a wrong piece was cut has to be guessed if there's no diagnosis:
-  - A truncation is taken to cut where it stops agreeing with the text, so a split after some other change to the text isn't reported.
-  - A highlighted piece is taken to be the copy of it that's nearest the target, or the earlier of two as near, so the wrong character may be named. One that's nowhere in the text isn't reported as a split.
+  - A truncation is taken to cut where it stops agreeing with the text, so a split after some other change to the text is only reported if the piece is broken.
+  - A highlighted piece is taken to be the copy of it that's nearest the target, or the earlier of two as near, so the wrong character may be named. One that's nowhere in the text is only reported as a split if it's broken.
   - If a text has a U+FFFD of its own, a cut that leaves U+FFFD may look like a whole piece of it, and then isn't reported as a split.
+- If those rules find no split inside a code point in a broken piece, it gets one more, whose character is empty. A report lists that once, however many pieces have it.
 - A diagnosis is worded as the changes to make to the claim as it was stated. Those with the fewest changes come first.

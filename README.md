@@ -68,6 +68,13 @@ A claim and a diagnosis are both a Convention. Only `unit` has no default.
 
 By default a truncation has to keep visible characters whole, whatever unit it counts. If the answers can't tell several conventions apart, all of them are listed. If a function is wrong in a way that no convention describes, it fails with no diagnosis.
 
+## Splits
+A report lists each character that an answer cuts in two, either inside a code point or between code points.
+
+A piece is broken if it isn't valid UTF-8, or if it has a U+FFFD and the probe's text has none. A broken piece always has a split inside a code point, but the character may be unknown. Then the split's `character` is empty, and the report says `an unknown character, inside a code point`.
+
+When there's no diagnosis, where a wrong piece was cut is a guess, so a cut between code points can be missed.
+
 ## What's proved
 Visible characters are as Stet's `unicode` package divides them. The proofs cover the calls that return.
 
@@ -77,7 +84,7 @@ Visible characters are as Stet's `unicode` package divides them. The proofs cove
 - The expected answer always fits a convention. No other does, unless it's a piece of text and the convention converts line endings. Then it may differ from the expected piece only in its line endings, and has to be cut from the original text. Under `:to_lf` it may also be cut from the text with only CR LF replaced.
 - A report passes exactly when every answer fits the claimed convention, and then it has no diagnoses. Its wrong answers are the ones that don't fit.
 - Every answer fits each diagnosis. A failed report lists every convention that all its answers fit, in its simplest form, which expects the same answer to each of that check's questions.
-- A report's splits include those that were found in each answer.
+- Every broken piece has a split inside a code point, and a report's splits include those that were found in each answer.
 
 ### Where the proofs stop
 They take as given the answer that a convention expects, except for offsets with line endings as written. They also take as given how line endings are converted. That a piece with other line endings comes from the right place is only tested. The code assumes that converting line endings to LF or CR LF doesn't change a count of visible characters, and the proof about simplest forms rests on that.
@@ -88,7 +95,7 @@ These are compared on generated samples with plain versions, most of them in src
 - That a piece with other line endings fits exactly when it's from the place that was asked for.
 - That a truncation fails if it shortens, adds to or refuses a text that exactly fits.
 - Which samples are refused for splitting a character, which probes are made, what a function is asked, and the recording of its answers.
-- Finding the splits in an offset, a span, a column, a truncation or a highlight, in every unit. If a wrong piece has no diagnosis, where it was cut is a guess, and NOTES.md says how that can miss.
+- Finding the splits in an offset, a span, a column, a truncation or a highlight, in every unit, and that a character is only unknown in a broken piece with no other split inside a code point. If a wrong piece has no diagnosis, where it was cut is a guess, and NOTES.md says how that can miss.
 
 The phrases of a diagnosis are tested by applying them to the claim, which has to give that diagnosis. Reading markers is tested by putting them back, and the rest of a report's wording by examples.
 

@@ -291,7 +291,8 @@ pub fn is_broken(observation: Observation) -> Bool {
   :piece(bytes) = observation.answer else return false
   decoded = bytes.utf8_lossy()
   decoded.bytes != bytes
-    or (code_points(decoded).has("\u{fffd}") and not code_points(observation.probe.text).has("\u{fffd}"))
+    or (code_points(decoded).has("\u{fffd}")
+      and not code_points(observation.probe.text).has("\u{fffd}"))
 }
 
 // Returns the visible character that `offset` is inside, if there's one. Offsets count from 0.

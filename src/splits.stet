@@ -7,12 +7,34 @@ import ./probes { Probe }
 import ./questions { Observation }
 
 // A visible character that an answer cuts in two. If the cut is inside one of its code points, as
-// in half of a surrogate pair, the pieces aren't even valid text.
+// in half of a surrogate pair, the pieces aren't even valid text. `character` is empty if the
+// piece shows that a code point was cut, but not which.
 pub data Split { character: Text, is_inside_code_point: Bool }
 
-// Returns what an answer splits. A piece of text doesn't say where it was cut, but each convention
-// that predicts it does, so its place is only guessed if there's none.
+// Returns what an answer splits. A broken piece has cut a code point, even if none can be named.
 pub fn in_answer(
+  claimed: Convention,
+  diagnoses: [Convention],
+  observation: Observation,
+) -> List<Split> {
+  var found = named_splits(claimed, diagnoses, observation)
+  if is_broken(observation) and not found.any(split => split.is_inside_code_point) {
+    found.push(Split { character: "", is_inside_code_point: true })
+  }
+
+  found
+}
+
+// Returns true for a piece that isn't valid UTF-8, or has a U+FFFD when the probe's text has none.
+fn is_broken(observation: Observation) -> Bool {
+  :piece(bytes) = observation.answer else return false
+  bytes.utf8() is none
+    or (bytes.contains(replacement) and not observation.probe.text.contains(replacement))
+}
+
+// A piece of text doesn't say where it was cut, but each convention that predicts it does, so its
+// place is only guessed if there's none.
+fn named_splits(
   claimed: Convention,
   diagnoses: [Convention],
   observation: Observation,

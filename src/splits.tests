@@ -60,6 +60,15 @@ test split_by_piece {
   :highlight(0, 0), "elsewhere"         => []
 }
 
+test "an unknown character comes after the guess, which may be between code points" {
+  answer = Answer.piece(concat(["o-", [u8(0xc3)]]))
+  observation = Observation { probe: plain_probe("[o\u{308}]é"), question: :truncate(1), answer }
+  expect in_answer(Convention { unit: :bytes }, [], observation) == [
+    Split { character: "o\u{308}", is_inside_code_point: false },
+    Split { character: "", is_inside_code_point: true },
+  ]
+}
+
 test "any bytes can be an answer" (sample: AwkwardSample, claimed: Convention, bytes: List<u8>) {
   question = each(Question.truncate(0), :highlight(0, 0))
   found = shown(sample.marked(), claimed, question, :piece(bytes)) catch _ { return }

@@ -33,7 +33,13 @@ pub fn describe(report: Report) -> Text {
   if not splits.is_empty() { rows.push("Split characters:") }
   for split in splits {
     place = if split.is_inside_code_point { "inside a code point" } else { "between code points" }
-    rows.push("  \"{escaped(split.character)}\", {place}")
+    character = if split.character.is_empty() {
+      "an unknown character"
+    } else {
+      "\"{escaped(split.character)}\""
+    }
+
+    rows.push("  {character}, {place}")
   }
 
   rows.join("\n")
