@@ -58,6 +58,18 @@ test "adding up the lengths of lines loses their endings" {
   expect report.diagnoses == [Convention { ..utf16, line_endings: :removed }]
 }
 
+fn find_without_crs(probe: Probe) -> Int { text_before_match(probe).replace("\r", "").utf16_size() }
+
+test "a search that deletes every CR is diagnosed" {
+  report = check_search(cat_probes(), utf16, probe => find_without_crs(probe))
+  expect "{report}".lines()[..4] == [
+    "Failed: 4 of 45 answers are wrong.",
+    "Every answer is predicted if the function:",
+    "  - removes every CR",
+    "For example:",
+  ]
+}
+
 test "a span that includes its end is diagnosed" {
   report = check_span(cat_probes(), utf16, probe => (probe.start.utf16, probe.end.utf16 - 1))
   expect report.diagnoses == [Convention { ..utf16, end: :inclusive }]
