@@ -635,6 +635,46 @@ test "a function that counts CR LF as LF passes, though it leaves a lone CR alon
   expect truncation.passed() and highlight.passed()
 }
 
+// Runs a function that deletes every CR, and then follows `plain` in what's left.
+fn check_without_crs(job: Job, probes: [Probe], claimed: Convention, plain: Convention) -> Report {
+  match job {
+    :search => check_search(probes, claimed, probe => span_without_crs(plain, probe).0)
+    :span => check_span(probes, claimed, probe => span_without_crs(plain, probe))
+    :line_column => panic("lines are counted in the text as it's written")
+    :truncation => check_truncation(probes, claimed, (text, limit) => {
+      model.truncate(plain, text.replace("\r", ""), limit)
+    })
+    :highlight => check_highlight(probes, claimed, (text, start, end) => {
+      model.cut(plain, text.replace("\r", ""), start, end)
+    })
+  }
+}
+
+fn span_without_crs(plain: Convention, probe: Probe) -> (Int, Int) {
+  (
+    model.start_after(plain, probe.text[..probe.start.bytes].replace("\r", "")),
+    model.end_of(plain, probe.text[..probe.end.bytes].replace("\r", "")),
+  )
+}
+
+test "a function that deletes every CR can claim that, and is diagnosed if it doesn't" (
+  sample: AwkwardSample,
+  claimed: Convention,
+  convention: Convention,
+) {
+  set_time_limit(120s)
+  job = each(Job.search, :span, :truncation, :highlight)
+  plain = Convention { ..convention, line_endings: :as_written }
+  probes = make_probes([sample.marked()]) catch _ { return }
+  true_claims = LineEndings.all
+    .map(line_endings => Convention { ..plain, line_endings })
+    .filter(claim_made => check_without_crs(job, probes, claim_made, plain).passed())
+  expect not true_claims.is_empty()
+
+  report = check_without_crs(job, probes, claimed, plain)
+  expect report.passed() or true_claims.any(actual => report.diagnoses.has(job.simplest(actual)))
+}
+
 test "a highlighter fails if its piece of the original is from the wrong place" {
   (marked, line_endings, piece) = each(
     ("c\nat, [cat]", LineEndings.removed, "c\nat"),
