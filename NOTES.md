@@ -3,7 +3,6 @@
 ## Open questions
 - SPEC.md doesn't say which languages import the package. It's built for Stet programs.
 - SPEC.md doesn't define a "whole visible character". It's taken to be Unicode's extended grapheme cluster, so CR LF is one.
-- Should there be conventions that remove a lone CR, or convert it to CR LF? Today a function that strips every CR fails with no diagnosis. More conventions would make the lists of diagnoses longer.
 - Under `:removed`, should characters that were on different lines count as one? Today they do, since they're joined in the text that the function sees. So in "जगत्\n[स]" the target is half of a character, and a highlighter that drops cut characters is expected to return nothing.
 - Should an insertion that copies the target be left out only for searches? Today it's left out for every check. So a target of LF is never tried after an inserted CR LF, and a search for it can pass though it converts line endings.
 
@@ -25,7 +24,8 @@
 - Conventions that give the same answers on every text count as one diagnosis. It's listed with its unused settings at their defaults.
 - Checking with no probes panics, since any function would pass.
 - Truncation is tried at the target's edges, at every offset in the inserted character (or in a plain sample's first target character), at the limit that keeps exactly each whole text under the claim, one unit short of that, and once beyond a plain sample's end. No limit is asked twice for a probe.
-- A function that converts line endings and returns text may return a piece of either the converted text or the original. A piece of the original has to be from the place that was asked for, and convert to the expected one. It may include removed line endings at its edges. Half of a CR LF doesn't count as all of it.
+- A function that converts line endings and returns text may return a piece of either the converted text or the original. A piece of the original has to be from the place that was asked for, and convert to the expected one. It may include removed line endings at its edges, which under `:cr_removed` are lone CRs. It may not start or end inside a CR LF.
+- `:cr_removed` is a claim and a diagnosis wherever `:removed` is, and the same rules apply to it. There's no other convention that removes a lone CR, and none that converts it to CR LF.
 - Under `:to_lf`, a function may replace only CR LF, and leave every lone CR in its piece. It still has to count CR CR LF as two visible characters.
 - If a function converts LF to CR LF and is cut between the two, only the converted piece is right, since the original has no such place.
 - Splits are reported even if the claim allows them, and then don't fail the check.

@@ -58,13 +58,13 @@ A claim and a diagnosis are both a Convention. Only `unit` has no default.
 | `unit` | `:bytes` (of UTF-8), `:utf16`, `:code_points`, `:graphemes` | all checks |
 | `base` | 0 or 1: the first offset or column | all checks |
 | `end` | `:exclusive`, `:inclusive` | spans and cuts |
-| `line_endings` | `:as_written`, `:to_lf`, `:to_crlf`, `:removed`: what's done to them before counting | offsets and cuts |
+| `line_endings` | `:as_written`, `:to_lf`, `:to_crlf`, `:removed`, `:cr_removed`: what's done to them before counting | offsets and cuts |
 | `line_base` | 0 or 1: the first line | lines |
 | `line_breaks` | `:lf`, `:lf_or_cr`, `:unicode`, `:crlf_only`, `:lf_and_cr_apart`: what ends a line | lines |
 | `rounding` | `:drop_grapheme`, `:keep_grapheme`, `:back_to_grapheme`, `:drop_code_point`, `:keep_code_point`, `:back_to_code_point`, `:raw`, `:replace`, `:refuse`: what happens to a character that a cut falls inside | cuts |
 | `overrun` | `:clamp`, `:refuse`: what happens to a range outside the text | cuts |
 
-`:to_lf` covers CR LF, with or without a lone CR. `:to_crlf` and `:removed` cover LF and CR LF, and leave a lone CR alone.
+`:to_lf` covers CR LF, with or without a lone CR. `:to_crlf` and `:removed` cover LF and CR LF, and leave a lone CR alone. `:cr_removed` removes every CR, alone or in a CR LF, and leaves LF.
 
 By default a truncation has to keep visible characters whole, whatever unit it counts. If the answers can't tell several conventions apart, all of them are listed. If a function is wrong in a way that no convention describes, it fails with no diagnosis.
 

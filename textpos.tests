@@ -60,12 +60,32 @@ test "adding up the lengths of lines loses their endings" {
 
 fn find_without_crs(probe: Probe) -> Int { text_before_match(probe).replace("\r", "").utf16_size() }
 
-test "a search that deletes every CR is diagnosed" {
+test "a search that deletes every CR is diagnosed, and passes if it says so" {
   report = check_search(cat_probes(), utf16, probe => find_without_crs(probe))
   expect "{report}".lines()[..4] == [
     "Failed: 4 of 45 answers are wrong.",
     "Every answer is predicted if the function:",
     "  - removes every CR",
+    "For example:",
+  ]
+
+  claimed = Convention { ..utf16, line_endings: :cr_removed }
+  expect report.diagnoses == [claimed]
+  expect "{check_search(cat_probes(), claimed, probe => find_without_crs(probe))}"
+    == "Passed: 45 of 45 answers are right."
+}
+
+test "replacing CR LF with LF isn't removing every CR" {
+  claimed = Convention { ..utf16, line_endings: :cr_removed }
+  report = check_search(
+    cat_probes(),
+    claimed,
+    probe => text_before_match(probe).replace("\r\n", "\n").utf16_size(),
+  )
+  expect "{report}".lines()[..4] == [
+    "Failed: 2 of 45 answers are wrong.",
+    "Every answer is predicted if the function:",
+    "  - converts line endings to LF",
     "For example:",
   ]
 }
@@ -99,8 +119,10 @@ test "diagnoses that the probes can't tell apart are all listed" {
     ("code_points", "to_lf"),
     ("code_points", "to_crlf"),
     ("code_points", "removed"),
+    ("code_points", "cr_removed"),
     ("graphemes", "as_written"),
     ("graphemes", "removed"),
+    ("graphemes", "cr_removed"),
   ]
 }
 
@@ -380,7 +402,9 @@ test "a report has a row for every diagnosis, with the nearest to the claim firs
     "  - counts code points, not 16-bit units, and counts line endings as they're written",
     "  - counts code points, not 16-bit units, and converts line endings to LF",
     "  - counts code points, not 16-bit units, and converts line endings to CR LF",
+    "  - counts code points, not 16-bit units, and removes every CR",
     "  - counts visible characters, not 16-bit units, and counts line endings as they're written",
+    "  - counts visible characters, not 16-bit units, and removes every CR",
   ]
 }
 
@@ -575,7 +599,7 @@ test "no convention explains a function that changes line endings after it cuts"
 
   // A text whose line endings are converted may have none left to change.
   is_changed = claimed.line_endings is :as_written | :to_crlf
-    or (claimed.line_endings is :to_lf and from == "\n")
+    or (claimed.line_endings is :to_lf | :cr_removed and from == "\n")
   expect report.passed() == not is_changed
   expect report.diagnoses == []
 }
@@ -591,14 +615,22 @@ fn truncate_original(claimed: Convention, text: Str, limit: Int) -> List<u8> {
   kept.into_bytes()
 }
 
+// Leaves out the probes in which removing line endings joins two characters into one.
+fn unjoined(probes: [Probe], line_endings: LineEndings) -> List<Probe> {
+  probes.filter(probe => {
+    if line_endings is not :removed | :cr_removed { return true }
+    apart = model.visible_characters(probe.text).map(each => model.converted(line_endings, each))
+    model.visible_characters(apart.join("")) == apart.filter(each => not each.is_empty())
+  })
+}
+
 test "a function that counts in converted text may return pieces of the original" (
   sample: AwkwardSample,
   convention: Convention,
 ) {
-  // Removing line endings could join this sample's characters, so it gets an ordinary one.
-  marked = if convention.line_endings is :removed { "a\r\n[b\nc]\nd" } else { sample.marked() }
   claimed = Convention { ..convention, rounding: :drop_grapheme, overrun: :clamp }
-  probes = make_probes([marked]) catch _ { return }
+  all = make_probes([sample.marked(), "a\r\n[b\nc]\nd"]) catch _ { return }
+  probes = unjoined(all, claimed.line_endings)
   truncation =
     check_truncation(probes, claimed, (text, limit) => truncate_original(claimed, text, limit))
   expect truncation.passed() and truncation.splits() == []
@@ -607,6 +639,15 @@ test "a function that counts in converted text may return pieces of the original
     highlight = check_highlight([probe], claimed, (_, _, _) => copy probe.target().bytes)
     expect highlight.passed() and highlight.splits() == []
   }
+}
+
+test "characters that meet once line endings are removed count as one" {
+  (marked, line_endings) =
+    each(("e\n[\u{301}]x", LineEndings.removed), ("e\r[\u{301}]x", :cr_removed))
+  claimed = Convention { unit: :graphemes, line_endings }
+  plain = make_probes([marked])[..1]
+  expect check_span(plain, claimed, _ => (1, 1)).passed()
+  expect check_highlight(plain, claimed, (_, _, _) => List<u8>()).passed()
 }
 
 test "a function that counts CR LF as LF passes, though it leaves a lone CR alone" (
@@ -666,19 +707,18 @@ test "a function that deletes every CR can claim that, and is diagnosed if it do
   job = each(Job.search, :span, :truncation, :highlight)
   plain = Convention { ..convention, line_endings: :as_written }
   probes = make_probes([sample.marked()]) catch _ { return }
-  true_claims = LineEndings.all
-    .map(line_endings => Convention { ..plain, line_endings })
-    .filter(claim_made => check_without_crs(job, probes, claim_made, plain).passed())
-  expect not true_claims.is_empty()
+  actual = Convention { ..plain, line_endings: :cr_removed }
+  expect check_without_crs(job, probes, actual, plain).passed()
 
   report = check_without_crs(job, probes, claimed, plain)
-  expect report.passed() or true_claims.any(actual => report.diagnoses.has(job.simplest(actual)))
+  expect report.passed() or report.diagnoses.has(job.simplest(actual))
 }
 
 test "a highlighter fails if its piece of the original is from the wrong place" {
   (marked, line_endings, piece) = each(
     ("c\nat, [cat]", LineEndings.removed, "c\nat"),
     ("[cat] and\ncat\r\n", :removed, "\ncat\r\n"),
+    ("c\rat, [cat]", :cr_removed, "c\rat"),
     ("a\r\nb [a\nb]", :to_lf, "a\r\nb"),
     ("a\nb [a\r\nb]", :to_crlf, "a\nb"),
     ("\r [\u{fffd}\n]", :to_lf, "\u{fffd}\r"),
@@ -707,15 +747,11 @@ test "a function that keeps characters whole isn't said to split one" (
   job: Job,
   convention: Convention,
 ) {
-  // Removing line endings can join the characters on either side, and a target's edge with them.
-  line_endings = if convention.line_endings is :removed {
-    :as_written
-  } else {
-    convention.line_endings
-  }
+  claimed = Convention { ..convention, rounding: :drop_grapheme }
 
-  claimed = Convention { ..convention, line_endings, rounding: :drop_grapheme }
-  probes = make_probes([sample.marked()]) catch _ { return }
+  // Removing line endings can join the characters on either side, and a target's edge with them.
+  probes = unjoined(make_probes([sample.marked()]) catch _ { return }, claimed.line_endings)
+  if probes.is_empty() { return }
   expect check_as(job, probes, claimed, claimed).splits() == []
 }
 

@@ -28,8 +28,9 @@ pub table End | shift: Int {
 }
 
 // What a function does to line endings before it counts offsets. `to_lf` converts CR LF and a lone
-// CR. `to_crlf` and `removed` apply to LF and CR LF, and leave a lone CR as it is.
-pub type LineEndings = as_written | to_lf | to_crlf | removed
+// CR. `to_crlf` and `removed` apply to LF and CR LF, and leave a lone CR as it is. `cr_removed`
+// removes each CR, alone or in a CR LF, and leaves LF.
+pub type LineEndings = as_written | to_lf | to_crlf | removed | cr_removed
 
 pub fn LineEndings.convert(self, text: Str) -> Text {
   @convert_bytes(text).into_text() else panic("only ASCII is changed")
@@ -41,6 +42,7 @@ pub fn LineEndings.convert_bytes(self, text: [u8]) -> List<u8> {
     :to_lf => text.replace("\r\n", "\n").replace("\r", "\n")
     :to_crlf => text.replace("\r\n", "\n").replace("\n", "\r\n")
     :removed => text.replace("\r\n", "\n").replace("\n", "")
+    :cr_removed => text.replace("\r", "")
   }
 }
 
@@ -55,10 +57,11 @@ internal fn LineEndings.origins(self, written: [u8], offset: Size) -> List<Size>
     is_crlf = written[at..].starts_with("\r\n")
     is_lone_lf = written[at] == '\n' and not written[..at].ends_with("\r")
     (size, converted_size) = match self {
-      :to_lf if is_crlf => (2, 1)
+      :to_lf | :cr_removed if is_crlf => (2, 1)
       :to_crlf if is_lone_lf => (1, 2)
       :removed if is_crlf => (2, 0)
       :removed if is_lone_lf => (1, 0)
+      :cr_removed if written[at] == '\r' => (1, 0)
       else => (1, 1)
     }
 

@@ -5,4 +5,5 @@ test converted {
   :to_lf      => "a\nb\nc\nd\n\n"
   :to_crlf    => "a\r\nb\r\nc\rd\r\r\n"
   :removed    => "abc\rd\r"
+  :cr_removed => "a\nb\ncd\n"
 }

@@ -33,6 +33,8 @@ pub fn converted(line_endings: LineEndings, text: Str) -> Text {
       (:to_lf, "\r\n" | "\r") => result.add("\n")
       (:to_crlf, "\n") => result.add("\r\n")
       (:removed, "\n" | "\r\n") => {}
+      (:cr_removed, "\r\n") => result.add("\n")
+      (:cr_removed, "\r") => {}
       else => result.add(character)
     }
   }

@@ -14,15 +14,16 @@ fn span(convention: Convention) -> Answer {
 }
 
 test span {
-  Convention { unit: :bytes }                         => :span(10, 15)
-  Convention { unit: :utf16 }                         => :span(7, 11)
-  Convention { unit: :code_points }                   => :span(6, 10)
-  Convention { unit: :graphemes }                     => :span(4, 7)
-  Convention { unit: :utf16, base: 1 }                => :span(8, 12)
-  Convention { unit: :utf16, end: :inclusive }        => :span(7, 10)
-  Convention { unit: :utf16, line_endings: :to_lf }   => :span(6, 9)
-  Convention { unit: :utf16, line_endings: :to_crlf } => :span(8, 12)
-  Convention { unit: :utf16, line_endings: :removed } => :span(4, 6)
+  Convention { unit: :bytes }                            => :span(10, 15)
+  Convention { unit: :utf16 }                            => :span(7, 11)
+  Convention { unit: :code_points }                      => :span(6, 10)
+  Convention { unit: :graphemes }                        => :span(4, 7)
+  Convention { unit: :utf16, base: 1 }                   => :span(8, 12)
+  Convention { unit: :utf16, end: :inclusive }           => :span(7, 10)
+  Convention { unit: :utf16, line_endings: :to_lf }      => :span(6, 9)
+  Convention { unit: :utf16, line_endings: :to_crlf }    => :span(8, 12)
+  Convention { unit: :utf16, line_endings: :removed }    => :span(4, 6)
+  Convention { unit: :utf16, line_endings: :cr_removed } => :span(6, 9)
 }
 
 test "a start doesn't depend on how ranges end" {
@@ -96,6 +97,12 @@ test "a limit counts from the claim's base, and includes its end if the claim do
   expect truncation_limits(Convention { ..usual, base: 1, end: :inclusive }, probe) == [3, 4, 5, 7]
 }
 
+test "limits don't count the CRs that the claim removes" {
+  plain = probes.generate(["[a]\r\nb\rc"], Markers {})[0]
+  claimed = Convention { unit: :bytes, line_endings: :cr_removed }
+  expect truncation_limits(claimed, plain) == [0, 1, 3, 4, 6]
+}
+
 test "the limits are the model's" (sample: AwkwardSample, claimed: Convention) {
   for probe in probes.generate([sample.marked()], Markers {}) catch _ { return } {
     expect truncation_limits(claimed, probe) == model.limits(claimed, probe)
@@ -111,30 +118,35 @@ fn highlight_fits(marked: Str, line_endings: LineEndings, piece: Str) -> Bool {
 }
 
 test highlight_fits {
-  "[a\r\nb]", :as_written, "a\r\nb" => true
-  "[a\r\nb]", :to_lf, "a\r\nb"      => true
-  "[a\r\nb]", :to_lf, "a\nb"        => true
-  "[a\nb]", :to_crlf, "a\nb"        => true
-  "[a\nb]", :to_crlf, "a\r\nb"      => true
-  "[a\nb]", :removed, "a\nb"        => true
-  "[a\nb]", :removed, "ab"          => true
-  "[a]\nb", :removed, "a\n"         => true
+  "[a\r\nb]", :as_written, "a\r\nb"       => true
+  "[a\r\nb]", :to_lf, "a\r\nb"            => true
+  "[a\r\nb]", :to_lf, "a\nb"              => true
+  "[a\nb]", :to_crlf, "a\nb"              => true
+  "[a\nb]", :to_crlf, "a\r\nb"            => true
+  "[a\nb]", :removed, "a\nb"              => true
+  "[a\nb]", :removed, "ab"                => true
+  "[a]\nb", :removed, "a\n"               => true
+  "[a\r\nb\rc]", :cr_removed, "a\nbc"     => true
+  "[a\r\nb\rc]", :cr_removed, "a\r\nb\rc" => true
+  "\r[a]\r\r\n", :cr_removed, "\ra\r"     => true
 
   // These convert line endings in a way that the convention doesn't.
-  "[a\nb]", :as_written, "a\r\nb"   => false
-  "[a\r\nb]", :as_written, "a\nb"   => false
-  "[a\rb]", :to_crlf, "a\nb"        => false
-  "[a\r\nb]", :to_crlf, "a\nb"      => false
+  "[a\nb]", :as_written, "a\r\nb"         => false
+  "[a\r\nb]", :as_written, "a\nb"         => false
+  "[a\rb]", :to_crlf, "a\nb"              => false
+  "[a\r\nb]", :to_crlf, "a\nb"            => false
 
   // These convert to the right piece, but have line endings that are in neither text.
-  "[a\nb]", :to_lf, "a\rb"          => false
-  "[a\nb]", :to_lf, "a\r\nb"        => false
-  "[ab]", :removed, "a\nb\n"        => false
+  "[a\nb]", :to_lf, "a\rb"                => false
+  "[a\nb]", :to_lf, "a\r\nb"              => false
+  "[ab]", :removed, "a\nb\n"              => false
 
   // These take half of a CR LF for all of it.
-  "[a\r\n]", :to_lf, "a\r"          => false
-  "[\r\nb]", :to_crlf, "\nb"        => false
-  "\r\n[b]", :removed, "\nb"        => false
+  "[a\r\n]", :to_lf, "a\r"                => false
+  "[\r\nb]", :to_crlf, "\nb"              => false
+  "\r\n[b]", :removed, "\nb"              => false
+  "[a]\r\n", :cr_removed, "a\r"           => false
+  "[\r\nb\rc]", :cr_removed, "\nb\rc"     => false
 }
 
 fn truncation_fits(marked: Str, line_endings: LineEndings, limit: Int, piece: Str) -> Bool {
@@ -149,6 +161,11 @@ test truncation_fits {
   "[a]\nb\r\n", :to_crlf, 5, "a\nb\r"                  => true
   "[a]\r\n", :to_lf, 2, "a\r"                          => false
   "[a]\na\r", :to_lf, 2, "a\r"                         => false
+  "[a]\r\nb\rc", :cr_removed, 3, "a\nb"                => true
+  "[a]\r\nb\rc", :cr_removed, 3, "a\r\nb"              => true
+  "[a]\r\nb\rc", :cr_removed, 3, "a\r\nb\r"            => true
+  "[a]\r\nb\rc", :cr_removed, 1, "a"                   => true
+  "[a]\r\nb\rc", :cr_removed, 1, "a\r"                 => false
 }
 
 test "a piece of the original may have a cut code point at each end" {

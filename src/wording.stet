@@ -95,6 +95,7 @@ table endings_phrase(line_endings: LineEndings) -> Str {
   :to_lf      => "converts line endings to LF"
   :to_crlf    => "converts line endings to CR LF"
   :removed    => "removes line endings"
+  :cr_removed => "removes every CR"
 }
 
 table breaks_phrase(line_breaks: LineBreaks) -> Str {

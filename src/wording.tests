@@ -55,6 +55,7 @@ fn corrected(job: Job, claimed: Convention, phrase: Str) -> Convention {
     "converts line endings to LF" => result.line_endings = :to_lf
     "converts line endings to CR LF" => result.line_endings = :to_crlf
     "removes line endings" => result.line_endings = :removed
+    "removes every CR" => result.line_endings = :cr_removed
     "ends lines only at LF or CR LF" => result.line_breaks = :lf
     "ends lines at LF, CR LF or CR" => result.line_breaks = :lf_or_cr
     "ends lines at any Unicode line ending" => result.line_breaks = :unicode
