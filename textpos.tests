@@ -650,6 +650,21 @@ test "characters that meet once line endings are removed count as one" {
   expect check_highlight(plain, claimed, (_, _, _) => List<u8>()).passed()
 }
 
+test "a piece of the original isn't said to split characters that only meet in the converted text" {
+  claimed = Convention { unit: :code_points, line_endings: :removed, rounding: :drop_code_point }
+  odd_text = "\ne\n\u{301}x"
+  report = check_truncation(make_probes(["e\n[\u{301}]x"]), claimed, (text, limit) => {
+    if text == odd_text and limit == 1 { return copy "\ne".bytes }
+    model.truncate(claimed, text, limit)
+  })
+
+  odd = report.observations.filter(
+    each => each.probe.text == odd_text and each.question == :truncate(1)
+  )
+  expect report.passed()
+  expect odd.map(observation => report.splits_in(observation).size) == [0]
+}
+
 test "a function that counts CR LF as LF passes, though it leaves a lone CR alone" (
   sample: AwkwardSample,
   convention: Convention,

@@ -257,6 +257,33 @@ test "a target that starts with LF doesn't split the CR LF that it would become"
   expect in_answer(claimed, [], observation) == []
 }
 
+test "a piece that's only in the original text splits what it does there" (
+  sample: AwkwardSample,
+  convention: Convention,
+) {
+  set_time_limit(120s)
+  claimed = Convention { ..convention, line_endings: each(LineEndings.all) }
+
+  // Removing a line ending joins the letter and the accent around it.
+  probe = plain_probe(sample.marked() + "\r\ne\n\u{301}\ro\r\u{308}") catch _ { return }
+  size = model.length(claimed.unit, probe.text)
+  for first in 0..=size {
+    for last in first..=size {
+      piece = blunt_cut(claimed.unit, :raw, probe.text, first, last)
+      (before, through) = (
+        blunt_cut(claimed.unit, :raw, probe.text, 0, first),
+        blunt_cut(claimed.unit, :raw, probe.text, 0, last),
+      )
+      start = model.start_after(claimed, before.utf8() else continue)
+      end = model.end_of(claimed, through.utf8() else continue)
+      observation = Observation { probe, question: :highlight(start, end), answer: :piece(piece) }
+      if not model.predicts(claimed, observation) { continue }
+      expect Set.of(in_answer(claimed, [], observation))
+        == Set.of(model.splits_by_cut(claimed, observation))
+    }
+  }
+}
+
 fn split_by_repeated(marked: Str) -> List<Text> {
   shown(marked, Convention { unit: :bytes }, :highlight(0, 0), :piece(['o']))
 }
