@@ -1,10 +1,7 @@
 # Notes
 
 ## Open questions
-- SPEC.md doesn't say which languages import the package. It's built for Stet programs.
-- SPEC.md doesn't define a "whole visible character". It's taken to be Unicode's extended grapheme cluster, so CR LF is one.
-- Under `:removed`, should characters that were on different lines count as one? Today they do, since they're joined in the text that the function sees. So in "जगत्\n[स]" the target is half of a character, and a highlighter that drops cut characters is expected to return nothing.
-- Should an insertion that copies the target be left out only for searches? Today it's left out for every check. So a target of LF is never tried after an inserted CR LF, and a search for it can pass though it converts line endings.
+None.
 
 ## Rules that must always hold
 1. The position that I'm told to expect is exact, in bytes, 16-bit units, code points and visible characters.
@@ -17,14 +14,17 @@
 8. Every broken piece is reported as a split inside a code point. A truncated or highlighted piece is broken if it isn't valid UTF-8, or if it has a U+FFFD and the probe's text has none.
 
 ## Other rules
+- The package is for Stet programs.
+- A visible character is Unicode's extended grapheme cluster, so CR LF is one.
 - A sample is refused if it has no target, an empty one, markers that don't pair up, or a marker inside a visible character.
 - "Inside" is the middle of the target. If the target is one character, the inserted one goes at its end, as part of it.
-- An insertion is left out if it would merge with an edge of the target, which then has no right position, or if it would make a new copy of the target, which a search could rightly find.
+- An insertion is left out if it would merge with an edge of the target, which then has no right position, or if it would make a new copy of the target, which a search could rightly find. That goes for every check, and not only searches.
 - A function that passes gets no diagnoses.
 - Conventions that give the same answers on every text count as one diagnosis. It's listed with its unused settings at their defaults.
 - Checking with no probes panics, since any function would pass.
 - Truncation is tried at the target's edges, at every offset in the inserted character (or in a plain sample's first target character), at the limit that keeps exactly each whole text under the claim, one unit short of that, and once beyond a plain sample's end. No limit is asked twice for a probe.
 - A function that converts line endings and returns text may return a piece of either the converted text or the original. A piece of the original has to be from the place that was asked for, and convert to the expected one. It may include removed line endings at its edges, which under `:cr_removed` are lone CRs. It may not start or end inside a CR LF.
+- Characters that meet once line endings are removed count as one, since that's the text that the function sees. So under `:removed`, the target of "जगत्\n[स]" is half of a character, and a highlighter that drops cut characters is expected to return nothing.
 - `:cr_removed` is a claim and a diagnosis wherever `:removed` is, and the same rules apply to it. There's no other convention that removes a lone CR, and none that converts it to CR LF.
 - Under `:to_lf`, a function may replace only CR LF, and leave every lone CR in its piece. It still has to count CR CR LF as two visible characters.
 - If a function converts LF to CR LF and is cut between the two, only the converted piece is right, since the original has no such place.

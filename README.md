@@ -33,6 +33,7 @@ In a test, write `expect report.passed()`. A report also has `diagnoses`, `split
 - A probe has its `text`, its `target()`, and the target's `start` and `end` in every unit, as in `probe.start.utf16`.
 - If a sample has brackets of its own, pass other markers, such as `Markers { open: "«", close: "»" }`.
 - If a target appears twice in a sample, mark the one that your function should find.
+- An insertion that would make another copy of the target is left out, for every check. So a target of LF is never tried after an inserted CR LF.
 - To leave out what your function isn't meant for, filter the probes. A whole-word search could use `probes.filter(probe => probe.insertion?.placement == :text_start)`. That needs text before the target, since an insertion that touches it counts as `:before`.
 
 ## Checks
@@ -64,7 +65,7 @@ A claim and a diagnosis are both a Convention. Only `unit` has no default.
 | `rounding` | `:drop_grapheme`, `:keep_grapheme`, `:back_to_grapheme`, `:drop_code_point`, `:keep_code_point`, `:back_to_code_point`, `:raw`, `:replace`, `:refuse`: what happens to a character that a cut falls inside | cuts |
 | `overrun` | `:clamp`, `:refuse`: what happens to a range outside the text | cuts |
 
-`:to_lf` covers CR LF, with or without a lone CR. `:to_crlf` and `:removed` cover LF and CR LF, and leave a lone CR alone. `:cr_removed` removes every CR, alone or in a CR LF, and leaves LF.
+`:to_lf` covers CR LF, with or without a lone CR. `:to_crlf` and `:removed` cover LF and CR LF, and leave a lone CR alone. `:cr_removed` removes every CR, alone or in a CR LF, and leaves LF. Characters that meet once line endings are removed count as one.
 
 By default a truncation has to keep visible characters whole, whatever unit it counts. If the answers can't tell several conventions apart, all of them are listed. If a function is wrong in a way that no convention describes, it fails with no diagnosis.
 
@@ -80,7 +81,7 @@ Visible characters are as Stet's `unicode` package divides them. The proofs cove
 
 - A probe's positions are exact in bytes, 16-bit units, code points and visible characters.
 - Inserting a character leaves the target's text as it was, apart from a character that goes inside it.
-- With line endings as written, the expected start and end offsets count the text before them, and a truncation's limits include both edges of the target and the text's own length. No limit is asked twice for a probe.
+- With line endings as written, the expected start and end offsets count the text before them, and a truncation's limits include both edges of the target and the text's own length. A probe's limits never repeat.
 - The expected answer always fits a convention. No other does, unless it's a piece of text and the convention converts line endings. Then it may differ from the expected piece only in its line endings, and has to be cut from the original text. Under `:to_lf` it may also be cut from the text with only CR LF replaced.
 - A report passes exactly when every answer fits the claimed convention, and then it has no diagnoses. Its wrong answers are the ones that don't fit.
 - Every answer fits each diagnosis. A failed report lists every convention that all its answers fit, in its simplest form, which expects the same answer to each of that check's questions.
