@@ -74,7 +74,7 @@ A report lists each character that an answer cuts in two, either inside a code p
 
 A piece is broken if it isn't valid UTF-8, or if it has a U+FFFD and the probe's text has none. A broken piece always has a split inside a code point, but the character may be unknown. Then the split's `character` is empty, and the report says `an unknown character, inside a code point`.
 
-When there's no diagnosis, where a wrong piece was cut is a guess, so a cut between code points can be missed.
+When there's no diagnosis, where a wrong piece was cut is a guess, so a cut between code points can be missed. So can one that leaves U+FFFD, in a text that has a U+FFFD of its own.
 
 ## What's proved
 Visible characters are as Stet's `unicode` package divides them. The proofs cover the calls that return.
