@@ -30,3 +30,18 @@ pub fn AwkwardSample.marked(self) -> Text {
   (before, target, after) = @parts()
   "{before}[{target}]{after}"
 }
+
+// Besides the everyday ones, these have another length in each unit, or could be taken for part of
+// the text, a line ending, whitespace or what's left of a cut code point.
+pub table Ellipsis | encoded: Str {
+  one_character    | "\u{2026}"
+  three_dots       | "..."
+  every_length     | "\u{1f600}\u{308}"
+  letter           | "o"
+  accent           | "\u{308}"
+  half_flag        | "\u{1f1ef}"
+  spaced           | " + "
+  lf               | "\n"
+  crlf             | "\r\n+"
+  replacement      | "\u{fffd}"
+}

@@ -19,6 +19,9 @@ pub data Convention {
   overrun: Overrun = :clamp,
 }
 
+// Returns how much of a truncation's limit is kept for its ellipsis.
+internal fn Convention.room_for(self, ellipsis: Str) -> Size { @unit.count(ellipsis) }
+
 pub type Base = Int where 0 <= it <= 1
 
 // Whether a range's end is just past its last unit, or on it.

@@ -126,9 +126,29 @@ pub fn limits(claimed: Convention, probe: Probe) -> List<Int> {
   tried.keys().sorted()
 }
 
-pub fn truncate(convention: Convention, text: Str, limit: Int) -> List<u8>? {
-  cut(convention, text, convention.base, limit)
+pub fn truncate(convention: Convention, text: Str, limit: Int, ellipsis: Str = "") -> List<u8>? {
+  if ellipsis == "" { return cut(convention, text, convention.base, limit) }
+
+  if spare(convention, text, limit) > 0 and convention.overrun is :refuse { return none }
+  if spare(convention, text, limit) >= 0 {
+    return converted(convention.line_endings, text).into_bytes()
+  }
+
+  kept = try cut(convention, text, convention.base, limit - room(convention, ellipsis))
+  concat([kept, ellipsis])
 }
+
+// Returns the length that a limit stands for.
+fn allowed(convention: Convention, limit: Int) -> Int {
+  limit - convention.base + if convention.end is :inclusive { 1 } else { 0 }
+}
+
+// Returns how much of the limit the whole text leaves, which is negative if it doesn't fit.
+fn spare(convention: Convention, text: Str, limit: Int) -> Int {
+  allowed(convention, limit) - length(convention.unit, converted(convention.line_endings, text))
+}
+
+pub fn room(convention: Convention, ellipsis: Str) -> Int { length(convention.unit, ellipsis) }
 
 // Returns the range that's asked for, counting from 0, or none if it's refused.
 fn range_in(convention: Convention, text: Str, start: Int, end: Int) -> (Int, Int)? {
@@ -264,12 +284,20 @@ fn keeps_lone_cr(convention: Convention, observation: Observation) -> Bool {
   if answer(convention, observation.probe, observation.question) is :nothing { return false }
   Stretch { unit, from, to } =
     kept_range(convention, written, observation.question) else return false
-  text = visible_characters(written).map(each => if each == "\r\n" { "\n" } else { each }).join("")
+  text = with_lone_crs(written)
   observation.answer == :piece(cut(blunt(convention, unit), text, from, to) else return false)
+}
+
+fn with_lone_crs(written: Str) -> Text {
+  visible_characters(written).map(each => if each == "\r\n" { "\n" } else { each }).join("")
 }
 
 // Returns true if a function that follows `convention` may give this answer.
 pub fn predicts(convention: Convention, observation: Observation) -> Bool {
+  if observation.question is :truncate(limit) and observation.ellipsis != "" {
+    return predicts_with_ellipsis(convention, observation, limit)
+  }
+
   expected = answer(convention, observation.probe, observation.question)
   if observation.answer == expected { return true }
 
@@ -280,6 +308,29 @@ pub fn predicts(convention: Convention, observation: Observation) -> Bool {
   :piece(wanted) = expected else return false
   converted_bytes(convention.line_endings, bytes) == wanted
     and original_range(convention, observation) is not none
+}
+
+fn predicts_with_ellipsis(convention: Convention, observation: Observation, limit: Int) -> Bool {
+  written = observation.probe.text
+  expected = truncate(convention, written, limit, observation.ellipsis)
+    else return observation.answer is :nothing
+  :piece(bytes) = observation.answer else return false
+  if bytes == expected { return true }
+  if spare(convention, written, limit) >= 0 {
+    return bytes == written.bytes
+      or (convention.line_endings is :to_lf and bytes == with_lone_crs(written).bytes)
+  }
+
+  before_ellipsis(convention, observation, limit) is not none
+}
+
+// Returns a right truncation, at the limit less the room, that the answer can be made from.
+fn before_ellipsis(convention: Convention, observation: Observation, limit: Int) -> Observation? {
+  :piece(bytes) = observation.answer else return none
+  kept = try bytes.strip_suffix(observation.ellipsis)
+  question = Question.truncate(limit - room(convention, observation.ellipsis))
+  plain = Observation { probe: observation.probe, question, answer: :piece(kept) }
+  if predicts(convention, plain) { plain } else { none }
 }
 
 // Reads the bytes as Latin-1, so that they needn't be UTF-8.

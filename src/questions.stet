@@ -3,6 +3,7 @@
 import unicode
 import ./conventions { Convention, LineEndings }
 import ./cuts { Cut }
+import ./ellipses
 import ./probes { Probe }
 import ./units { Position, Unit }
 
@@ -13,6 +14,7 @@ pub type Question = start | span | line_column | truncate(Int) | highlight(Int, 
 // A piece of text is held as bytes, since a function that splits a character may not return UTF-8.
 pub type Answer = nothing | offset(Int) | span(Int, Int) | line_column(Int, Int) | piece(List<u8>)
 
+// This is for a function that adds no ellipsis. `Observation.expected` covers those that do.
 pub fn expected_answer(convention: Convention, probe: Probe, question: Question) -> Answer {
   match question {
     :start => :offset(start_offset(convention, probe))
@@ -118,7 +120,7 @@ pub fn truncation_limits(claimed: Convention, probe: Probe) -> List<Int> {
   limits
 }
 
-fn limit_to_keep(convention: Convention, prefix: Str) -> Int {
+pub fn limit_to_keep(convention: Convention, prefix: Str) -> Int {
   claim if convention.line_endings is :as_written {
     result - convention.base + (if convention.end is :inclusive { 1 } else { 0 })
       == convention.unit.count(prefix)
@@ -130,10 +132,46 @@ fn limit_to_keep(convention: Convention, prefix: Str) -> Int {
 }
 
 // One call of the function that's being tested. The questions about a probe share it.
-pub data Observation { probe: Frozen<Probe>, question: Question, answer: Answer }
+pub data Observation {
+  probe: Frozen<Probe>,
+  question: Question,
+  answer: Answer,
+  ellipsis: Text = "",  // What a truncation is meant to add to a text that it cuts.
+}
+
+// Returns the limit, if this is a truncation with an ellipsis.
+internal fn Observation.limit_with_ellipsis(self) -> Int? {
+  if @question is :truncate(limit) and not @ellipsis.is_empty() { limit } else { none }
+}
+
+// Returns the answer with the ellipsis taken off its end, once, if it's there.
+internal fn Observation.kept_part(self) -> Answer {
+  if @question is :truncate(_)
+      and @answer is :piece(bytes)
+      and bytes.strip_suffix(@ellipsis) is some(kept) {
+    return :piece(kept)
+  }
+
+  @answer
+}
+
+internal fn Observation.expected(self, convention: Convention) -> Answer {
+  match @limit_with_ellipsis() {
+    some(limit) => ellipses.expected_answer(convention, @probe, limit, @ellipsis)
+    none => expected_answer(convention, @probe, @question)
+  }
+}
 
 // Returns true if a function that followed `convention` would have given this answer.
 pub fn Observation.fits(self, convention: Convention) -> Bool {
+  match @limit_with_ellipsis() {
+    some(limit) => ellipses.fits(convention, self, limit)
+    none => @fits_plainly(convention)
+  }
+}
+
+// The same, for a function that adds no ellipsis.
+internal fn Observation.fits_plainly(self, convention: Convention) -> Bool {
   // The expected answer fits. No other does, unless it's text and line endings are converted.
   spec is_expected = @answer == expected_answer(convention, @probe, @question)
   claim if is_expected { result }

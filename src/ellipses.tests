@@ -1,0 +1,106 @@
+import ./awkward { AwkwardSample, Ellipsis }
+import ./conventions { End, LineEndings }
+import ./model
+import ./probes
+import ./samples { Markers }
+
+const bytes = Convention { unit: :bytes }
+
+fn plain_probe(marked: Str) -> Frozen<Probe> { Frozen.of(probes.generate([marked], Markers {})[0]) }
+
+fn expected_text(convention: Convention, limit: Int) -> Text? {
+  probe = plain_probe("é [cat] sat") catch _ { panic("it's well marked") }
+  :piece(piece) = expected_answer(convention, probe, limit, "…") else return none
+  piece.utf8_lossy()
+}
+
+test expected_text {
+  bytes, 11                                    => "é cat sat"
+  bytes, 10                                    => "é cat sat"
+  bytes, 9                                     => "é cat…"
+  bytes, 6                                     => "é …"
+  bytes, 4                                     => "…"
+  Convention { unit: :utf16 }, 9               => "é cat sat"
+  Convention { unit: :utf16 }, 8               => "é cat s…"
+  Convention { ..bytes, base: 1 }, 10          => "é cat…"
+  Convention { ..bytes, end: :inclusive }, 9   => "é cat sat"
+  Convention { ..bytes, rounding: :keep_grapheme }, 4 => "é…"
+  Convention { ..bytes, rounding: :refuse }, 4 => none
+  Convention { ..bytes, overrun: :refuse }, 11 => none
+  Convention { ..bytes, overrun: :refuse }, 10 => "é cat sat"
+  Convention { ..bytes, overrun: :refuse }, 2  => none
+}
+
+test "any number can be a limit" {
+  convention = Convention { ..bytes, base: each(0, 1), end: each(End.all) }
+  expect expected_text(convention, Int.max_value()) == "é cat sat"
+  expect expected_text(convention, Int.min_value()) == "…"
+}
+
+test "every expected answer is the model's, and fits" (
+  sample: AwkwardSample,
+  convention: Convention,
+  mark: Ellipsis,
+) {
+  probe = plain_probe(sample.marked()) catch _ { return }
+  ellipsis = mark.encoded
+  for limit in -2..2 * probe.text.size + 3 {
+    answer = expected_answer(convention, probe, limit, ellipsis)
+    modeled = model.truncate(convention, probe.text, limit, ellipsis)
+    expect answer == (modeled.map(piece => Answer.piece(piece)) else :nothing)
+    expect Observation { probe, question: :truncate(limit), answer, ellipsis }.fits(convention)
+  }
+}
+
+fn is_right(marked: Str, line_endings: LineEndings, limit: Int, piece: Str) -> Bool {
+  Observation {
+    probe: plain_probe(marked),
+    question: :truncate(limit),
+    answer: :piece(copy piece.bytes),
+    ellipsis: "\r\n+",
+  }.fits(Convention { ..bytes, line_endings })
+}
+
+test is_right {
+  "a\r\n[b]cdefg", :to_lf, 6, "a\nb\r\n+"      => true
+  "a\r\n[b]cdefg", :to_lf, 6, "a\r\nb\r\n+"    => true
+  "a\r\n[b]cdefg", :to_lf, 6, "a\nb\n+"        => false
+  "a\r\n[b]cdefg", :to_lf, 6, "a\nb"           => false
+  "a\r\n[b]cdefg", :to_lf, 8, "a\nbcdefg"      => true
+  "a\r\n[b]cdefg", :to_lf, 8, "a\r\nbcdefg"    => true
+  "a\r\n[b]cdefg", :to_lf, 8, "a\nbcdefg\r\n+" => false
+  "a\r\n[b]\rc", :to_lf, 5, "a\nb\rc"          => true
+
+  // A piece may leave out a removed line ending at its edge, but a whole text may not.
+  "a\n[b]\ncdef", :removed, 5, "a\nb\r\n+"     => true
+  "a\n[b]\ncdef", :removed, 5, "a\nb\n\r\n+"   => true
+  "a\n[b]\n", :removed, 2, "a\nb\n"            => true
+  "a\n[b]\n", :removed, 2, "a\nb"              => false
+}
+
+test "the answers that fit are the model's, whichever text they're cut from" (
+  sample: AwkwardSample,
+  convention: Convention,
+  mark: Ellipsis,
+) {
+  set_time_limit(120s)
+  probe = plain_probe("\n\r" + sample.marked() + "\r\n.") catch _ { return }
+  ellipsis = mark.encoded
+  texts = LineEndings.all.map(line_endings => model.converted(line_endings, probe.text))
+    + [probe.text.replace("\r\n", "\n")]
+  var answers = Set.of([Answer.nothing])
+  for text in texts {
+    answers.add(:piece(copy text.bytes))
+    for end in 0..=text.size {
+      answers.add(:piece(concat([text.bytes[..end], ellipsis])))
+      answers.add(:piece(concat([text.bytes[..end].utf8_lossy(), ellipsis])))
+    }
+  }
+
+  for limit in -1..model.end_of(convention, probe.text) + 2 {
+    for answer in answers {
+      observation = Observation { probe, question: :truncate(limit), answer, ellipsis }
+      expect observation.fits(convention) == model.predicts(convention, observation)
+    }
+  }
+}
