@@ -341,7 +341,8 @@ fn converted_bytes(line_endings: LineEndings, bytes: [u8]) -> List<u8> {
 
 // Returns true for a piece that isn't UTF-8, or has a U+FFFD that can't have come from the text.
 pub fn is_broken(observation: Observation) -> Bool {
-  :piece(bytes) = observation.answer else return false
+  :piece(whole) = observation.answer else return false
+  bytes = whole.strip_suffix(observation.ellipsis) else whole[..]
   decoded = bytes.utf8_lossy()
   decoded.bytes != bytes
     or (code_points(decoded).has("\u{fffd}")
@@ -371,6 +372,11 @@ pub fn splits_at(unit: Unit, text: Str, offset: Int) -> List<Split> {
 // Returns what's split by a piece that `convention` predicts, in the text that it was taken from.
 pub fn splits_by_cut(convention: Convention, observation: Observation) -> List<Split> {
   written = observation.probe.text
+  if observation.question is :truncate(limit) and observation.ellipsis != "" {
+    if spare(convention, written, limit) >= 0 { return [] }
+    return splits_by_cut(convention, before_ellipsis(convention, observation, limit) else return [])
+  }
+
   var text = converted(convention.line_endings, written)
   var range = kept_range(convention, written, observation.question) else return []
   if observation.answer != answer(convention, observation.probe, observation.question)

@@ -113,7 +113,7 @@ pub fn Report.wrong_answers(self) -> List<Observation> {
 // allows that.
 pub fn Report.splits_in(self, observation: Observation) -> List<Split> {
   // Every broken piece is reported as a split inside a code point.
-  claim if observation.answer is :piece(bytes)
+  claim if observation.kept_part() is :piece(bytes)
       and (bytes.utf8() is none
         or (bytes.contains("\u{fffd}") and not observation.probe.text.contains("\u{fffd}"))) {
     result.any(split => split.is_inside_code_point)

@@ -3,6 +3,7 @@
 import unicode
 import ./conventions { Convention, LineEndings }
 import ./cuts { Cut, Gap, replacement }
+import ./ellipses
 import ./probes { Probe }
 import ./questions { Observation }
 
@@ -27,7 +28,7 @@ pub fn in_answer(
 
 // Returns true for a piece that isn't valid UTF-8, or has a U+FFFD when the probe's text has none.
 fn is_broken(observation: Observation) -> Bool {
-  :piece(bytes) = observation.answer else return false
+  :piece(bytes) = observation.kept_part() else return false
   bytes.utf8() is none
     or (bytes.contains(replacement) and not observation.probe.text.contains(replacement))
 }
@@ -43,12 +44,23 @@ fn named_splits(
 
   var fitting = diagnoses.filter(diagnosis => observation.fits(diagnosis))
   if fitting.is_empty() and observation.fits(claimed) { fitting.push(claimed) }
-  if fitting.is_empty() { return find(claimed, observation) }
+  if fitting.is_empty() {
+    return find(claimed, Observation { ..observation, answer: observation.kept_part() })
+  }
+
   Set.of(fitting.flat_map(convention => at_predicted_cut(convention, observation))).keys()
 }
 
-// A piece that's only in the original text is judged by what it splits there.
 fn at_predicted_cut(convention: Convention, observation: Observation) -> List<Split> {
+  limit = observation.limit_with_ellipsis() else return at_plain_cut(convention, observation)
+  :cut(question) =
+    ellipses.plan(convention, observation.probe.text, limit, observation.ellipsis) else return []
+  plain = ellipses.plain_truncation(convention, observation, question) else panic("it fits")
+  at_plain_cut(convention, plain)
+}
+
+// A piece that's only in the original text is judged by what it splits there.
+fn at_plain_cut(convention: Convention, observation: Observation) -> List<Split> {
   text = convention.line_endings.convert(observation.probe.text)
   cut = questions.expected_cut(convention, text, observation.question) else panic("it fits")
   if observation.answer != :piece(cut.piece(text))

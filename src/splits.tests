@@ -1,4 +1,4 @@
-import ./awkward { AwkwardSample }
+import ./awkward { AwkwardSample, Ellipsis }
 import ./cuts { Rounding }
 import ./model
 import ./probes
@@ -294,4 +294,76 @@ test split_by_repeated {
   "o\u{308}---[x]o"           => []
   "o\u{308}[x]--o"            => ["o\u{308}"]
   "o---[x]o\u{308}"           => ["o\u{308}"]
+}
+
+// No limit is this short, so where the answer was cut has to be guessed.
+fn guessed_before(ellipsis: Str, piece: Str) -> List<Text> {
+  probe = plain_probe("[a].\u{301}.\u{301}é") catch _ { panic("it's well marked") }
+  answer = Answer.piece(copy piece.bytes)
+  observation = Observation { probe, question: :truncate(0), answer, ellipsis }
+  in_answer(Convention { unit: :bytes }, [], observation)
+    .map(split => split.character + if split.is_inside_code_point { "!" } else { "" })
+}
+
+test guessed_before {
+  "...", "a..."                                   => []
+  "...", "a...."                                  => [".\u{301}"]
+  "...", "a.."                                    => [".\u{301}"]
+  ".", "a.."                                      => [".\u{301}"]
+  "...", "a.\u{fffd}..."                          => [".\u{301}!"]
+  "...", "> \u{fffd}..."                          => ["!"]
+  "\u{fffd}", "a.\u{301}.\u{301}\u{fffd}"         => []
+  "\u{fffd}", "a.\u{301}.\u{301}\u{fffd}\u{fffd}" => ["é!"]
+}
+
+test "an ellipsis that's cut through is a broken piece" {
+  answer = Answer.piece(concat(["a", "…".bytes[..2]]))
+  observation = Observation {
+    probe: plain_probe("[a]bcde"),
+    question: :truncate(3),
+    answer,
+    ellipsis: "…",
+  }
+
+  expect in_answer(Convention { unit: :bytes }, [], observation)
+    == [Split { character: "", is_inside_code_point: true }]
+}
+
+test "a text that fits isn't split, though its last character ends with the ellipsis" {
+  text = "o\u{308}"
+  observation = Observation {
+    probe: plain_probe("[{text}]"),
+    question: :truncate(3),
+    answer: :piece(copy text.bytes),
+    ellipsis: "\u{308}",
+  }
+
+  expect in_answer(Convention { unit: :bytes }, [], observation) == []
+}
+
+test "a right answer with an ellipsis splits what its kept part does" (
+  sample: AwkwardSample,
+  claimed: Convention,
+  mark: Ellipsis,
+) {
+  set_time_limit(120s)
+  probe = plain_probe(sample.marked() + "\r\ne\n\u{301}\ro\r\u{308}..") catch _ { return }
+  ellipsis = mark.encoded
+  answers = [model.converted(claimed.line_endings, probe.text), probe.text].flat_map(text => {
+    List.filled_by(text.size + 1, end => concat([text.bytes[..end], ellipsis]))
+  })
+
+  for limit in 0..=model.end_of(claimed, probe.text) {
+    for piece in answers + [model.truncate(claimed, probe.text, limit, ellipsis) else continue] {
+      observation = Observation {
+        probe,
+        question: :truncate(limit),
+        answer: :piece(piece),
+        ellipsis,
+      }
+
+      if not observation.fits(claimed) { continue }
+      expect in_answer(claimed, [], observation) == model.splits_by_cut(claimed, observation)
+    }
+  }
 }
