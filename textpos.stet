@@ -92,14 +92,17 @@ pub fn check_line_column<E>(
 
 // Tests a function that's given a text and a limit, and returns the part of the text that it keeps.
 // The limit is an end offset, so it's a length unless the claim changes `base` or `end`.
+// If it adds an `ellipsis` to a text that it cuts, it returns that too.
 pub fn check_truncation<E>(
   probes: [Probe],
   claimed: Convention,
   truncate: fn(Str, Int) -> List<u8>? fails E,
+  ellipsis: Str = "",
 ) -> Report fails E {
   check(:truncation, probes, claimed, probe => {
-    questions.truncation_limits(claimed, probe).map(limit => {
-      Observation { probe, question: :truncate(limit), answer: piece(truncate(probe.text, limit)) }
+    questions.truncation_limits(claimed, probe, ellipsis).map(limit => {
+      answer = piece(truncate(probe.text, limit))
+      Observation { probe, question: :truncate(limit), answer, ellipsis }
     })
   })
 }

@@ -107,22 +107,22 @@ pub fn line_and_column(convention: Convention, prefix: Str) -> (Int, Int) {
 }
 
 // Returns the limits that NOTES.md says a truncation is tried at, in order.
-pub fn limits(claimed: Convention, probe: Probe) -> List<Int> {
+pub fn limits(claimed: Convention, probe: Probe, ellipsis: Str = "") -> List<Int> {
   at = probe.insertion?.at else probe.start.bytes
   character = probe.insertion?.character.encoded else visible_characters(probe.target())[0]
   first = end_of(claimed, probe.text[..at])
   last = end_of(claimed, probe.text[..at] + character)
 
   var tried = Set<Int>()
-  for limit in first..=last { tried.add(limit) }
-  tried.add(end_of(claimed, probe.text[..probe.start.bytes]))
-  tried.add(end_of(claimed, probe.text[..probe.end.bytes]))
-  tried.add(end_of(claimed, probe.text))
-  if not converted(claimed.line_endings, probe.text).is_empty() {
-    tried.add(end_of(claimed, probe.text) - 1)
-  }
+  raised = room(claimed, ellipsis)
+  for limit in first..=last { tried.add(limit + raised) }
+  tried.add(end_of(claimed, probe.text[..probe.start.bytes]) + raised)
+  tried.add(end_of(claimed, probe.text[..probe.end.bytes]) + raised)
 
-  if probe.insertion is none { tried.add(end_of(claimed, probe.text) + 2) }
+  whole = end_of(claimed, probe.text)
+  tried.add(whole)
+  if raised <= allowed(claimed, whole - 1) { tried.add(whole - 1) }
+  if probe.insertion is none { tried.add(whole + 2) }
   tried.keys().sorted()
 }
 

@@ -87,11 +87,11 @@ pub fn expected_cut(convention: Convention, text: Str, question: Question) -> Cu
 // the inserted character, since a function that splits it is only caught by a limit inside it. A
 // plain sample has its target's first character tried that way, and a limit beyond its end. Every
 // text gets the limit that it just fits and the one that it just exceeds, which catch a function
-// that's wrong about whether it fits.
-pub fn truncation_limits(claimed: Convention, probe: Probe) -> List<Int> {
+// that's wrong about whether it fits. The limits that aim at a cut leave room for any `ellipsis`.
+pub fn truncation_limits(claimed: Convention, probe: Probe, ellipsis: Str = "") -> List<Int> {
   // Both edges of the target are tried, at the offsets that the claim gives them.
-  claim result.has(start_offset(claimed, probe) + claimed.end.shift)
-  claim result.has(end_offset(claimed, probe))
+  claim result.has(start_offset(claimed, probe) + claimed.end.shift + claimed.room_for(ellipsis))
+  claim result.has(end_offset(claimed, probe) + claimed.room_for(ellipsis))
 
   // So is the whole text's own length, and no limit is tried twice.
   claim result.has(limit_to_keep(claimed, probe.text))
@@ -102,17 +102,18 @@ pub fn truncation_limits(claimed: Convention, probe: Probe) -> List<Int> {
     none => (probe.start.bytes, unicode.first_graphemes(probe.target(), 1))
   }
 
+  room = claimed.room_for(ellipsis)
   first = limit_to_keep(claimed, probe.text[..at])
   last = limit_to_keep(claimed, probe.text[..at + character.size])
-  var limits = List.filled_by(last - first + 1, step => first + step)
+  var limits = List.filled_by(last - first + 1, step => first + step + room)
   up_to_target = limit_to_keep(claimed, probe.text[..probe.start.bytes])
   prove up_to_target == start_offset(claimed, probe) + claimed.end.shift
-  limits.push(up_to_target)
-  limits.push(end_offset(claimed, probe))
+  limits.push(up_to_target + room)
+  limits.push(end_offset(claimed, probe) + room)
 
   whole = limit_to_keep(claimed, probe.text)
   limits.push(whole)
-  if whole > limit_to_keep(claimed, "") { limits.push(whole - 1) }
+  if whole > limit_to_keep(claimed, "") + room { limits.push(whole - 1) }
   if probe.insertion is none { limits.push(whole + 2) }
 
   limits.sort()

@@ -1,4 +1,4 @@
-import ./awkward { AwkwardSample }
+import ./awkward { AwkwardSample, Ellipsis }
 import ./conventions { End }
 import ./cuts { Rounding }
 import ./model
@@ -103,9 +103,11 @@ test "limits don't count the CRs that the claim removes" {
   expect truncation_limits(claimed, plain) == [0, 1, 3, 4, 6]
 }
 
-test "the limits are the model's" (sample: AwkwardSample, claimed: Convention) {
+test "the limits are the model's" (sample: AwkwardSample, claimed: Convention, mark: Ellipsis) {
   for probe in probes.generate([sample.marked()], Markers {}) catch _ { return } {
     expect truncation_limits(claimed, probe) == model.limits(claimed, probe)
+    expect truncation_limits(claimed, probe, mark.encoded)
+      == model.limits(claimed, probe, mark.encoded)
   }
 }
 

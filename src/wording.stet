@@ -133,7 +133,7 @@ fn example(claimed: Convention, observation: Observation) -> Text {
     :highlight(start, end) => " from {start} to {end}"
   }
 
-  expected = questions.expected_answer(claimed, probe, observation.question)
+  expected = observation.expected(claimed)
   "\"{before}[{escaped(probe.target())}]{after}\"{asked}: "
     + "expected {shown(expected)}, got {shown(observation.answer)}"
 }

@@ -1,0 +1,168 @@
+// These try the package on truncations that add an ellipsis.
+
+import unicode
+import ../textpos { Convention, Observation, Probe, Report, Unit, check_truncation, make_probes }
+import ../src/awkward { AwkwardSample, Ellipsis }
+import ../src/model
+
+const bytes = Convention { unit: :bytes }
+
+fn cat_probes() -> List<Probe> { make_probes(["the [cat] sat"]) }
+
+// Returns as many whole visible characters as fit in `size` bytes.
+fn keep(text: Str, size: Int) -> Str { text[..unicode.grapheme_start(text, size)] }
+
+fn shorten(text: Str, limit: Int, room: Int, ellipsis: Str) -> List<u8> {
+  if text.size <= limit { return copy text.bytes }
+  concat([keep(text, limit - room), ellipsis])
+}
+
+// Returns a report's verdict and its diagnoses.
+fn verdict(report: Report) -> List<Text> {
+  "{report}".lines()
+    .filter(
+      line => ["Passed", "Failed", "No diagnosis", "  - "].any(start => line.starts_with(start))
+    )
+    .map(line => "{line}")
+}
+
+// Returns each limit that the plain sample was tried at, with its answer.
+fn plain_answers(report: Report) -> List<(Int, Text)> {
+  report.observations.filter_map(observation => {
+    if observation.probe.insertion is not none { return none }
+    :truncate(limit) = observation.question else panic("it's a truncation")
+    :piece(piece) = observation.answer else panic("it always answers")
+    (limit, piece.utf8_lossy())
+  })
+}
+
+test "a truncation that keeps room for its ellipsis passes" {
+  report = check_truncation(
+    cat_probes(),
+    bytes,
+    (text, limit) => shorten(text, limit, 3, "…"),
+    ellipsis: "…",
+  )
+  expect "{report}" == "Passed: 343 of 343 answers are right."
+  expect plain_answers(report)
+    == [(7, "the …"), (8, "the c…"), (10, "the cat…"), (11, "the cat sat"), (13, "the cat sat")]
+}
+
+test "an example shows whole answers" {
+  report = check_truncation(cat_probes(), bytes, (text, limit) => shorten(text, limit, 0, "…"), "…")
+  expect "{report}".lines()
+    .has(`  "the [cat] sat" cut at 7: expected "the \u{2026}", got "the cat\u{2026}"`)
+}
+
+test "a truncation that cuts bytes before its ellipsis is diagnosed, and its splits are named" {
+  report = check_truncation(cat_probes(), Convention { unit: :utf16 }, (text, limit) => {
+    if text.size <= limit { copy text.bytes } else { concat([text.bytes[..limit - 3], "..."]) }
+  }, "...")
+
+  expect verdict(report) == [
+    "Failed: 136 of 255 answers are wrong.",
+    "  - counts bytes, not 16-bit units, and cuts through code points",
+  ]
+
+  invalid =
+    report.observations.filter(each => each.answer is :piece(piece) and piece.utf8() is none)
+  expect invalid.size == 77
+  expect invalid.all(each => report.splits_in(each).any(split => split.is_inside_code_point))
+  expect report.splits().all(split => split.character != "")
+}
+
+test "a text isn't tried at a limit that's too short for the ellipsis" {
+  report = check_truncation(
+    make_probes(["[a]b"]),
+    bytes,
+    (text, limit) => shorten(text, limit, 3, "..."),
+    "...",
+  )
+  expect report.passed()
+  expect plain_answers(report) == [(2, "ab"), (3, "ab"), (4, "ab")]
+}
+
+test "an ellipsis isn't taken for part of a character that it happens to start" {
+  probes = make_probes(["[a].\u{301}bcdef"])
+  report = check_truncation(probes, bytes, (text, limit) => {
+    if text == probes[0].text and limit == 8 {
+      copy "a...".bytes
+    } else {
+      shorten(text, limit, 3, "...")
+    }
+  }, "...")
+
+  expect report.wrong_answers().size == 1 and report.diagnoses == [] and report.splits() == []
+  expect "{report}".lines()
+    .has(`  "[a].\u{301}bcdef" cut at 8: expected "a.\u{301}b...", got "a..."`)
+}
+
+test "the text's line endings are converted, and the ellipsis's aren't" {
+  claimed = Convention { ..bytes, line_endings: :to_lf }
+  plain = make_probes(["a\r\n[b]cdefg"])[..1]
+  added = each("\r\n+", "\n+")
+  report = check_truncation(
+    plain,
+    claimed,
+    (text, limit) => shorten(text.replace("\r\n", "\n"), limit, 3, added),
+    "\r\n+",
+  )
+  expect report.passed() == (added == "\r\n+")
+  expect plain_answers(report) == [
+    (5, "a\n{added}"),
+    (6, "a\nb{added}"),
+    (7, "a\nbc{added}"),
+    (8, "a\nbcdefg"),
+    (10, "a\nbcdefg"),
+  ]
+}
+
+// Runs a function that follows `actual` to the letter. It's the model, so it shares no code with
+// what judges it.
+fn check_as(probes: [Probe], claimed: Convention, actual: Convention, ellipsis: Str) -> Report {
+  check_truncation(
+    probes,
+    claimed,
+    (text, limit) => model.truncate(actual, text, limit, ellipsis),
+    ellipsis,
+  )
+}
+
+test "under a claim of only a unit, no right answer goes over its limit" (
+  sample: AwkwardSample,
+  unit: Unit,
+  mark: Ellipsis,
+) {
+  probes = make_probes([sample.marked()]) catch _ { return }
+  report = check_as(probes, Convention { unit }, Convention { unit }, mark.encoded)
+  expect report.passed()
+  for observation in report.observations {
+    expect observation.question is :truncate(limit)
+      and observation.answer is :piece(piece)
+      and piece.utf8() is some(text)
+      and model.length(unit, text) <= limit
+  }
+}
+
+test "a truncation fails if it adds its ellipsis to a text that fits, exactly or with space left" (
+  sample: AwkwardSample,
+  claimed: Convention,
+  mark: Ellipsis,
+) {
+  set_time_limit(120s)
+  probes = make_probes([sample.marked()]) catch _ { return }
+  (spare, ellipsis) = (each(0, 2), mark.encoded)
+  report = check_truncation(probes, claimed, (text, limit) => {
+    if limit != model.end_of(claimed, text) + spare {
+      return model.truncate(claimed, text, limit, ellipsis)
+    }
+
+    concat([text, ellipsis])
+  }, ellipsis)
+
+  expect report.wrong_answers() == report.observations.filter(observation => {
+    observation.question == :truncate(model.end_of(claimed, observation.probe.text) + spare)
+  })
+
+  expect not report.passed()
+}
