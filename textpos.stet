@@ -35,6 +35,7 @@ pub type LineEndings = conventions.LineEndings
 pub type LineBreaks = lines.LineBreaks
 pub type Rounding = cuts.Rounding
 pub type Overrun = cuts.Overrun
+pub type Room = conventions.Room
 
 // Reports.
 pub type Job = suspects.Job
@@ -104,7 +105,7 @@ pub fn check_truncation<E>(
       answer = piece(truncate(probe.text, limit))
       Observation { probe, question: :truncate(limit), answer, ellipsis }
     })
-  })
+  }, ellipsis)
 }
 
 // Tests a function that's given a text and a target's start and end offsets, and returns the part
@@ -129,10 +130,11 @@ fn check<E>(
   probes: [Probe],
   claimed: Convention,
   observe: fn(Frozen<Probe>) -> List<Observation> fails E,
+  ellipsis: Str = "",
 ) -> Report fails E {
   require not probes.is_empty()  // With nothing to try, any function would pass.
 
   var observations = List<Observation>()
   for probe in probes { observations.append(observe(Frozen.of(probe))) }
-  reports.judge(job, claimed, observations)
+  reports.judge(job, claimed, ellipsis, observations)
 }

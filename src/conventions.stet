@@ -17,10 +17,41 @@ pub data Convention {
   // These are for a function that cuts text.
   rounding: Rounding = :drop_grapheme,
   overrun: Overrun = :clamp,
+
+  // These are for a truncation that adds an ellipsis.
+  room: Room = :cut_unit,
 }
 
+// The room that's kept for an ellipsis: its length in the unit that the text is cut in, its length
+// in another, or nothing.
+pub type Room = cut_unit | length_in(Unit) | nothing
+
+// Of those that give an ellipsis the same size, a diagnosis has the first.
+pub const rooms: List<Room> = [
+  :cut_unit,
+  :length_in(:bytes),
+  :length_in(:utf16),
+  :length_in(:code_points),
+  :length_in(:graphemes),
+  :nothing,
+]
+
 // Returns how much of a truncation's limit is kept for its ellipsis.
-internal fn Convention.room_for(self, ellipsis: Str) -> Size { @unit.count(ellipsis) }
+internal fn Convention.room_for(self, ellipsis: Str) -> Size {
+  match @room {
+    :cut_unit => @unit.count(ellipsis)
+    :length_in(unit) => unit.count(ellipsis)
+    :nothing => 0
+  }
+}
+
+// Returns this convention with the settings for an ellipsis at their defaults.
+internal fn Convention.plain(self) -> Convention { Convention { ..self, room: :cut_unit } }
+
+// Returns this convention with every combination of the settings for an ellipsis.
+internal fn Convention.ellipsis_variants(self) -> List<Convention> {
+  rooms.map(room => Convention { ..self, room })
+}
 
 pub type Base = Int where 0 <= it <= 1
 
@@ -78,12 +109,13 @@ internal fn LineEndings.origins(self, written: [u8], offset: Size) -> List<Size>
 const combinations = Unit.all.size * 2 * End.all.size * LineEndings.all.size * 2
   * LineBreaks.all.size * Rounding.all.size * Overrun.all.size
 
-// Returns every combination of the settings.
-pub fn all() -> List<Convention> {
-  claim every convention: Convention { result.has(convention) }
+// Returns every combination of the settings, apart from those for an ellipsis. They'd make the list
+// many times as long, for the checks that don't use them too.
+pub fn all_plain() -> List<Convention> {
+  claim every convention: Convention { result.has(convention.plain()) }
 
   found = List.filled_by(combinations, number => numbered(number))
-  prove every convention: Convention { found[number_of(convention)] == convention }
+  prove every convention: Convention { found[number_of(convention)] == convention.plain() }
   found
 }
 

@@ -148,7 +148,10 @@ fn spare(convention: Convention, text: Str, limit: Int) -> Int {
   allowed(convention, limit) - length(convention.unit, converted(convention.line_endings, text))
 }
 
-pub fn room(convention: Convention, ellipsis: Str) -> Int { length(convention.unit, ellipsis) }
+pub fn room(convention: Convention, ellipsis: Str) -> Int {
+  if convention.room is :nothing { return 0 }
+  length(if convention.room is :length_in(named) { named } else { convention.unit }, ellipsis)
+}
 
 // Returns the range that's asked for, counting from 0, or none if it's refused.
 fn range_in(convention: Convention, text: Str, start: Int, end: Int) -> (Int, Int)? {

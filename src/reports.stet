@@ -9,6 +9,7 @@ import ./wording
 pub type Report {
   pub readonly job: Job,
   pub readonly claimed: Convention,
+  pub readonly ellipsis: Text,  // It's empty unless a truncation was checked with one.
 
   // Every answer, in the order that they were given.
   pub readonly observations: List<Observation>,
@@ -25,7 +26,7 @@ pub type Report {
   // If any answer is wrong, no convention that fits is left out, in its simplest form.
   claim if any observation in @observations { not observation.fits(@claimed) } {
     every convention: Convention {
-      if @job.simplest(convention) == convention
+      if @job.simplest(convention, @ellipsis) == convention
           and every observation in @observations { observation.fits(convention) } {
         @diagnoses.has(convention)
       }
@@ -36,7 +37,7 @@ pub type Report {
   claim every convention: Convention {
     if any observation in @observations { not observation.fits(@claimed) }
         and predicts_all(convention, @observations) {
-      @diagnoses.has(@job.simplest(convention))
+      @diagnoses.has(@job.simplest(convention, @ellipsis))
     }
   }
 
@@ -55,39 +56,52 @@ Report is Shown {
   fn text(self) -> Text { wording.describe(self) }
 }
 
-pub fn judge(job: Job, claimed: Convention, take observations: List<Observation>) -> Report {
+pub fn judge(
+  job: Job,
+  claimed: Convention,
+  ellipsis: Str,
+  take observations: List<Observation>,
+) -> Report {
   require observations.all(observation => job.asks(observation.question))
+  require observations.all(observation => observation.ellipsis == ellipsis)
   claim result.job == job and result.claimed == claimed and result.observations == old observations
+  claim result.ellipsis == ellipsis
 
   diagnoses = if fits_all(claimed, observations) {
     List<Convention>()
   } else {
-    job.suspects().filter(suspect => fits_all(suspect, observations))
+    job.suspects(ellipsis).filter(suspect => fits_all(suspect, observations))
   }
 
   prove every convention: Convention {
     if not fits_all(claimed, observations) and predicts_all(convention, observations) {
-      diagnoses.has(job.simplest(convention))
+      diagnoses.has(job.simplest(convention, ellipsis))
     }
   } by {
-    suspects.simplest_is_final(job, convention)
-    simplest_fits_all(job, convention, observations)
+    suspects.simplest_is_final(job, convention, ellipsis)
+    simplest_fits_all(job, convention, ellipsis, observations)
   }
 
-  Report { job, claimed, observations, diagnoses }
+  Report { job, claimed, ellipsis, observations, diagnoses }
 }
 
 fn fits_all(convention: Convention, observations: [Observation]) -> Bool {
   observations.all(observation => observation.fits(convention))
 }
 
-proof fn simplest_fits_all(job: Job, convention: Convention, observations: [Observation]) {
+proof fn simplest_fits_all(
+  job: Job,
+  convention: Convention,
+  ellipsis: Str,
+  observations: [Observation],
+) {
   require every observation in observations { job.asks(observation.question) }
+  require every observation in observations { observation.ellipsis == ellipsis }
   require predicts_all(convention, observations)
-  claim if fits_all(job.simplest(convention), observations) returns all_fit { all_fit }
+  claim if fits_all(job.simplest(convention, ellipsis), observations) returns all_fit { all_fit }
 
   prove every observation in observations {
-    if observation.fits(job.simplest(convention)) returns fits { fits }
+    if observation.fits(job.simplest(convention, ellipsis)) returns fits { fits }
   } by {
     suspects.simplest_fits_alike(job, convention, observation)
   }

@@ -1,6 +1,6 @@
 // Lists the conventions that could explain a function's answers.
 
-import ./conventions { Convention }
+import ./conventions { Convention, Room }
 import ./cuts { Rounding }
 import ./probes { Probe }
 import ./questions { Observation, Question }
@@ -21,18 +21,37 @@ pub fn Job.asks(self, question: Question) -> Bool {
 }
 
 // Returns one convention for each way that a function with this job could behave.
-pub fn Job.suspects(self) -> List<Convention> {
+pub fn Job.suspects(self, ellipsis: Str = "") -> List<Convention> {
   claim every convention: Convention {
-    result.has(convention) == (@simplest(convention) == convention)
+    result.has(convention) == (@simplest(convention, ellipsis) == convention)
   }
 
-  conventions.all().filter(convention => @simplest(convention) == convention)
+  plain = conventions.all_plain().filter(convention => @simplest_plain(convention) == convention)
+  if not @adds(ellipsis) { return plain }
+  plain
+    .flat_map(convention => convention.ellipsis_variants())
+    .filter(convention => @simplest(convention, ellipsis) == convention)
 }
+
+fn Job.adds(self, ellipsis: Str) -> Bool { self is :truncation and not ellipsis.is_empty() }
 
 // Resets each setting that can't affect this job's answers on any text. Without this, one diagnosis
 // would be listed many times, in forms that differ only in those settings.
-pub fn Job.simplest(self, convention: Convention) -> Convention {
-  var simple = convention
+pub fn Job.simplest(self, convention: Convention, ellipsis: Str = "") -> Convention {
+  simple = @simplest_plain(convention)
+  if not @adds(ellipsis) { return simple }
+  Convention { ..simple, room: simplest_room(convention, ellipsis) }
+}
+
+fn simplest_room(convention: Convention, ellipsis: Str) -> Room {
+  size = convention.room_for(ellipsis)
+  conventions.rooms.first_where(
+    room => Convention { ..convention, room }.room_for(ellipsis) == size
+  ) else panic("its own room is one of them")
+}
+
+fn Job.simplest_plain(self, convention: Convention) -> Convention {
+  var simple = convention.plain()
   usual = Convention { unit: convention.unit }
 
   if self is :search | :line_column { simple.end = usual.end }
@@ -77,8 +96,9 @@ table simplest_rounding(job: Job, unit: Unit, rounding: Rounding) -> Rounding {
 }
 
 // A simplest form is one of the suspects.
-pub proof fn simplest_is_final(job: Job, convention: Convention) {
-  claim job.simplest(job.simplest(convention)) == job.simplest(convention)
+pub proof fn simplest_is_final(job: Job, convention: Convention, ellipsis: Str) {
+  claim job.simplest(job.simplest(convention, ellipsis), ellipsis)
+    == job.simplest(convention, ellipsis)
 }
 
 // A convention and its simplest form predict the same answer to each of the job's questions.
@@ -104,7 +124,7 @@ pub proof fn simplest_answers_alike(
 // So an answer that fits a convention also fits its simplest form.
 pub proof fn simplest_fits_alike(job: Job, convention: Convention, observation: Observation) {
   require job.asks(observation.question) and observation.fits(convention)
-  claim if observation.fits(job.simplest(convention)) returns fits { fits }
+  claim if observation.fits(job.simplest(convention, observation.ellipsis)) returns fits { fits }
 
   simplest_answers_alike(job, convention, observation.probe, observation.question)
 }

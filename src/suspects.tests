@@ -1,4 +1,4 @@
-import ./awkward { AwkwardSample }
+import ./awkward { AwkwardSample, Ellipsis }
 import ./probes { Probe }
 import ./questions { Answer, Question }
 import ./samples { Markers }
@@ -50,4 +50,54 @@ test "no two suspects cut text alike" {
   plain = probes.generate(["[a]\u{1f468}\u{200d}\u{1f469}\r\n\nb\rc"], Markers {})[..1]
   asked = [2, 4].flat_map(width => List.filled_by(22, at => question_for(job, at - width, at)))
   expect behaviors(job, plain, asked).size == job.suspects().size
+}
+
+fn listed_room(unit: Unit, room: Room, ellipsis: Str) -> Room {
+  Job.truncation.simplest(Convention { unit, room }, ellipsis).room
+}
+
+test listed_room {
+  :utf16, :length_in(:bytes), "..."            => :cut_unit
+  :utf16, :length_in(:bytes), "…"              => :length_in(:bytes)
+  :graphemes, :length_in(:utf16), "…"          => :cut_unit
+  :bytes, :length_in(:graphemes), "…"          => :length_in(:utf16)
+  :bytes, :length_in(:graphemes), "😀"         => :length_in(:code_points)
+  :bytes, :length_in(:graphemes), "o\u{308}"   => :length_in(:graphemes)
+  :graphemes, :length_in(:code_points), "\r\n" => :length_in(:bytes)
+  :bytes, :nothing, "…"                        => :nothing
+  :bytes, :nothing, ""                         => :cut_unit
+}
+
+test "only a truncation has more suspects for an ellipsis" {
+  job = each(Job.all)
+  expect (job.suspects("…") == job.suspects()) == (job is not :truncation)
+}
+
+fn answers_with(ellipsis: Str, convention: Convention, probe: Frozen<Probe>) -> List<Answer> {
+  List.filled_by(probe.text.size + 8, at => {
+    Observation { probe, question: :truncate(at - 2), answer: :nothing, ellipsis }.expected(
+      convention
+    )
+  })
+}
+
+test "with an ellipsis, a convention answers as a suspect that's listed for it" (
+  sample: AwkwardSample,
+  convention: Convention,
+  mark: Ellipsis,
+) {
+  set_time_limit(120s)
+  probe = Frozen.of((probes.generate([sample.marked()], Markers {}) catch _ { return })[0])
+  listed = Job.truncation.simplest(convention, mark.encoded)
+  expect Job.truncation.suspects(mark.encoded).has(listed)
+  expect answers_with(mark.encoded, listed, probe) == answers_with(mark.encoded, convention, probe)
+}
+
+test "no two suspects truncate alike with an ellipsis" {
+  set_time_limit(120s)
+  ellipsis = each("...", "…", "\u{1f600}\u{308}")
+  marked = "[a] \u{1f468}\u{200d}\u{1f469}\r\n\nb\rc and so on"
+  probe = Frozen.of(probes.generate([marked], Markers {})[0])
+  all = Job.truncation.suspects(ellipsis)
+  expect Set.of(all.map(suspect => answers_with(ellipsis, suspect, probe))).size == all.size
 }

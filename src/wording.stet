@@ -49,16 +49,23 @@ pub fn describe(report: Report) -> Text {
 fn diagnosis_rows(report: Report) -> List<Text> {
   if report.diagnoses.is_empty() { return ["No diagnosis predicts every answer."] }
 
-  explained = report.diagnoses.map(diagnosis => differences(report.job, report.claimed, diagnosis))
+  explained = report.diagnoses.map(
+    diagnosis => differences(report.job, report.claimed, diagnosis, report.ellipsis)
+  )
   ["Every answer is predicted if the function:"]
     + explained.sorted_by(phrases => phrases.size).map(phrases => "  - {phrases.join(", and ")}")
 }
 
 // Returns a phrase for each setting of the claim that has to change for it to be the diagnosis.
-fn differences(job: Job, claimed: Convention, diagnosis: Convention) -> List<Text> {
+fn differences(
+  job: Job,
+  claimed: Convention,
+  diagnosis: Convention,
+  ellipsis: Str = "",
+) -> List<Text> {
   // A truncation's base and end can cancel out, so they're first put back as a pair.
   rebased = Convention { ..diagnosis, base: claimed.base, end: claimed.end }
-  actual = if job.simplest(rebased) == diagnosis { rebased } else { diagnosis }
+  actual = if job.simplest(rebased, ellipsis) == diagnosis { rebased } else { diagnosis }
   first = if job is :line_column { "column" } else { "offset" }
 
   // Each row has `actual` with one setting put back to the claim's.
@@ -80,9 +87,10 @@ fn differences(job: Job, claimed: Convention, diagnosis: Convention) -> List<Tex
     (Convention { ..actual, line_breaks: claimed.line_breaks }, breaks_phrase(actual.line_breaks)),
     (Convention { ..actual, rounding: claimed.rounding }, rounding_phrase(actual.rounding)),
     (Convention { ..actual, overrun: claimed.overrun }, overrun_phrase(actual.overrun)),
+    (Convention { ..actual, room: claimed.room }, room_phrase(actual.room_for(ellipsis))),
   ]
 
-  rows.filter(row => job.simplest(row.0) != diagnosis).map(row => row.1)
+  rows.filter(row => job.simplest(row.0, ellipsis) != diagnosis).map(row => row.1)
 }
 
 table end_phrase(end: End) -> Str {
@@ -121,6 +129,10 @@ table rounding_phrase(rounding: Rounding) -> Str {
 table overrun_phrase(overrun: Overrun) -> Str {
   :clamp  => "clamps a range to the text"
   :refuse => "refuses a range that's outside the text"
+}
+
+fn room_phrase(size: Size) -> Text {
+  if size == 0 { "keeps no room for the ellipsis" } else { "counts the ellipsis as {size}" }
 }
 
 fn example(claimed: Convention, observation: Observation) -> Text {

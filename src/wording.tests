@@ -33,6 +33,9 @@ test "a diagnosis always has something to say" (job: Job, claimed: Convention) {
   }
 }
 
+// It has another length in each unit, so a phrase's number says which unit it's counted in.
+const uneven_ellipsis = "\u{1f600}\u{308}"
+
 // Does to a claim what a reader would, on being told `phrase` about the function.
 fn corrected(job: Job, claimed: Convention, phrase: Str) -> Convention {
   for unit in Unit.all {
@@ -72,6 +75,11 @@ fn corrected(job: Job, claimed: Convention, phrase: Str) -> Convention {
     "refuses to cut through a code point" => result.rounding = :refuse
     "clamps a range to the text" => result.overrun = :clamp
     "refuses a range that's outside the text" => result.overrun = :refuse
+    "keeps no room for the ellipsis" => result.room = :nothing
+    "counts the ellipsis as 6" => result.room = :length_in(:bytes)
+    "counts the ellipsis as 3" => result.room = :length_in(:utf16)
+    "counts the ellipsis as 2" => result.room = :length_in(:code_points)
+    "counts the ellipsis as 1" => result.room = :length_in(:graphemes)
     else => panic("an unknown phrase")
   }
 
@@ -85,10 +93,19 @@ table unit_name(unit: Unit) -> Str {
   :graphemes   => "visible characters"
 }
 
-fn corrected_by_all(job: Job, claimed: Convention, phrases: [Text]) -> Convention {
+fn corrected_by_all(job: Job, claimed: Convention, phrases: [Text], ellipsis: Str) -> Convention {
   var convention = claimed
   for phrase in phrases { convention = corrected(job, convention, phrase) }
-  job.simplest(convention)
+  job.simplest(convention, ellipsis)
+}
+
+fn expect_exact_phrases(job: Job, claimed: Convention, diagnosis: Convention, ellipsis: Str) {
+  phrases = differences(job, claimed, diagnosis, ellipsis)
+  expect corrected_by_all(job, claimed, phrases, ellipsis) == diagnosis
+  for left_out in phrases {
+    expect corrected_by_all(job, claimed, phrases.filter(phrase => phrase != left_out), ellipsis)
+      != diagnosis
+  }
 }
 
 test "a claim that's corrected as the phrases say is the diagnosis, and needs each of them" (
@@ -96,14 +113,27 @@ test "a claim that's corrected as the phrases say is the diagnosis, and needs ea
 ) {
   set_time_limit(120s)
   job = each(Job.all)
-  for diagnosis in job.suspects() {
-    phrases = differences(job, claimed, diagnosis)
-    expect corrected_by_all(job, claimed, phrases) == diagnosis
-    for left_out in phrases {
-      expect corrected_by_all(job, claimed, phrases.filter(phrase => phrase != left_out))
-        != diagnosis
-    }
+  for diagnosis in job.suspects() { expect_exact_phrases(job, claimed, diagnosis, "") }
+}
+
+test "the phrases about an ellipsis correct a claim in the same way" (
+  claimed: Convention,
+  actual: Convention,
+) {
+  for variant in actual.ellipsis_variants() {
+    diagnosis = Job.truncation.simplest(variant, uneven_ellipsis)
+    expect_exact_phrases(:truncation, claimed, diagnosis, uneven_ellipsis)
   }
+}
+
+test "a room is only named if the claim's would give the ellipsis another size" {
+  bytes = Convention { unit: :bytes }
+  utf16 = Convention { unit: :utf16 }
+  expect differences(:truncation, bytes, utf16, "…") == ["counts 16-bit units, not bytes"]
+  expect differences(:truncation, Convention { ..bytes, room: :length_in(:graphemes) }, utf16, "…")
+    == ["counts 16-bit units, not bytes"]
+  expect differences(:truncation, Convention { ..bytes, room: :length_in(:bytes) }, utf16, "…")
+    == ["counts 16-bit units, not bytes", "counts the ellipsis as 1"]
 }
 
 test "lines and columns each have their own base" {

@@ -1,7 +1,7 @@
 // These try the package on truncations that add an ellipsis.
 
 import unicode
-import ../textpos { Convention, Observation, Probe, Report, Unit, check_truncation, make_probes }
+import ../textpos { Convention, Job, Probe, Report, Unit, check_truncation, make_probes }
 import ../src/awkward { AwkwardSample, Ellipsis }
 import ../src/model
 
@@ -46,6 +46,39 @@ test "a truncation that keeps room for its ellipsis passes" {
   expect "{report}" == "Passed: 343 of 343 answers are right."
   expect plain_answers(report)
     == [(7, "the …"), (8, "the c…"), (10, "the cat…"), (11, "the cat sat"), (13, "the cat sat")]
+}
+
+test "with an empty ellipsis, the settings for one change nothing" (settings: Convention) {
+  claimed = Convention { ..bytes, room: settings.room }
+  right = check_truncation(cat_probes(), claimed, (text, limit) => shorten(text, limit, 0, ""), "")
+  expect "{right}" == "Passed: 388 of 388 answers are right."
+
+  raw = check_truncation(
+    cat_probes(),
+    claimed,
+    (text, limit) => copy text.bytes.first_items(limit),
+    "",
+  )
+  expect verdict(raw)[1..] == ["  - cuts through code points"]
+}
+
+test "a truncation that keeps no room is diagnosed, and passes if it says so" {
+  report = check_truncation(cat_probes(), bytes, (text, limit) => shorten(text, limit, 0, "…"), "…")
+  expect verdict(report)
+    == ["Failed: 213 of 343 answers are wrong.", "  - keeps no room for the ellipsis"]
+
+  claimed = Convention { ..bytes, room: :nothing }
+  expect report.diagnoses == [claimed]
+  honest =
+    check_truncation(cat_probes(), claimed, (text, limit) => shorten(text, limit, 0, "…"), "…")
+  expect "{honest}" == "Passed: 388 of 388 answers are right."
+}
+
+test "a truncation that keeps one byte for an ellipsis of three is diagnosed" {
+  report = check_truncation(cat_probes(), bytes, (text, limit) => shorten(text, limit, 1, "…"), "…")
+  expect verdict(report)
+    == ["Failed: 189 of 343 answers are wrong.", "  - counts the ellipsis as 1"]
+  expect report.diagnoses == [Convention { ..bytes, room: :length_in(:utf16) }]
 }
 
 test "an example shows whole answers" {
@@ -165,4 +198,35 @@ test "a truncation fails if it adds its ellipsis to a text that fits, exactly or
   })
 
   expect not report.passed()
+}
+
+// With few probes, many conventions fit.
+type ProbeStep = Int where 4 <= it <= 20
+
+test "a report's verdict, diagnoses and splits are the model's" (
+  sample: AwkwardSample,
+  claimed: Convention,
+  actual: Convention,
+  mark: Ellipsis,
+  step: ProbeStep,
+) {
+  set_time_limit(120s)
+  ellipsis = mark.encoded
+  probes =
+    (make_probes([sample.marked() + " etc"]) catch _ { return }).chunks(step).map(run => run[0])
+  expect check_as(probes, actual, actual, ellipsis).passed()
+
+  report = check_as(probes, claimed, actual, ellipsis)
+  wrong = report.observations.filter(observation => not model.predicts(claimed, observation))
+  expect report.wrong_answers() == wrong
+  expect report.passed() or report.diagnoses.has(Job.truncation.simplest(actual, ellipsis))
+  expect report.diagnoses == Job.truncation.suspects(ellipsis).filter(suspect => {
+    not wrong.is_empty() and report.observations.all(each => model.predicts(suspect, each))
+  })
+
+  explanations: List<Convention> = if report.passed() { [claimed] } else { report.diagnoses }
+  for observation in report.observations {
+    expect Set.of(report.splits_in(observation))
+      == Set.of(explanations.flat_map(each => model.splits_by_cut(each, observation)))
+  }
 }
