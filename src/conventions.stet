@@ -20,6 +20,7 @@ pub data Convention {
 
   // These are for a truncation that adds an ellipsis.
   room: Room = :cut_unit,
+  fit: Unit? = none,  // What the whole text is measured in, if that isn't `unit`.
 }
 
 // The room that's kept for an ellipsis: its length in the unit that the text is cut in, its length
@@ -36,6 +37,8 @@ pub const rooms: List<Room> = [
   :nothing,
 ]
 
+const fit_units: List<Unit?> = [none, :bytes, :utf16, :code_points, :graphemes]
+
 // Returns how much of a truncation's limit is kept for its ellipsis.
 internal fn Convention.room_for(self, ellipsis: Str) -> Size {
   match @room {
@@ -46,11 +49,13 @@ internal fn Convention.room_for(self, ellipsis: Str) -> Size {
 }
 
 // Returns this convention with the settings for an ellipsis at their defaults.
-internal fn Convention.plain(self) -> Convention { Convention { ..self, room: :cut_unit } }
+internal fn Convention.plain(self) -> Convention {
+  Convention { ..self, room: :cut_unit, fit: none }
+}
 
 // Returns this convention with every combination of the settings for an ellipsis.
 internal fn Convention.ellipsis_variants(self) -> List<Convention> {
-  rooms.map(room => Convention { ..self, room })
+  rooms.flat_map(room => fit_units.map(fit => Convention { ..self, room, fit }))
 }
 
 pub type Base = Int where 0 <= it <= 1

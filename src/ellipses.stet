@@ -10,7 +10,7 @@ import ./questions { Answer, Observation, Question }
 pub type Plan = keep_whole | refuse | cut(Question)
 
 pub fn plan(convention: Convention, written: Str, limit: Int, ellipsis: Str) -> Plan {
-  whole = questions.limit_to_keep(convention, written)
+  whole = questions.limit_to_fit(convention, written, ellipsis)
   if limit > whole and convention.overrun is :refuse { return :refuse }
   if limit >= whole { return :keep_whole }
 

@@ -29,6 +29,10 @@ test expected_text {
   Convention { ..bytes, overrun: :refuse }, 11 => none
   Convention { ..bytes, overrun: :refuse }, 10 => "é cat sat"
   Convention { ..bytes, overrun: :refuse }, 2  => none
+  Convention { ..bytes, fit: :utf16 }, 9       => "é cat sat"
+  Convention { ..bytes, fit: :utf16 }, 8       => "é ca…"
+  Convention { ..bytes, fit: :utf16, overrun: :refuse }, 10 => none
+  Convention { unit: :utf16, fit: :bytes, room: :nothing }, 9 => "é cat sat…"
 }
 
 test "any number can be a limit" {
@@ -97,7 +101,7 @@ test "the answers that fit are the model's, whichever text they're cut from" (
     }
   }
 
-  for limit in -1..model.end_of(convention, probe.text) + 2 {
+  for limit in -1..model.end_of(Convention { ..convention, unit: :bytes }, probe.text) + 2 {
     for answer in answers {
       observation = Observation { probe, question: :truncate(limit), answer, ellipsis }
       expect observation.fits(convention) == model.predicts(convention, observation)

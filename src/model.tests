@@ -119,7 +119,7 @@ pub fn limits(claimed: Convention, probe: Probe, ellipsis: Str = "") -> List<Int
   tried.add(end_of(claimed, probe.text[..probe.start.bytes]) + raised)
   tried.add(end_of(claimed, probe.text[..probe.end.bytes]) + raised)
 
-  whole = end_of(claimed, probe.text)
+  whole = if ellipsis == "" { end_of(claimed, probe.text) } else { -spare(claimed, probe.text, 0) }
   tried.add(whole)
   if raised <= allowed(claimed, whole - 1) { tried.add(whole - 1) }
   if probe.insertion is none { tried.add(whole + 2) }
@@ -144,8 +144,9 @@ fn allowed(convention: Convention, limit: Int) -> Int {
 }
 
 // Returns how much of the limit the whole text leaves, which is negative if it doesn't fit.
-fn spare(convention: Convention, text: Str, limit: Int) -> Int {
-  allowed(convention, limit) - length(convention.unit, converted(convention.line_endings, text))
+pub fn spare(convention: Convention, text: Str, limit: Int) -> Int {
+  unit = convention.fit else convention.unit
+  allowed(convention, limit) - length(unit, converted(convention.line_endings, text))
 }
 
 pub fn room(convention: Convention, ellipsis: Str) -> Int {

@@ -94,7 +94,7 @@ pub fn truncation_limits(claimed: Convention, probe: Probe, ellipsis: Str = "") 
   claim result.has(end_offset(claimed, probe) + claimed.room_for(ellipsis))
 
   // So is the whole text's own length, and no limit is tried twice.
-  claim result.has(limit_to_keep(claimed, probe.text))
+  claim result.has(limit_to_fit(claimed, probe.text, ellipsis))
   claim every at in 1..result.size { result[at - 1] < result[at] }
 
   (at, character) = match probe.insertion {
@@ -111,7 +111,7 @@ pub fn truncation_limits(claimed: Convention, probe: Probe, ellipsis: Str = "") 
   limits.push(up_to_target + room)
   limits.push(end_offset(claimed, probe) + room)
 
-  whole = limit_to_keep(claimed, probe.text)
+  whole = limit_to_fit(claimed, probe.text, ellipsis)
   limits.push(whole)
   if whole > limit_to_keep(claimed, "") + room { limits.push(whole - 1) }
   if probe.insertion is none { limits.push(whole + 2) }
@@ -121,7 +121,18 @@ pub fn truncation_limits(claimed: Convention, probe: Probe, ellipsis: Str = "") 
   limits
 }
 
-pub fn limit_to_keep(convention: Convention, prefix: Str) -> Int {
+// Returns the limit that a whole text exactly fits.
+pub fn limit_to_fit(convention: Convention, text: Str, ellipsis: Str) -> Int {
+  unit = if convention.fit is some(named) and not ellipsis.is_empty() {
+    named
+  } else {
+    convention.unit
+  }
+
+  limit_to_keep(Convention { ..convention, unit }, text)
+}
+
+fn limit_to_keep(convention: Convention, prefix: Str) -> Int {
   claim if convention.line_endings is :as_written {
     result - convention.base + (if convention.end is :inclusive { 1 } else { 0 })
       == convention.unit.count(prefix)

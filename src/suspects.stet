@@ -40,7 +40,11 @@ fn Job.adds(self, ellipsis: Str) -> Bool { self is :truncation and not ellipsis.
 pub fn Job.simplest(self, convention: Convention, ellipsis: Str = "") -> Convention {
   simple = @simplest_plain(convention)
   if not @adds(ellipsis) { return simple }
-  Convention { ..simple, room: simplest_room(convention, ellipsis) }
+  Convention {
+    ..simple,
+    room: simplest_room(convention, ellipsis),
+    fit: if convention.fit == convention.unit { none } else { convention.fit },
+  }
 }
 
 fn simplest_room(convention: Convention, ellipsis: Str) -> Room {

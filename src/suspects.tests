@@ -96,7 +96,10 @@ test "with an ellipsis, a convention answers as a suspect that's listed for it" 
 test "no two suspects truncate alike with an ellipsis" {
   set_time_limit(120s)
   ellipsis = each("...", "…", "\u{1f600}\u{308}")
-  marked = "[a] \u{1f468}\u{200d}\u{1f469}\r\n\nb\rc and so on"
+
+  // Its lengths in any two units are further apart than `base` and `end` can make up for, and
+  // it goes on long enough to be cut after each odd character, in every unit.
+  marked = "[a] \u{1f468}\u{200d}\u{1f469}\u{200d}\u{1f467}\r\n\nb\rc" + " and so on".repeat(3)
   probe = Frozen.of(probes.generate([marked], Markers {})[0])
   all = Job.truncation.suspects(ellipsis)
   expect Set.of(all.map(suspect => answers_with(ellipsis, suspect, probe))).size == all.size

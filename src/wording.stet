@@ -88,6 +88,10 @@ fn differences(
     (Convention { ..actual, rounding: claimed.rounding }, rounding_phrase(actual.rounding)),
     (Convention { ..actual, overrun: claimed.overrun }, overrun_phrase(actual.overrun)),
     (Convention { ..actual, room: claimed.room }, room_phrase(actual.room_for(ellipsis))),
+    (
+      Convention { ..actual, fit: claimed.fit },
+      "measures the whole text in {(actual.fit else actual.unit).label}",
+    ),
   ]
 
   rows.filter(row => job.simplest(row.0, ellipsis) != diagnosis).map(row => row.1)

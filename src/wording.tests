@@ -42,6 +42,10 @@ fn corrected(job: Job, claimed: Convention, phrase: Str) -> Convention {
     if phrase == "counts {unit_name(unit)}, not {unit_name(claimed.unit)}" {
       return Convention { ..claimed, unit }
     }
+
+    if phrase == "measures the whole text in {unit_name(unit)}" {
+      return Convention { ..claimed, fit: unit }
+    }
   }
 
   var result = claimed
@@ -134,6 +138,14 @@ test "a room is only named if the claim's would give the ellipsis another size" 
     == ["counts 16-bit units, not bytes"]
   expect differences(:truncation, Convention { ..bytes, room: :length_in(:bytes) }, utf16, "…")
     == ["counts 16-bit units, not bytes", "counts the ellipsis as 1"]
+}
+
+test "a fit unit is only named if the claim's would be another" {
+  claimed = Convention { unit: :bytes, fit: :utf16 }
+  expect differences(:truncation, claimed, Convention { unit: :utf16 }, "…")
+    == ["counts 16-bit units, not bytes"]
+  expect differences(:truncation, claimed, Convention { unit: :bytes }, "…")
+    == ["measures the whole text in bytes"]
 }
 
 test "lines and columns each have their own base" {

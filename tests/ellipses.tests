@@ -49,7 +49,7 @@ test "a truncation that keeps room for its ellipsis passes" {
 }
 
 test "with an empty ellipsis, the settings for one change nothing" (settings: Convention) {
-  claimed = Convention { ..bytes, room: settings.room }
+  claimed = Convention { ..bytes, room: settings.room, fit: settings.fit }
   right = check_truncation(cat_probes(), claimed, (text, limit) => shorten(text, limit, 0, ""), "")
   expect "{right}" == "Passed: 388 of 388 answers are right."
 
@@ -79,6 +79,16 @@ test "a truncation that keeps one byte for an ellipsis of three is diagnosed" {
   expect verdict(report)
     == ["Failed: 189 of 343 answers are wrong.", "  - counts the ellipsis as 1"]
   expect report.diagnoses == [Convention { ..bytes, room: :length_in(:utf16) }]
+}
+
+test "a truncation that counts code points to see if a text fits is diagnosed" {
+  report = check_truncation(cat_probes(), bytes, (text, limit) => {
+    if text.char_count() <= limit { copy text.bytes } else { shorten(text, limit, 3, "...") }
+  }, "...")
+
+  expect verdict(report)
+    == ["Failed: 91 of 343 answers are wrong.", "  - measures the whole text in code points"]
+  expect report.diagnoses == [Convention { ..bytes, fit: :code_points }]
 }
 
 test "an example shows whole answers" {
@@ -186,7 +196,7 @@ test "a truncation fails if it adds its ellipsis to a text that fits, exactly or
   probes = make_probes([sample.marked()]) catch _ { return }
   (spare, ellipsis) = (each(0, 2), mark.encoded)
   report = check_truncation(probes, claimed, (text, limit) => {
-    if limit != model.end_of(claimed, text) + spare {
+    if model.spare(claimed, text, limit) != spare {
       return model.truncate(claimed, text, limit, ellipsis)
     }
 
@@ -194,7 +204,8 @@ test "a truncation fails if it adds its ellipsis to a text that fits, exactly or
   }, ellipsis)
 
   expect report.wrong_answers() == report.observations.filter(observation => {
-    observation.question == :truncate(model.end_of(claimed, observation.probe.text) + spare)
+    observation.question is :truncate(limit)
+      and model.spare(claimed, observation.probe.text, limit) == spare
   })
 
   expect not report.passed()
