@@ -20,7 +20,8 @@ pub data Convention {
 
   // These are for a truncation that adds an ellipsis.
   room: Room = :cut_unit,
-  fit: Unit? = none,  // What the whole text is measured in, if that isn't `unit`.
+  fit: Unit? = none,    // What the whole text is measured in, if that isn't `unit`.
+  trims: Bool = false,  // Whether whitespace just before the ellipsis is removed.
 }
 
 // The room that's kept for an ellipsis: its length in the unit that the text is cut in, its length
@@ -50,12 +51,14 @@ internal fn Convention.room_for(self, ellipsis: Str) -> Size {
 
 // Returns this convention with the settings for an ellipsis at their defaults.
 internal fn Convention.plain(self) -> Convention {
-  Convention { ..self, room: :cut_unit, fit: none }
+  Convention { ..self, room: :cut_unit, fit: none, trims: false }
 }
 
 // Returns this convention with every combination of the settings for an ellipsis.
 internal fn Convention.ellipsis_variants(self) -> List<Convention> {
-  rooms.flat_map(room => fit_units.map(fit => Convention { ..self, room, fit }))
+  rooms.flat_map(room => {
+    fit_units.flat_map(fit => [false, true].map(trims => Convention { ..self, room, fit, trims }))
+  })
 }
 
 pub type Base = Int where 0 <= it <= 1

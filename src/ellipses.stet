@@ -1,7 +1,9 @@
 // What a truncation that adds an ellipsis returns. The cut itself is left to the rules for one that
 // doesn't, which is called plain here.
 
+import unicode
 import ./conventions { Convention }
+import ./cuts { Cut }
 import ./probes { Probe }
 import ./questions { Answer, Observation, Question }
 
@@ -22,14 +24,23 @@ pub fn expected_answer(convention: Convention, probe: Probe, limit: Int, ellipsi
   match plan(convention, probe.text, limit, ellipsis) {
     :keep_whole => :piece(convention.line_endings.convert_bytes(probe.text))
     :refuse => :nothing
-    :cut(question) => finished(questions.expected_answer(convention, probe, question), ellipsis)
+    :cut(question) =>
+      finished(convention, questions.expected_answer(convention, probe, question), ellipsis)
   }
 }
 
 // Turns a plain truncation's answer into one with an ellipsis.
-fn finished(plain: Answer, ellipsis: Str) -> Answer {
+fn finished(convention: Convention, plain: Answer, ellipsis: Str) -> Answer {
   :piece(kept) = plain else return :nothing
-  :piece(kept + ellipsis.bytes)
+  :piece(kept[..trimmed_size(convention, kept)] + ellipsis.bytes)
+}
+
+// Returns how much of a piece is left after any trimming. A piece that isn't UTF-8 ends in part of
+// a code point, which isn't whitespace.
+pub fn trimmed_size(convention: Convention, piece: [u8]) -> Size {
+  if not convention.trims { return piece.size }
+  text = piece.utf8() else return piece.size
+  unicode.split_suffix_where(text, char => char.is_space()).0.size
 }
 
 // Returns true if a function that followed `convention` may give this answer at `limit`.
@@ -55,11 +66,36 @@ pub fn plain_truncation(
   observation: Observation,
   question: Question,
 ) -> Observation? {
-  plain = Observation { probe: observation.probe, question, answer: observation.kept_part() }
-  if finished(plain.answer, observation.ellipsis) == observation.answer
-      and plain.fits_plainly(convention) {
-    plain
-  } else {
-    none
+  plain_answers(convention, observation, question)
+    .map(answer => Observation { probe: observation.probe, question, answer })
+    .first_where(plain => {
+      finished(convention, plain.answer, observation.ellipsis) == observation.answer
+        and plain.fits_plainly(convention)
+    })
+}
+
+// Returns what the plain answer may have been. A trimmed piece doesn't show what was taken off it,
+// so the expected cut is tried in each text that a piece may come from.
+fn plain_answers(
+  convention: Convention,
+  observation: Observation,
+  question: Question,
+) -> List<Answer> {
+  if not convention.trims { return [observation.kept_part()] }
+
+  written = observation.probe.text
+  text = convention.line_endings.convert(written)
+  cut = questions.expected_cut(convention, text, question) else return [:nothing]
+  var answers: List<Answer> = [:piece(cut.piece(text))]
+
+  // Any later place in the original only adds line endings, which are trimmed.
+  if convention.line_endings.origins(written, cut.end).first() is some(end) {
+    answers.push(:piece(Cut { ..cut, end }.piece(written)))
   }
+
+  if convention.line_endings is :to_lf {
+    answers.push(:piece(cut.piece(written.replace("\r\n", "\n"))))
+  }
+
+  answers
 }

@@ -33,6 +33,21 @@ test expected_text {
   Convention { ..bytes, fit: :utf16 }, 8       => "é ca…"
   Convention { ..bytes, fit: :utf16, overrun: :refuse }, 10 => none
   Convention { unit: :utf16, fit: :bytes, room: :nothing }, 9 => "é cat sat…"
+  Convention { ..bytes, trims: true }, 6       => "é…"
+}
+
+fn trimmed_at(marked: Str, limit: Int) -> List<u8>? {
+  convention = Convention { ..bytes, rounding: :raw, room: :nothing, trims: true }
+  :piece(piece) = expected_answer(convention, plain_probe(marked), limit, " + ") else return none
+  piece
+}
+
+test "only the whitespace at the end of a cut is trimmed, and all of Unicode's is" {
+  expect trimmed_at(" [a]\t\u{b}\u{a0}\u{3000}\r\nb", 11) == concat([" a + "])
+  expect trimmed_at("[ ] b", 2) == concat([" + "])
+  expect trimmed_at("[a] \u{200b}b", 5) == concat(["a \u{200b} + "])
+  expect trimmed_at("[a] \u{2028}b", 3) == concat(["a ", [u8(0xe2)], " + "])
+  expect trimmed_at("[a] ", 2) == concat(["a "])
 }
 
 test "any number can be a limit" {

@@ -135,7 +135,22 @@ pub fn truncate(convention: Convention, text: Str, limit: Int, ellipsis: Str = "
   }
 
   kept = try cut(convention, text, convention.base, limit - room(convention, ellipsis))
-  concat([kept, ellipsis])
+  concat([trimmed(convention, kept), ellipsis])
+}
+
+// The code points with Unicode's White_Space property.
+const whitespace = code_points(
+  "\t\n\u{b}\u{c}\r \u{85}\u{a0}\u{1680}\u{2000}\u{2001}\u{2002}\u{2003}\u{2004}\u{2005}"
+    + "\u{2006}\u{2007}\u{2008}\u{2009}\u{200a}\u{2028}\u{2029}\u{202f}\u{205f}\u{3000}"
+)
+
+fn trimmed(convention: Convention, piece: [u8]) -> [u8] {
+  var rest = piece
+  while convention.trims and whitespace.first_where(each => rest.ends_with(each)) is some(space) {
+    rest = rest[..rest.size - space.size]
+  }
+
+  rest
 }
 
 // Returns the length that a limit stands for.
@@ -332,9 +347,29 @@ fn predicts_with_ellipsis(convention: Convention, observation: Observation, limi
 fn before_ellipsis(convention: Convention, observation: Observation, limit: Int) -> Observation? {
   :piece(bytes) = observation.answer else return none
   kept = try bytes.strip_suffix(observation.ellipsis)
-  question = Question.truncate(limit - room(convention, observation.ellipsis))
-  plain = Observation { probe: observation.probe, question, answer: :piece(kept) }
-  if predicts(convention, plain) { plain } else { none }
+  shorter = limit - room(convention, observation.ellipsis)
+  written = observation.probe.text
+
+  // The converted piece comes first, since another is only judged in the original if it has to be.
+  var pieces: List<List<u8>> = [try truncate(convention, written, shorter), kept]
+
+  // What was trimmed may be anything that follows the kept part in one of the other texts.
+  for text in [written, with_lone_crs(written)] {
+    if not convention.trims or not text.bytes.starts_with(kept) { continue }
+    for end in kept.size..=text.size { pieces.push(text.bytes[..end]) }
+  }
+
+  for piece in pieces {
+    plain = Observation {
+      probe: observation.probe,
+      question: :truncate(shorter),
+      answer: :piece(piece),
+    }
+
+    if trimmed(convention, piece) == kept and predicts(convention, plain) { return plain }
+  }
+
+  none
 }
 
 // Reads the bytes as Latin-1, so that they needn't be UTF-8.
@@ -378,9 +413,22 @@ pub fn splits_by_cut(convention: Convention, observation: Observation) -> List<S
   written = observation.probe.text
   if observation.question is :truncate(limit) and observation.ellipsis != "" {
     if spare(convention, written, limit) >= 0 { return [] }
-    return splits_by_cut(convention, before_ellipsis(convention, observation, limit) else return [])
+    plain = before_ellipsis(convention, observation, limit) else return []
+    :piece(piece) = plain.answer else return []
+    taken_off = piece[trimmed(convention, piece).size..].utf8_lossy()
+    return splits_by_plain_cut(convention, plain, taken_off)
   }
 
+  splits_by_plain_cut(convention, observation, "")
+}
+
+// `taken_off` is what's trimmed from the piece's end.
+fn splits_by_plain_cut(
+  convention: Convention,
+  observation: Observation,
+  taken_off: Str,
+) -> List<Split> {
+  written = observation.probe.text
   var text = converted(convention.line_endings, written)
   var range = kept_range(convention, written, observation.question) else return []
   if observation.answer != answer(convention, observation.probe, observation.question)
@@ -389,6 +437,7 @@ pub fn splits_by_cut(convention: Convention, observation: Observation) -> List<S
     range = original
   }
 
-  if observation.answer is :nothing or range.from == range.to { return [] }
-  splits_at(range.unit, text, range.from) + splits_at(range.unit, text, range.to)
+  end = range.to - length(range.unit, taken_off)
+  if observation.answer is :nothing or range.from == end { return [] }
+  splits_at(range.unit, text, range.from) + splits_at(range.unit, text, end)
 }

@@ -52,23 +52,31 @@ fn named_splits(
 }
 
 fn at_predicted_cut(convention: Convention, observation: Observation) -> List<Split> {
-  limit = observation.limit_with_ellipsis() else return at_plain_cut(convention, observation)
+  limit = observation.limit_with_ellipsis() else {
+    (text, cut) = plain_cut(convention, observation)
+    return at_edges_of_cut(text, cut)
+  }
+
   :cut(question) =
     ellipses.plan(convention, observation.probe.text, limit, observation.ellipsis) else return []
   plain = ellipses.plain_truncation(convention, observation, question) else panic("it fits")
-  at_plain_cut(convention, plain)
+  (text, cut) = plain_cut(convention, plain)
+  piece = cut.piece(text)
+  taken_off = piece.size - ellipses.trimmed_size(convention, piece)
+  at_edges_of_cut(text, Cut { ..cut, end: cut.end - taken_off })
 }
 
-// A piece that's only in the original text is judged by what it splits there.
-fn at_plain_cut(convention: Convention, observation: Observation) -> List<Split> {
+// Returns the text that a right piece was cut from, and where. A piece that's only in the original
+// text is judged by what it splits there.
+fn plain_cut(convention: Convention, observation: Observation) -> (Text, Cut) {
   text = convention.line_endings.convert(observation.probe.text)
   cut = questions.expected_cut(convention, text, observation.question) else panic("it fits")
   if observation.answer != :piece(cut.piece(text))
       and observation.original_cut(convention) is some(original) {
-    return at_edges_of_cut(observation.probe.text, original)
+    return (observation.probe.text, original)
   }
 
-  at_edges_of_cut(text, cut)
+  (text, cut)
 }
 
 fn at_edges_of_cut(text: Str, cut: Cut) -> List<Split> {

@@ -367,3 +367,24 @@ test "a right answer with an ellipsis splits what its kept part does" (
     }
   }
 }
+
+fn split_after_trimming(marked: Str, limit: Int, piece: Str) -> List<Text> {
+  claimed = Convention { unit: :code_points, rounding: :drop_code_point, trims: true }
+  answer = Answer.piece(copy piece.bytes)
+  observation = Observation {
+    probe: plain_probe(marked),
+    question: :truncate(limit),
+    answer,
+    ellipsis: "…",
+  }
+
+  expect observation.fits(claimed)
+  in_answer(claimed, [], observation).map(split => split.character)
+}
+
+test split_after_trimming {
+  "[a]\r\nbc", 3, "a…"            => []
+  "[a] \u{301}bc", 3, "a…"        => []
+  "[a] o\u{301}bc", 4, "a o…"     => ["o\u{301}"]
+  "[a]\u{600} bc", 4, "a\u{600}…" => ["\u{600} "]
+}

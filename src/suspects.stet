@@ -44,6 +44,7 @@ pub fn Job.simplest(self, convention: Convention, ellipsis: Str = "") -> Convent
     ..simple,
     room: simplest_room(convention, ellipsis),
     fit: if convention.fit == convention.unit { none } else { convention.fit },
+    trims: convention.trims,
   }
 }
 

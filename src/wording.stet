@@ -92,6 +92,7 @@ fn differences(
       Convention { ..actual, fit: claimed.fit },
       "measures the whole text in {(actual.fit else actual.unit).label}",
     ),
+    (Convention { ..actual, trims: claimed.trims }, trimming_phrase(actual.trims)),
   ]
 
   rows.filter(row => job.simplest(row.0, ellipsis) != diagnosis).map(row => row.1)
@@ -137,6 +138,11 @@ table overrun_phrase(overrun: Overrun) -> Str {
 
 fn room_phrase(size: Size) -> Text {
   if size == 0 { "keeps no room for the ellipsis" } else { "counts the ellipsis as {size}" }
+}
+
+table trimming_phrase(trims: Bool) -> Str {
+  true  => "trims whitespace before the ellipsis"
+  false => "keeps whitespace before the ellipsis"
 }
 
 fn example(claimed: Convention, observation: Observation) -> Text {

@@ -84,6 +84,8 @@ fn corrected(job: Job, claimed: Convention, phrase: Str) -> Convention {
     "counts the ellipsis as 3" => result.room = :length_in(:utf16)
     "counts the ellipsis as 2" => result.room = :length_in(:code_points)
     "counts the ellipsis as 1" => result.room = :length_in(:graphemes)
+    "trims whitespace before the ellipsis" => result.trims = true
+    "keeps whitespace before the ellipsis" => result.trims = false
     else => panic("an unknown phrase")
   }
 
@@ -146,6 +148,16 @@ test "a fit unit is only named if the claim's would be another" {
     == ["counts 16-bit units, not bytes"]
   expect differences(:truncation, claimed, Convention { unit: :bytes }, "…")
     == ["measures the whole text in bytes"]
+}
+
+test "room, fit and trimming are named last, in that order" {
+  actual = Convention { unit: :bytes, overrun: :refuse, room: :nothing, fit: :graphemes }
+  expect differences(:truncation, Convention { unit: :bytes, trims: true }, actual, "…") == [
+    "refuses a range that's outside the text",
+    "keeps no room for the ellipsis",
+    "measures the whole text in visible characters",
+    "keeps whitespace before the ellipsis",
+  ]
 }
 
 test "lines and columns each have their own base" {

@@ -49,7 +49,7 @@ test "a truncation that keeps room for its ellipsis passes" {
 }
 
 test "with an empty ellipsis, the settings for one change nothing" (settings: Convention) {
-  claimed = Convention { ..bytes, room: settings.room, fit: settings.fit }
+  claimed = Convention { ..bytes, room: settings.room, fit: settings.fit, trims: settings.trims }
   right = check_truncation(cat_probes(), claimed, (text, limit) => shorten(text, limit, 0, ""), "")
   expect "{right}" == "Passed: 388 of 388 answers are right."
 
@@ -89,6 +89,23 @@ test "a truncation that counts code points to see if a text fits is diagnosed" {
   expect verdict(report)
     == ["Failed: 91 of 343 answers are wrong.", "  - measures the whole text in code points"]
   expect report.diagnoses == [Convention { ..bytes, fit: :code_points }]
+}
+
+fn shorten_and_trim(text: Str, limit: Int) -> List<u8> {
+  if text.size <= limit { return copy text.bytes }
+  (kept, _) = unicode.split_suffix_where(keep(text, limit - 3), char => char.is_space())
+  concat([kept, "…"])
+}
+
+test "a truncation that trims before its ellipsis is diagnosed, and passes if it says so" {
+  report = check_truncation(cat_probes(), bytes, shorten_and_trim, "…")
+  expect plain_answers(report)[0] == (7, "the…")
+  expect verdict(report)
+    == ["Failed: 96 of 343 answers are wrong.", "  - trims whitespace before the ellipsis"]
+
+  honest =
+    check_truncation(cat_probes(), Convention { ..bytes, trims: true }, shorten_and_trim, "…")
+  expect "{honest}" == "Passed: 343 of 343 answers are right."
 }
 
 test "an example shows whole answers" {
