@@ -56,6 +56,8 @@ internal fn Convention.plain(self) -> Convention {
 
 // Returns this convention with every combination of the settings for an ellipsis.
 internal fn Convention.ellipsis_variants(self) -> List<Convention> {
+  claim every variant: Convention { result.has(variant) == (variant.plain() == @plain()) }
+
   rooms.flat_map(room => {
     fit_units.flat_map(fit => [false, true].map(trims => Convention { ..self, room, fit, trims }))
   })

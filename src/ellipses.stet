@@ -25,20 +25,20 @@ pub fn expected_answer(convention: Convention, probe: Probe, limit: Int, ellipsi
     :keep_whole => :piece(convention.line_endings.convert_bytes(probe.text))
     :refuse => :nothing
     :cut(question) =>
-      finished(convention, questions.expected_answer(convention, probe, question), ellipsis)
+      finished(convention.trims, questions.expected_answer(convention, probe, question), ellipsis)
   }
 }
 
 // Turns a plain truncation's answer into one with an ellipsis.
-fn finished(convention: Convention, plain: Answer, ellipsis: Str) -> Answer {
+fn finished(trims: Bool, plain: Answer, ellipsis: Str) -> Answer {
   :piece(kept) = plain else return :nothing
-  :piece(kept[..trimmed_size(convention, kept)] + ellipsis.bytes)
+  :piece(kept[..trimmed_size(trims, kept)] + ellipsis.bytes)
 }
 
 // Returns how much of a piece is left after any trimming. A piece that isn't UTF-8 ends in part of
 // a code point, which isn't whitespace.
-pub fn trimmed_size(convention: Convention, piece: [u8]) -> Size {
-  if not convention.trims { return piece.size }
+pub fn trimmed_size(trims: Bool, piece: [u8]) -> Size {
+  if not trims { return piece.size }
   text = piece.utf8() else return piece.size
   unicode.split_suffix_where(text, char => char.is_space()).0.size
 }
@@ -49,7 +49,8 @@ pub fn fits(convention: Convention, observation: Observation, limit: Int) -> Boo
   match plan(convention, written, limit, observation.ellipsis) {
     :keep_whole => observation.answer is :piece(bytes) and is_whole(convention, written, bytes)
     :refuse => observation.answer is :nothing
-    :cut(question) => plain_truncation(convention, observation, question) is not none
+    :cut(question) => plain_truncations(convention, observation, question)
+      .any(plain => plain.fits_plainly(convention))
   }
 }
 
@@ -60,23 +61,23 @@ fn is_whole(convention: Convention, written: Str, bytes: [u8]) -> Bool {
     or (convention.line_endings is :to_lf and bytes == written.bytes.replace("\r\n", "\n"))
 }
 
-// Returns the right answer to the plain `question` that this answer was made from, if there's one.
-pub fn plain_truncation(
+// Returns the answers to the plain `question` that this answer could have been made from. It's
+// right if any of them is.
+pub fn plain_truncations(
   convention: Convention,
   observation: Observation,
   question: Question,
-) -> Observation? {
+) -> List<Observation> {
   plain_answers(convention, observation, question)
+    .filter(
+      answer => finished(convention.trims, answer, observation.ellipsis) == observation.answer
+    )
     .map(answer => Observation { probe: observation.probe, question, answer })
-    .first_where(plain => {
-      finished(convention, plain.answer, observation.ellipsis) == observation.answer
-        and plain.fits_plainly(convention)
-    })
 }
 
 // Returns what the plain answer may have been. A trimmed piece doesn't show what was taken off it,
 // so the expected cut is tried in each text that a piece may come from.
-fn plain_answers(
+pub fn plain_answers(
   convention: Convention,
   observation: Observation,
   question: Question,

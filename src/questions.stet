@@ -123,6 +123,15 @@ pub fn truncation_limits(claimed: Convention, probe: Probe, ellipsis: Str = "") 
 
 // Returns the limit that a whole text exactly fits.
 pub fn limit_to_fit(convention: Convention, text: Str, ellipsis: Str) -> Int {
+  claim if convention.line_endings is :as_written {
+    result - convention.base + (if convention.end is :inclusive { 1 } else { 0 })
+      == (if ellipsis.is_empty() {
+        convention.unit
+      } else {
+        convention.fit else convention.unit
+      }).count(text)
+  }
+
   unit = if convention.fit is some(named) and not ellipsis.is_empty() {
     named
   } else {
@@ -176,6 +185,21 @@ internal fn Observation.expected(self, convention: Convention) -> Answer {
 
 // Returns true if a function that followed `convention` would have given this answer.
 pub fn Observation.fits(self, convention: Convention) -> Bool {
+  claim if @question is not :truncate(_) or @ellipsis.is_empty() {
+    result == @fits_plainly(convention)
+  }
+
+  // With an ellipsis too, the expected answer fits, and only line endings can let another in.
+  claim if @expected(convention) returns expected {
+    if @answer == expected { result }
+  }
+
+  claim if @expected(convention) returns expected {
+    if result and @answer != expected {
+      convention.line_endings is not :as_written and @answer is :piece(_)
+    }
+  }
+
   match @limit_with_ellipsis() {
     some(limit) => ellipses.fits(convention, self, limit)
     none => @fits_plainly(convention)

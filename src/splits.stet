@@ -59,10 +59,12 @@ fn at_predicted_cut(convention: Convention, observation: Observation) -> List<Sp
 
   :cut(question) =
     ellipses.plan(convention, observation.probe.text, limit, observation.ellipsis) else return []
-  plain = ellipses.plain_truncation(convention, observation, question) else panic("it fits")
+  plain = ellipses.plain_truncations(convention, observation, question)
+      .first_where(each => each.fits_plainly(convention))
+    else panic("it fits")
   (text, cut) = plain_cut(convention, plain)
   piece = cut.piece(text)
-  taken_off = piece.size - ellipses.trimmed_size(convention, piece)
+  taken_off = piece.size - ellipses.trimmed_size(convention.trims, piece)
   at_edges_of_cut(text, Cut { ..cut, end: cut.end - taken_off })
 }
 

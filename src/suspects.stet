@@ -2,6 +2,7 @@
 
 import ./conventions { Convention, Room }
 import ./cuts { Rounding }
+import ./ellipses
 import ./probes { Probe }
 import ./questions { Observation, Question }
 import ./units { Unit }
@@ -28,9 +29,14 @@ pub fn Job.suspects(self, ellipsis: Str = "") -> List<Convention> {
 
   plain = conventions.all_plain().filter(convention => @simplest_plain(convention) == convention)
   if not @adds(ellipsis) { return plain }
-  plain
-    .flat_map(convention => convention.ellipsis_variants())
-    .filter(convention => @simplest(convention, ellipsis) == convention)
+  variants = plain.flat_map(convention => convention.ellipsis_variants())
+  prove every convention: Convention {
+    if @simplest(convention, ellipsis) == convention {
+      plain.has(convention.plain()) and variants.has(convention)
+    }
+  }
+
+  variants.filter(convention => @simplest(convention, ellipsis) == convention)
 }
 
 fn Job.adds(self, ellipsis: Str) -> Bool { self is :truncation and not ellipsis.is_empty() }
@@ -110,13 +116,14 @@ pub proof fn simplest_is_final(job: Job, convention: Convention, ellipsis: Str) 
 pub proof fn simplest_answers_alike(
   job: Job,
   convention: Convention,
+  ellipsis: Str,
   probe: Probe,
   question: Question,
 ) {
   require job.asks(question)
   claim if questions.expected_answer(convention, probe, question) returns answer
       and questions.expected_answer(
-        job.simplest(convention),
+        job.simplest(convention, ellipsis),
         probe,
         question,
       ) returns simplest_answer {
@@ -131,5 +138,45 @@ pub proof fn simplest_fits_alike(job: Job, convention: Convention, observation: 
   require job.asks(observation.question) and observation.fits(convention)
   claim if observation.fits(job.simplest(convention, observation.ellipsis)) returns fits { fits }
 
-  simplest_answers_alike(job, convention, observation.probe, observation.question)
+  if observation.limit_with_ellipsis() is some(limit) {
+    simplest_adds_alike(convention, observation, limit)
+  } else {
+    simplest_fits_plainly(job, convention, observation.ellipsis, observation)
+  }
+}
+
+proof fn simplest_fits_plainly(
+  job: Job,
+  convention: Convention,
+  ellipsis: Str,
+  observation: Observation,
+) {
+  require job.asks(observation.question) and observation.fits_plainly(convention)
+  claim if observation.fits_plainly(job.simplest(convention, ellipsis)) returns fits { fits }
+
+  simplest_answers_alike(job, convention, ellipsis, observation.probe, observation.question)
+}
+
+proof fn simplest_adds_alike(convention: Convention, observation: Observation, limit: Int) {
+  require not observation.ellipsis.is_empty() and ellipses.fits(convention, observation, limit)
+
+  spec simple = Job.truncation.simplest(convention, observation.ellipsis)
+  claim if ellipses.fits(simple, observation, limit) returns fits { fits }
+
+  plan = ellipses.plan(convention, observation.probe.text, limit, observation.ellipsis)
+  prove ellipses.plan(simple, observation.probe.text, limit, observation.ellipsis) == plan
+  if plan is :cut(question) {
+    text = convention.line_endings.convert(observation.probe.text)
+    prove questions.expected_cut(simple, text, question)
+      == questions.expected_cut(convention, text, question)
+    prove ellipses.plain_answers(simple, observation, question)
+      == ellipses.plain_answers(convention, observation, question)
+    sources = ellipses.plain_truncations(convention, observation, question)
+    prove ellipses.plain_truncations(simple, observation, question) == sources
+    if sources.first_where(each => each.fits_plainly(convention)) is some(plain) {
+      if plain.fits_plainly(convention) returns fits and fits {
+        simplest_fits_plainly(:truncation, convention, observation.ellipsis, plain)
+      }
+    }
+  }
 }
