@@ -38,6 +38,9 @@ pub fn locate(text: Str, unit: Unit, offset: Size) -> Gap {
   claim if unit is :code_points | :graphemes { result.before == result.after }
   claim if offset == 0 and unit is not :graphemes { result.before == 0 and result.after == 0 }
 
+  // This is why a truncation that drops a cut character stays within its limit.
+  claim if unit is :bytes { result.before <= offset }
+
   if unit is :graphemes {
     at = unicode.first_graphemes(text, offset).size
     return Gap { before: at, after: at }

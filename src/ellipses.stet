@@ -100,3 +100,31 @@ pub fn plain_answers(
 
   answers
 }
+
+// Under a claim that gives only bytes, a right answer to a limit that's tried is within that limit.
+pub proof fn stays_within_bytes(observation: Observation, limit: Int) {
+  spec claimed = Convention { unit: :bytes }
+
+  require observation.question == :truncate(limit) and observation.fits(claimed)
+  require questions.truncation_limits(claimed, observation.probe, observation.ellipsis).has(limit)
+
+  claim observation.answer is :piece(bytes) and bytes.size <= limit
+}
+
+// With line endings as written, a text that fits may not have the ellipsis added, or any other
+// change. It may only be refused, by a claim that refuses a limit beyond its end.
+pub proof fn leaves_alone_what_fits(claimed: Convention, observation: Observation, limit: Int) {
+  spec allowed = limit - claimed.base + (if claimed.end is :inclusive { 1 } else { 0 })
+  spec length = (claimed.fit else claimed.unit).count(observation.probe.text)
+
+  require observation.question == :truncate(limit) and not observation.ellipsis.is_empty()
+  require claimed.line_endings is :as_written and length <= allowed
+
+  claim if observation.fits(claimed) returns is_right {
+    if claimed.overrun is :refuse and length < allowed {
+      is_right == (observation.answer is :nothing)
+    } else {
+      is_right == (observation.answer is :piece(bytes) and bytes == observation.probe.text.bytes)
+    }
+  }
+}

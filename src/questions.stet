@@ -97,6 +97,12 @@ pub fn truncation_limits(claimed: Convention, probe: Probe, ellipsis: Str = "") 
   claim result.has(limit_to_fit(claimed, probe.text, ellipsis))
   claim every at in 1..result.size { result[at - 1] < result[at] }
 
+  // An answer can always be short enough: either the whole text fits, or the room does.
+  claim every limit in result {
+    limit >= limit_to_fit(claimed, probe.text, ellipsis)
+      or limit - claimed.base - claimed.end.shift >= claimed.room_for(ellipsis)
+  }
+
   (at, character) = match probe.insertion {
     some(insertion) => (insertion.at, insertion.character.encoded)
     none => (probe.start.bytes, unicode.first_graphemes(probe.target(), 1))
@@ -167,6 +173,10 @@ internal fn Observation.limit_with_ellipsis(self) -> Int? {
 
 // Returns the answer with the ellipsis taken off its end, once, if it's there.
 internal fn Observation.kept_part(self) -> Answer {
+  // Nothing else is ever taken off, so this can't hide a broken piece.
+  claim result == @answer
+    or (@answer is :piece(whole) and result is :piece(part) and whole == part + @ellipsis.bytes)
+
   if @question is :truncate(_)
       and @answer is :piece(bytes)
       and bytes.strip_suffix(@ellipsis) is some(kept) {
