@@ -44,12 +44,49 @@ Each takes the probes, the claimed Convention and a closure that calls your func
 | `check_search` | a probe | the target's start offset |
 | `check_span` | a probe | its start and end offsets |
 | `check_line_column` | a probe | its line and column |
-| `check_truncation` | a text and a limit | the bytes that are kept, without any ellipsis |
+| `check_truncation` | a text and a limit | the bytes that are kept, and the ellipsis if the check is given one |
 | `check_highlight` | a text, a start and an end | the bytes that are highlighted, without any markup |
 
 A highlighter is only asked for whole targets, so a pass says nothing about its `rounding` or `overrun`.
 
 A failure or a panic in the closure ends the check. To diagnose a function that panics, isolate it and return none, as demo/main.tests does.
+
+## Truncations with an ellipsis
+Give `check_truncation` the ellipsis, which may be any text, and return your function's whole result.
+
+```stet
+import local/textpos { Convention }
+import unicode
+
+// This is meant to fit a title into a column of `limit` bytes, but "…" takes three.
+fn shorten(title: Str, limit: Int) -> Text {
+  if title.size <= limit { return title }
+  title[..unicode.grapheme_start(title, limit - 1)] + "…"
+}
+
+fn main() {
+  report = textpos.check_truncation(
+    textpos.make_probes(["the [cat] sat"]),
+    Convention { unit: :bytes },
+    (text, limit) => shorten(text, limit).into_bytes(),
+    ellipsis: "…",
+  )
+  Console.print("{report}")
+}
+```
+```text
+Failed: 189 of 343 answers are wrong.
+Every answer is predicted if the function:
+  - counts the ellipsis as 1
+For example:
+  "the [cat] sat" cut at 7: expected "the \u{2026}", got "the ca\u{2026}"
+  "the [cat] sat" cut at 8: expected "the c\u{2026}", got "the cat\u{2026}"
+  "the [cat] sat" cut at 10: expected "the cat\u{2026}", got "the cat s\u{2026}"
+```
+- A text that fits, once its line endings are converted, has to come back whole and untrimmed, with no ellipsis. Under `overrun: :refuse`, a limit beyond its length is still refused.
+- Any other text is cut as usual, at the limit less the `room` for the ellipsis. It's then trimmed if the claim `trims`, and the ellipsis is added as it was given.
+- **A sample needs enough text after its target for a cut to happen there,** which is more than the ellipsis takes. Otherwise the whole text fits those limits. With "...", the plain sample "[a]b" is never cut at all.
+- Trimming covers all of Unicode's whitespace. A function that only trims ASCII fails on U+2028, with no diagnosis.
 
 ## Conventions
 A claim and a diagnosis are both a Convention. Only `unit` has no default.
@@ -64,13 +101,16 @@ A claim and a diagnosis are both a Convention. Only `unit` has no default.
 | `line_breaks` | `:lf`, `:lf_or_cr`, `:unicode`, `:crlf_only`, `:lf_and_cr_apart`: what ends a line | lines |
 | `rounding` | `:drop_grapheme`, `:keep_grapheme`, `:back_to_grapheme`, `:drop_code_point`, `:keep_code_point`, `:back_to_code_point`, `:raw`, `:replace`, `:refuse`: what happens to a character that a cut falls inside | cuts |
 | `overrun` | `:clamp`, `:refuse`: what happens to a range outside the text | cuts |
+| `room` | `:cut_unit`, `:length_in(unit)`, `:nothing`: what's kept for the ellipsis, which by default is its length in `unit` | truncations with an ellipsis |
+| `fit` | none or a unit: what the whole text is measured in, if that isn't `unit` | truncations with an ellipsis |
+| `trims` | false or true: whether whitespace just before the ellipsis is removed | truncations with an ellipsis |
 
 `:to_lf` covers CR LF, with or without a lone CR. `:to_crlf` and `:removed` cover LF and CR LF, and leave a lone CR alone. `:cr_removed` removes every CR, alone or in a CR LF, and leaves LF. Characters that meet once line endings are removed count as one.
 
 By default a truncation has to keep visible characters whole, whatever unit it counts. If the answers can't tell several conventions apart, all of them are listed. If a function is wrong in a way that no convention describes, it fails with no diagnosis.
 
 ## Splits
-A report lists each character that an answer cuts in two, either inside a code point or between code points.
+A report lists each character that an answer cuts in two, either inside a code point or between code points. A truncation is judged on the part that it kept, after any trimming and without its ellipsis.
 
 A piece is broken if it isn't valid UTF-8, or if it has a U+FFFD and the probe's text has none. A broken piece always has a split inside a code point, but the character may be unknown. Then the split's `character` is empty, and the report says `an unknown character, inside a code point`.
 
@@ -81,24 +121,27 @@ Visible characters are as Stet's `unicode` package divides them. The proofs cove
 
 - A probe's positions are exact in bytes, 16-bit units, code points and visible characters.
 - Inserting a character leaves the target's text as it was, apart from a character that goes inside it.
-- With line endings as written, the expected start and end offsets count the text before them, and a truncation's limits include both edges of the target and the text's own length. A probe's limits never repeat.
-- The expected answer always fits a convention. No other does, unless it's a piece of text and the convention converts line endings. Then it may differ from the expected piece only in its line endings, and has to be cut from the original text. Under `:to_lf` it may also be cut from the text with only CR LF replaced.
+- With line endings as written, the expected start and end offsets count the text before them, and a truncation's limits include both edges of the target, plus any room for an ellipsis, and the text's own length in the unit that it's measured in. A probe's limits never repeat.
+- The expected answer always fits a convention. No other does, unless it's a piece of text and the convention converts line endings. With no ellipsis, it may then differ from the expected piece only in its line endings, and has to be cut from the original text. Under `:to_lf` it may also be cut from the text with only CR LF replaced.
+- Under a claim that gives only `unit: :bytes`, a right answer to a limit that's tried is within that limit, ellipsis included.
+- With an ellipsis and line endings as written, the only right answer for a text that fits is that text, or no answer if the claim refuses a limit beyond it.
 - A report passes exactly when every answer fits the claimed convention, and then it has no diagnoses. Its wrong answers are the ones that don't fit.
 - Every answer fits each diagnosis. A failed report lists every convention that all its answers fit, in its simplest form, which expects the same answer to each of that check's questions.
 - Every broken piece has a split inside a code point, and a report's splits include those that were found in each answer.
 
 ### Where the proofs stop
-They take as given the answer that a convention expects, except for offsets with line endings as written. They also take as given how line endings are converted. That a piece with other line endings comes from the right place is only tested. The code assumes that converting line endings to LF or CR LF doesn't change a count of visible characters, and the proof about simplest forms rests on that.
+They take as given the answer that a convention expects, except for offsets and for texts that fit, with line endings as written. They also take as given how line endings are converted, and how much room a claim keeps for an ellipsis. That a piece with other line endings comes from the right place is only tested. The code assumes that converting line endings to LF or CR LF doesn't change a count of visible characters, and the proof about simplest forms rests on that.
 
 ### What's only tested
 These are compared on generated samples with plain versions, most of them in src/model.tests. Those share the `unicode` package with the code, and none of its logic.
 - The expected offsets, lines, columns and cuts under each convention, including that assumption about line endings.
 - That a piece with other line endings fits exactly when it's from the place that was asked for.
 - That a truncation fails if it shortens, adds to or refuses a text that exactly fits.
+- With an ellipsis: the room, the trimming, and which answers fit when line endings are converted. That a right answer is within its limit in the other three units, and that adding the ellipsis to a text which fits fails when line endings are converted.
 - Which samples are refused for splitting a character, which probes are made, what a function is asked, and the recording of its answers.
 - Finding the splits in an offset, a span, a column, a truncation or a highlight, in every unit, and that a character is only unknown in a broken piece with no other split inside a code point. If a wrong piece has no diagnosis, where it was cut is a guess, and NOTES.md says how that can miss.
 
 The phrases of a diagnosis are tested by applying them to the claim, which has to give that diagnosis. Reading markers is tested by putting them back, and the rest of a report's wording by examples.
 
 ### What's checked at run time
-Generated text is valid UTF-8 because it's a `Text`, which can't hold anything else. That it's joined only between code points, and that a target is made of whole visible characters, is checked for every probe as it's made. Each check makes sure that it has probes, and that its questions are all of its own kind.
+Generated text is valid UTF-8 because it's a `Text`, which can't hold anything else. That it's joined only between code points, and that a target is made of whole visible characters, is checked for every probe as it's made. Each check makes sure that it has probes, and that its questions are all of its own kind, with the same ellipsis.
