@@ -77,7 +77,7 @@ pub fn plain_truncations(
 
 // Returns what the plain answer may have been. A trimmed piece doesn't show what was taken off it,
 // so the expected cut is tried in each text that a piece may come from.
-pub fn plain_answers(
+fn plain_answers(
   convention: Convention,
   observation: Observation,
   question: Question,

@@ -113,6 +113,8 @@ pub fn truncation_limits(claimed: Convention, probe: Probe, ellipsis: Str = "") 
   last = limit_to_keep(claimed, probe.text[..at + character.size])
   var limits = List.filled_by(last - first + 1, step => first + step + room)
   up_to_target = limit_to_keep(claimed, probe.text[..probe.start.bytes])
+
+  // The text before the target is kept by a limit at the target's start.
   prove up_to_target == start_offset(claimed, probe) + claimed.end.shift
   limits.push(up_to_target + room)
   limits.push(end_offset(claimed, probe) + room)

@@ -142,5 +142,10 @@ pub fn Report.splits(self) -> List<Split> {
     every split in @splits_in(observation) { result.has(split) }
   }
 
-  Set.of(@observations.flat_map(observation => @splits_in(observation))).keys()
+  found = @observations.flat_map(observation => @splits_in(observation))
+  prove every observation in @observations {
+    every split in @splits_in(observation) { found.has(split) }
+  }
+
+  Set.of(found).keys()
 }

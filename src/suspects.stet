@@ -169,8 +169,6 @@ proof fn simplest_adds_alike(convention: Convention, observation: Observation, l
     text = convention.line_endings.convert(observation.probe.text)
     prove questions.expected_cut(simple, text, question)
       == questions.expected_cut(convention, text, question)
-    prove ellipses.plain_answers(simple, observation, question)
-      == ellipses.plain_answers(convention, observation, question)
     sources = ellipses.plain_truncations(convention, observation, question)
     prove ellipses.plain_truncations(simple, observation, question) == sources
     if sources.first_where(each => each.fits_plainly(convention)) is some(plain) {
