@@ -1,7 +1,7 @@
 # Notes
 
 ## Open questions
-None.
+- Should I be told when a character of mine is left out, or merges with its neighbor? Each is meant to add four probes for a target, and to move the target on by its own length. Some can't without breaking rule 1, 4 or 5: a lone accent joins the character before it, and "a" is a copy of the target "a". For now they're treated as the catalog's are, with no warning (see "Other rules").
 
 ## Rules that must always hold
 1. The position that I'm told to expect is exact, in bytes, 16-bit units, code points and visible characters.
@@ -14,13 +14,17 @@ None.
 8. Every broken piece is reported as a split inside a code point. A truncated or highlighted piece is broken if it isn't valid UTF-8, or if it has a U+FFFD and the probe's text has none. A truncation's piece is the part that it kept, without its ellipsis.
 9. Under a claim that gives only a unit, a truncation that passes never went over its limit, ellipsis included.
 10. A truncation that adds its ellipsis to a text which fits fails.
+11. Adding characters of my own never removes or changes a probe that I'd have had without them.
+12. My characters reach my function as I gave them, never normalized or changed in case.
 
 ## Other rules
 - The package is for Stet programs.
 - A visible character is Unicode's extended grapheme cluster, so CR LF is one.
 - A sample is refused if it has no target, an empty one, markers that don't pair up, or a marker inside a visible character.
 - "Inside" is the middle of the target. If the target is one character, the inserted one goes at its end, as part of it.
-- An insertion is left out if it would merge with an edge of the target, which then has no right position, or if it would make a new copy of the target, which a search could rightly find. That goes for every check, and not only searches.
+- An insertion is left out if it would merge with an edge of the target, which then has no right position, or if it would make a new copy of the target, which a search could rightly find. That goes for every check, and not only searches, and for my characters as well as the catalog's.
+- An insertion that merges with any other neighbor is kept, and positions are those of the text that results. So a lone accent that joins the space before a target doesn't move it on in visible characters.
+- If both a character of mine and a sample are bad, the failure names the character. A bad one is refused even if there are no samples.
 - A function that passes gets no diagnoses.
 - Conventions that give the same answers on every text count as one diagnosis. It's listed with its unused settings at their defaults.
 - Room settings that give the ellipsis the same size are one diagnosis: the default if it's among them, else the first of bytes, 16-bit units, code points and visible characters. A fit unit that's the diagnosis's own unit is the default.
