@@ -109,7 +109,7 @@ pub fn line_and_column(convention: Convention, prefix: Str) -> (Int, Int) {
 // Returns the limits that NOTES.md says a truncation is tried at, in order.
 pub fn limits(claimed: Convention, probe: Probe, ellipsis: Str = "") -> List<Int> {
   at = probe.insertion?.at else probe.start.bytes
-  character = probe.insertion?.character.encoded else visible_characters(probe.target())[0]
+  character = probe.insertion?.text else visible_characters(probe.target())[0]
   first = end_of(claimed, probe.text[..at])
   last = end_of(claimed, probe.text[..at] + character)
 

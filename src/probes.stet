@@ -9,8 +9,8 @@ import ./units { Position }
 // middle of the target, or its end if it's a single character, and becomes part of the target.
 pub type Placement = text_start | before | inside | after
 
-// `at` is the byte offset of the inserted character.
-pub data Insertion { character: Character, placement: Placement, at: Size }
+// `text` is what was inserted, and `at` is its byte offset.
+pub data Insertion { character: Character, text: Text, placement: Placement, at: Size }
 
 // A text with one target, which runs from `start` up to but not including `end`. Without an
 // insertion, the text is the sample's own.
@@ -40,7 +40,7 @@ fn probes_for(sample: Sample) -> List<Probe> {
 
     at = insertion_point(sample, placement)
     for character in Character.all {
-      insertion = Insertion { character, placement, at }
+      insertion = Insertion { character, text: character.encoded, placement, at }
       changed = inserted(sample, insertion)
 
       // If the character merges with an edge of the target, as CR does with a target that starts
@@ -78,13 +78,13 @@ fn inserted(sample: Sample, insertion: Insertion) -> Sample {
   claim result.target()
     == if insertion.placement is :inside {
       sample.text.bytes[sample.start..insertion.at]
-        + insertion.character.encoded.bytes
+        + insertion.text.bytes
         + sample.text.bytes[insertion.at..sample.end]
     } else {
       sample.target().bytes
     }
 
-  added = insertion.character.encoded
+  added = insertion.text
   text = sample.text[..insertion.at] + added + sample.text[insertion.at..]
   match insertion.placement {
     :text_start | :before => Sample {
@@ -108,7 +108,7 @@ fn adds_copy_of_target(changed: Sample, insertion: Insertion) -> Bool {
 
   // A new copy has to overlap the inserted character.
   reach = target.size - 1
-  insertion_end = insertion.at + insertion.character.encoded.size
+  insertion_end = insertion.at + insertion.text.size
   text[max(insertion.at - reach, 0)..min(insertion_end + reach, text.size)].contains(target)
 }
 

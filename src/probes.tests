@@ -81,8 +81,8 @@ test "every probe is its sample plus one character, with exact positions" (sampl
     expect copies(probe) <= copies(probes[0])
 
     insertion = probe.insertion else continue
-    rest =
-      probe.text[insertion.at..].strip_prefix(insertion.character.encoded) else panic("missing")
+    expect insertion.text == insertion.character.encoded
+    rest = probe.text[insertion.at..].strip_prefix(insertion.text) else panic("missing")
     expect probe.text[..insertion.at] + rest == probes[0].text
     expect (probe.target() == probes[0].target()) == (insertion.placement != :inside)
   }

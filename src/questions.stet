@@ -104,7 +104,7 @@ pub fn truncation_limits(claimed: Convention, probe: Probe, ellipsis: Str = "") 
   }
 
   (at, character) = match probe.insertion {
-    some(insertion) => (insertion.at, insertion.character.encoded)
+    some(insertion) => (insertion.at, insertion.text[..])
     none => (probe.start.bytes, unicode.first_graphemes(probe.target(), 1))
   }
 
