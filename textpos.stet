@@ -51,6 +51,16 @@ pub fn make_probes(marked: [Str], markers: Markers = Markers {}) -> List<Probe> 
   probing.generate(marked, markers)
 }
 
+// Returns the same probes, and those that insert your own `characters`, exactly as they're given.
+// At each place they follow the catalog's. One that's in the catalog or is repeated adds nothing.
+pub fn make_probes_with(
+  marked: [Str],
+  characters: [Str],
+  markers: Markers = Markers {},
+) -> List<Probe> fails BadSample {
+  probing.generate(marked, markers, catalog.additions(characters))
+}
+
 // Tests a function that returns the offset at which a probe's target starts.
 pub fn check_search<E>(
   probes: [Probe],

@@ -30,7 +30,7 @@ test "only the wrong answers are listed as wrong" {
   report = check_search(cat_probes(), utf16, probe => text_before_match(probe).char_count())
   wrong = report.wrong_answers().filter_map(observation => observation.probe.insertion)
   expect report.observations.size == 45
-  expect wrong.map(each => (each.placement.name, each.character.name)) == [
+  expect wrong.map(each => (each.placement.name, each.character?.name else "own")) == [
     ("text_start", "emoji"),
     ("text_start", "flag"),
     ("text_start", "joined_emoji"),

@@ -45,3 +45,26 @@ pub table Ellipsis | encoded: Str {
   crlf             | "\r\n+"
   replacement      | "\u{fffd}"
 }
+
+// Characters that a user might add. Most merge with a piece, or are one, or are nearly the
+// catalog's.
+pub table Own     | encoded: Str {
+  dotted_i        | "\u{130}"
+  toned_emoji     | "\u{1f44d}\u{1f3fd}"
+  same_as_catalog | "\u{e9}"
+  crlf            | "\r\n"
+  decomposed      | "e\u{301}"
+  capital         | "X"
+  letter          | "o"
+  marker          | "]"
+  accent          | "\u{308}"
+  joiner          | "\u{200d}"
+  joining_emoji   | "\u{1f468}\u{200d}"
+  half_flag       | "\u{1f1ef}"
+  prefix_mark     | "\u{600}"
+  prefixed_space  | "\u{600} "
+  replacement     | "\u{fffd}"
+  next_line       | "\u{85}"
+}
+
+pub type OwnCharacters = List<Own> where it.size <= 4

@@ -15,3 +15,10 @@ pub table Character | encoded: Str {
   cr                | "\r"
   line_separator    | "\u{2028}"
 }
+
+// Returns the user's own characters in order, without any that the catalog or an earlier one has.
+pub fn additions(own: [Str]) -> List<Text> {
+  Set.of(own.filter(text => not is_listed(text)).map(text => "{text}")).keys()
+}
+
+fn is_listed(text: Str) -> Bool { Character.all.any(character => character.encoded == text) }

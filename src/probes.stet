@@ -9,8 +9,9 @@ import ./units { Position }
 // middle of the target, or its end if it's a single character, and becomes part of the target.
 pub type Placement = text_start | before | inside | after
 
-// `text` is what was inserted, and `at` is its byte offset.
-pub data Insertion { character: Character, text: Text, placement: Placement, at: Size }
+// `text` is what was inserted, and `at` is its byte offset. `character` is none for one of the
+// user's own.
+pub data Insertion { character: Character?, text: Text, placement: Placement, at: Size }
 
 // A text with one target, which runs from `start` up to but not including `end`. Without an
 // insertion, the text is the sample's own.
@@ -26,12 +27,12 @@ pub type Probe {
 
 pub fn Probe.target(self) -> Str { @text[@start.bytes..@end.bytes] }
 
-// Returns the probes for every target in `marked`.
-pub fn generate(marked: [Str], markers: Markers) -> List<Probe> {
-  marked.flat_map(text => samples.parse(text, markers)).flat_map(sample => probes_for(sample))
+// Returns the probes for every target in `marked`. At each place, `own` follow the catalog.
+pub fn generate(marked: [Str], markers: Markers, own: [Text] = []) -> List<Probe> {
+  marked.flat_map(text => samples.parse(text, markers)).flat_map(sample => probes_for(sample, own))
 }
 
-fn probes_for(sample: Sample) -> List<Probe> {
+fn probes_for(sample: Sample, own: [Text]) -> List<Probe> {
   require sample.has_whole_target()
 
   var probes: List<Probe> = [measured(sample, none)]
@@ -39,8 +40,11 @@ fn probes_for(sample: Sample) -> List<Probe> {
     if placement is :text_start and sample.start == 0 { continue }  // It would repeat `before`.
 
     at = insertion_point(sample, placement)
-    for character in Character.all {
-      insertion = Insertion { character, text: character.encoded, placement, at }
+    listed = Character.all.map(character => {
+      Insertion { character, text: character.encoded, placement, at }
+    })
+
+    for insertion in listed + own.map(text => Insertion { character: none, text, placement, at }) {
       changed = inserted(sample, insertion)
 
       // If the character merges with an edge of the target, as CR does with a target that starts

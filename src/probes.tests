@@ -1,4 +1,4 @@
-import ./awkward { AwkwardSample }
+import ./awkward { AwkwardSample, OwnCharacters }
 import ./model
 
 fn Probe.marked(self) -> Text { "{@text[..@start.bytes]}[{@target()}]{@text[@end.bytes..]}" }
@@ -68,8 +68,15 @@ fn copies(probe: Probe) -> Int {
   count
 }
 
-test "every probe is its sample plus one character, with exact positions" (sample: AwkwardSample) {
-  probes = generate([sample.marked()], Markers {}) catch bad {
+fn generate_with(sample: AwkwardSample, own: OwnCharacters) -> List<Probe> {
+  generate([sample.marked()], Markers {}, catalog.additions(own.map(each => each.encoded)))
+}
+
+test "every probe is its sample plus one character, with exact positions" (
+  sample: AwkwardSample,
+  own: OwnCharacters,
+) {
+  probes = generate_with(sample, own) catch bad {
     expect bad.problem == :splits_character
     return
   }
@@ -81,7 +88,11 @@ test "every probe is its sample plus one character, with exact positions" (sampl
     expect copies(probe) <= copies(probes[0])
 
     insertion = probe.insertion else continue
-    expect insertion.text == insertion.character.encoded
+    expect match insertion.character {
+      some(character) => insertion.text == character.encoded
+      none => own.any(each => each.encoded == insertion.text)
+    }
+
     rest = probe.text[insertion.at..].strip_prefix(insertion.text) else panic("missing")
     expect probe.text[..insertion.at] + rest == probes[0].text
     expect (probe.target() == probes[0].target()) == (insertion.placement != :inside)
@@ -136,23 +147,37 @@ fn with_insertion(sample: AwkwardSample, placement: Placement, added: Str) -> Te
 
 test "no sample is refused, and no insertion is left out, without a reason" (
   sample: AwkwardSample,
+  own: OwnCharacters,
 ) {
   (before, target, after) = sample.parts()
   if not has_whole_target(before, target, after) {
-    expect generate([sample.marked()], Markers {}) fails samples.BadSample {
-      problem: :splits_character,
-      ..,
-    }
+    expect generate_with(sample, own) fails samples.BadSample { problem: :splits_character, .. }
 
     return
   }
 
+  var characters = Character.all.map(character => character.encoded)
+  for each in own { characters.push_unique(each.encoded) }
   expected = Placement.all.flat_map(placement => {
-    Character.all.filter_map(character => with_insertion(sample, placement, character.encoded))
+    characters.filter_map(character => with_insertion(sample, placement, character))
   })
 
-  expect generate([sample.marked()], Markers {}).map(probe => probe.marked())
-    == [sample.marked()] + expected
+  expect generate_with(sample, own).map(probe => probe.marked()) == [sample.marked()] + expected
+}
+
+test "adding characters never removes, changes or reorders a probe" (
+  sample: AwkwardSample,
+  own: OwnCharacters,
+  more: OwnCharacters,
+) {
+  marked: List<Str> = [sample.marked(), "[a] [b]"]
+  texts = own.map(each => each.encoded)
+  fewer = generate(marked, Markers {}, catalog.additions(texts)) catch _ { return }
+  all = generate(marked, Markers {}, catalog.additions(texts + more.map(each => each.encoded)))
+  expect fewer == all.filter(probe => {
+    insertion = probe.insertion else return true
+    insertion.character is not none or texts.has(insertion.text)
+  })
 }
 
 test "every sample is tried, in order" {

@@ -1,0 +1,80 @@
+// These try the package with characters of the user's own.
+
+import ../textpos { Markers, Placement, Position, Probe, make_probes, make_probes_with }
+
+const dotted_i = "\u{130}"
+const thumbs_up = "\u{1f44d}\u{1f3fd}"
+
+fn cat_probes(characters: [Str]) -> List<Probe> { make_probes_with(["the [cat] sat"], characters) }
+
+fn is_own(probe: Probe) -> Bool {
+  probe.insertion is some(insertion) and insertion.character is none
+}
+
+fn marked(probe: Probe) -> Text {
+  "{probe.text[..probe.start.bytes]}[{probe.target()}]{probe.text[probe.end.bytes..]}"
+}
+
+test "a character is tried at each place, straight after the catalog's last" {
+  probes = cat_probes([dotted_i])
+  own = probes.filter(is_own)
+  expect probes.size == 49
+  expect own.map(marked) == ["İthe [cat] sat", "the İ[cat] sat", "the [caİt] sat", "the [cat]İ sat"]
+  expect own[0].start == Position { bytes: 6, utf16: 5, code_points: 5, graphemes: 5 }
+
+  for index, placement in Placement.all {
+    here = probes.filter(probe => probe.insertion?.placement == placement)
+    at = probes.find(own[index]) else panic("missing")
+    expect here.last_items(2) == probes[at - 1..at + 1]
+    expect here.last_items(2).filter_map(probe => probe.insertion?.text) == ["\u{2028}", dotted_i]
+  }
+}
+
+test "characters are tried in the order that they were given" {
+  own = cat_probes([thumbs_up, dotted_i, thumbs_up]).filter(is_own)
+  expect own.filter_map(probe => probe.insertion?.text).join("")
+    == "{thumbs_up}{dotted_i}".repeat(4)
+}
+
+test "probes can still be picked out by catalog character" {
+  emoji = cat_probes([thumbs_up, "😀"]).filter(probe => probe.insertion?.character == :emoji)
+  expect emoji.map(marked)
+    == ["😀the [cat] sat", "the 😀[cat] sat", "the [ca😀t] sat", "the [cat]😀 sat"]
+}
+
+test "a character that's in the catalog, or is repeated, adds nothing" {
+  expect cat_probes(["\u{e9}", dotted_i, dotted_i]) == cat_probes([dotted_i])
+  expect cat_probes(["\r\n", "x"]) == make_probes(["the [cat] sat"])
+  expect cat_probes([]) == make_probes(["the [cat] sat"])
+}
+
+test "a character is only the catalog's if it has the same code points" {
+  probes = cat_probes(["\u{e9}", "e\u{301}"])
+  first = probes.filter(is_own)[0]
+  expect probes.size == 49 and first.text == "e\u{301}the cat sat"
+  expect first.start == Position { bytes: 7, utf16: 6, code_points: 6, graphemes: 5 }
+  expect cat_probes(["X", "\u{f6}", "\u{c5}", "\u{212b}"]).size == 45 + 4 * 4
+}
+
+test "a marker is an ordinary character" {
+  probes = make_probes_with(["[cat] sat"], ["]"])
+  expect make_probes(["[cat] sat"]).size == 34 and probes.size == 37
+  expect probes.filter(is_own).map(probe => (probe.text, "{probe.target()}"))
+    == [("]cat sat", "cat"), ("ca]t sat", "ca]t"), ("cat] sat", "cat")]
+}
+
+test "other markers reach the samples" {
+  own = make_probes_with(["xs[«i»]"], ["«"], Markers { open: "«", close: "»" }).filter(is_own)
+  expect own.map(probe => probe.text) == ["«xs[i]", "xs[«i]", "xs[i«]", "xs[i«]"]
+}
+
+test "a character is left out where it would merge with an edge of the target, or copy it" {
+  expect cat_probes(["\u{301}"]).filter(is_own).map(marked)
+    == ["\u{301}the [cat] sat", "the \u{301}[cat] sat", "the [ca\u{301}t] sat"]
+  expect make_probes_with(["b [a]"], ["a"]).filter(is_own).map(marked) == ["b [aa]"]
+}
+
+test "positions stay exact when a character merges with its neighbor" {
+  before = cat_probes(["\u{301}"]).filter(is_own)[1]
+  expect before.start == Position { bytes: 6, utf16: 5, code_points: 5, graphemes: 4 }
+}
