@@ -21,6 +21,7 @@ pub type Markers = samples.Markers
 pub type BadSample = samples.BadSample
 pub type SampleProblem = samples.SampleProblem
 pub type Character = catalog.Character
+pub type BadCharacter = catalog.BadCharacter
 pub type Placement = probing.Placement
 pub type Insertion = probing.Insertion
 pub type Position = units.Position
@@ -53,11 +54,12 @@ pub fn make_probes(marked: [Str], markers: Markers = Markers {}) -> List<Probe> 
 
 // Returns the same probes, and those that insert your own `characters`, exactly as they're given.
 // At each place they follow the catalog's. One that's in the catalog or is repeated adds nothing.
+// Each has to be one visible character when it's taken alone.
 pub fn make_probes_with(
   marked: [Str],
   characters: [Str],
   markers: Markers = Markers {},
-) -> List<Probe> fails BadSample {
+) -> List<Probe> fails BadSample | BadCharacter {
   probing.generate(marked, markers, catalog.additions(characters))
 }
 

@@ -1,5 +1,7 @@
 // The characters that are inserted into samples.
 
+import unicode
+
 // Each is one visible character. Between them, they tell every two units apart, and every two ways
 // of treating line endings.
 pub table Character | encoded: Str {
@@ -16,8 +18,19 @@ pub table Character | encoded: Str {
   line_separator    | "\u{2028}"
 }
 
+// A text that was given as a character, but is empty or is several.
+pub data BadCharacter { character: Text }
+
+BadCharacter is Shown {
+  fn text(self) -> Text { "the character \"{@character}\" isn't one visible character" }
+}
+
 // Returns the user's own characters in order, without any that the catalog or an earlier one has.
 pub fn additions(own: [Str]) -> List<Text> {
+  for text in own {
+    if unicode.grapheme_count(text) != 1 { fail BadCharacter { character: text } }
+  }
+
   Set.of(own.filter(text => not is_listed(text)).map(text => "{text}")).keys()
 }
 

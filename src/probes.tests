@@ -69,7 +69,8 @@ fn copies(probe: Probe) -> Int {
 }
 
 fn generate_with(sample: AwkwardSample, own: OwnCharacters) -> List<Probe> {
-  generate([sample.marked()], Markers {}, catalog.additions(own.map(each => each.encoded)))
+  added = catalog.additions(own.map(each => each.encoded)) catch bad { panic("{bad}") }
+  generate([sample.marked()], Markers {}, added)
 }
 
 test "every probe is its sample plus one character, with exact positions" (
@@ -172,7 +173,10 @@ test "adding characters never removes, changes or reorders a probe" (
 ) {
   marked: List<Str> = [sample.marked(), "[a] [b]"]
   texts = own.map(each => each.encoded)
-  fewer = generate(marked, Markers {}, catalog.additions(texts)) catch _ { return }
+  fewer = generate(marked, Markers {}, catalog.additions(texts)) catch samples.BadSample(_) {
+    return
+  }
+
   all = generate(marked, Markers {}, catalog.additions(texts + more.map(each => each.encoded)))
   expect fewer == all.filter(probe => {
     insertion = probe.insertion else return true

@@ -1,6 +1,9 @@
 // These try the package with characters of the user's own.
 
-import ../textpos { Markers, Placement, Position, Probe, make_probes, make_probes_with }
+import ../textpos {
+  BadCharacter, BadSample, Markers, Placement, Position, Probe, make_probes, make_probes_with,
+}
+import ../src/model
 
 const dotted_i = "\u{130}"
 const thumbs_up = "\u{1f44d}\u{1f3fd}"
@@ -77,4 +80,49 @@ test "a character is left out where it would merge with an edge of the target, o
 test "positions stay exact when a character merges with its neighbor" {
   before = cat_probes(["\u{301}"]).filter(is_own)[1]
   expect before.start == Position { bytes: 6, utf16: 5, code_points: 5, graphemes: 4 }
+}
+
+fn refusal(characters: [Str]) -> Text? {
+  _ = cat_probes(characters) catch bad { return "{bad}" }
+  none
+}
+
+test "the first text that isn't one visible character is named" {
+  expect refusal([dotted_i, "ab", ""]) == `the character "ab" isn't one visible character`
+  expect refusal([""]) == `the character "" isn't one visible character`
+}
+
+test "a text is refused if it's several characters alone, though it might merge in a sample" {
+  text = each("\n\r", "\u{301}a", "\u{1f1ef}\u{1f1f5}\u{1f1ef}", "\n\u{301}", "xx")
+  expect cat_probes([text]) fails BadCharacter { character: text }
+}
+
+test "a bad character is refused whatever the samples are, and a bad sample still is" {
+  expect make_probes_with([], ["ab"]) fails BadCharacter { character: "ab" }
+  expect make_probes_with(["cat"], ["ab"]) fails BadCharacter { character: "ab" }
+  expect make_probes_with(["cat"], [dotted_i]) fails BadSample {
+    sample: "cat",
+    problem: :no_target,
+  }
+}
+
+test "a caller that gives no characters has only a bad sample to handle" {
+  _ = make_probes(["cat"]) catch bad {
+    expect bad.problem == :no_target
+    return
+  }
+
+  panic("it has no target")
+}
+
+test "any text is either refused, or is tried as it was given" (text: Text) {
+  if model.visible_characters(text).size != 1 {
+    expect make_probes_with(["[\u{1}\u{2}]"], [text]) fails BadCharacter { character: text }
+    return
+  }
+
+  // Nothing merges with the control characters in the target.
+  probes = make_probes_with(["[\u{1}\u{2}]"], [text])
+  after = probes.filter(probe => probe.insertion?.placement == :after)
+  expect after.count(probe => probe.text.bytes == concat(["\u{1}\u{2}", text])) == 1
 }
