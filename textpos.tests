@@ -4,7 +4,7 @@ import scan
 import sim
 import tasks
 import unicode
-import ./src/awkward { AwkwardSample }
+import ./src/awkward { AwkwardSample, OwnCharacters }
 import ./src/model
 
 const utf16 = Convention { unit: :utf16 }
@@ -495,12 +495,13 @@ fn check_as(job: Job, probes: [Probe], claimed: Convention, actual: Convention) 
 
 test "a function that follows any convention passes, or has it among its diagnoses" (
   sample: AwkwardSample,
+  own: OwnCharacters,
   job: Job,
   claimed: Convention,
   actual: Convention,
 ) {
   set_time_limit(120s)
-  probes = make_probes([sample.marked()]) catch _ { return }
+  probes = make_probes_with([sample.marked()], awkward.texts(own)) catch BadSample(_) { return }
   expect check_as(job, probes, actual, actual).passed()
   report = check_as(job, probes, claimed, actual)
   expect report.passed() or report.diagnoses.has(job.simplest(actual))
@@ -508,12 +509,13 @@ test "a function that follows any convention passes, or has it among its diagnos
 
 test "a report records each question that was asked, and its answer" (
   sample: AwkwardSample,
+  own: OwnCharacters,
   claimed: Convention,
   actual: Convention,
 ) {
   set_time_limit(120s)
   job = each(Job.all)
-  probes = make_probes([sample.marked()]) catch _ { return }
+  probes = make_probes_with([sample.marked()], awkward.texts(own)) catch BadSample(_) { return }
   report = check_as(job, probes, claimed, actual)
   expect report.job == job and report.claimed == claimed
   expect report.observations == probes.flat_map(probe => {
@@ -574,13 +576,17 @@ type ProbeStep = Int where 1 <= it <= 20
 
 test "a report's verdict and diagnoses are the model's" (
   sample: AwkwardSample,
+  own: OwnCharacters,
   job: Job,
   claimed: Convention,
   actual: Convention,
   step: ProbeStep,
 ) {
   set_time_limit(120s)
-  probes = (make_probes([sample.marked()]) catch _ { return }).chunks(step).map(run => run[0])
+  probes = (make_probes_with([sample.marked()], awkward.texts(own)) catch BadSample(_) {
+    return
+  }).chunks(step).map(run => run[0])
+
   report = check_as(job, probes, claimed, actual)
   wrong = report.observations.filter(observation => not model.predicts(claimed, observation))
   expect report.wrong_answers() == wrong
@@ -772,11 +778,12 @@ test "a function that keeps characters whole isn't said to split one" (
 
 test "a piece is reported to split what its function cut, and nothing that no diagnosis cuts" (
   sample: AwkwardSample,
+  own: OwnCharacters,
   claimed: Convention,
   actual: Convention,
 ) {
   set_time_limit(120s)
-  probes = make_probes([sample.marked()]) catch _ { return }
+  probes = make_probes_with([sample.marked()], awkward.texts(own)) catch BadSample(_) { return }
   report = check_as(each(Job.truncation, :highlight), probes, claimed, actual)
   explanations: List<Convention> = if report.passed() { [claimed] } else { report.diagnoses }
   for observation in report.observations {
@@ -801,13 +808,14 @@ fn Extra.encoded(self) -> List<u8> {
 
 test "every broken piece splits a code point, which is unknown only if none is named" (
   sample: AwkwardSample,
+  own: OwnCharacters,
   claimed: Convention,
   actual: Convention,
   before: Extra,
   after: Extra,
 ) {
   set_time_limit(120s)
-  probes = make_probes([sample.marked()]) catch _ { return }
+  probes = make_probes_with([sample.marked()], awkward.texts(own)) catch BadSample(_) { return }
   truncation = check_truncation(probes, claimed, (text, limit) => {
     before.encoded() + (try model.truncate(actual, text, limit)) + after.encoded()
   })

@@ -68,3 +68,5 @@ pub table Own     | encoded: Str {
 }
 
 pub type OwnCharacters = List<Own> where it.size <= 4
+
+pub fn texts(own: OwnCharacters) -> List<Str> { own.map(each => each.encoded) }

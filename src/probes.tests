@@ -69,7 +69,7 @@ fn copies(probe: Probe) -> Int {
 }
 
 fn generate_with(sample: AwkwardSample, own: OwnCharacters) -> List<Probe> {
-  added = catalog.additions(own.map(each => each.encoded)) catch bad { panic("{bad}") }
+  added = catalog.additions(awkward.texts(own)) catch bad { panic("{bad}") }
   generate([sample.marked()], Markers {}, added)
 }
 
@@ -172,12 +172,12 @@ test "adding characters never removes, changes or reorders a probe" (
   more: OwnCharacters,
 ) {
   marked: List<Str> = [sample.marked(), "[a] [b]"]
-  texts = own.map(each => each.encoded)
+  texts = awkward.texts(own)
   fewer = generate(marked, Markers {}, catalog.additions(texts)) catch samples.BadSample(_) {
     return
   }
 
-  all = generate(marked, Markers {}, catalog.additions(texts + more.map(each => each.encoded)))
+  all = generate(marked, Markers {}, catalog.additions(texts + awkward.texts(more)))
   expect fewer == all.filter(probe => {
     insertion = probe.insertion else return true
     insertion.character is not none or texts.has(insertion.text)

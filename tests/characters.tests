@@ -1,7 +1,9 @@
 // These try the package with characters of the user's own.
 
+import unicode
 import ../textpos {
-  BadCharacter, BadSample, Markers, Placement, Position, Probe, make_probes, make_probes_with,
+  BadCharacter, BadSample, Convention, Markers, Placement, Position, Probe, Report, Split,
+  check_search, check_truncation, make_probes, make_probes_with,
 }
 import ../src/model
 
@@ -125,4 +127,79 @@ test "any text is either refused, or is tried as it was given" (text: Text) {
   probes = make_probes_with(["[\u{1}\u{2}]"], [text])
   after = probes.filter(probe => probe.insertion?.placement == :after)
   expect after.count(probe => probe.text.bytes == concat(["\u{1}\u{2}", text])) == 1
+}
+
+// Returns the offset in code points, in the text that it's given.
+fn find(text: Str, word: Str) -> Int? { text[..try text.bytes.find_bytes(word)].char_count() }
+
+fn find_lowercased(probe: Probe) -> Int? {
+  find(unicode.lower(probe.text), unicode.lower(probe.target()))
+}
+
+test "a search that returns its offset in the lowercased text is caught by İ" {
+  claimed = Convention { unit: :code_points }
+  expect "{check_search(cat_probes([]), claimed, find_lowercased)}"
+    == "Passed: 45 of 45 answers are right."
+
+  probes = cat_probes([dotted_i])
+  expect "{check_search(probes, claimed, find_lowercased)}".lines() == [
+    "Failed: 2 of 49 answers are wrong.",
+    "No diagnosis predicts every answer.",
+    "For example:",
+    `  "\u{130}the [cat] sat": expected 5, got 6`,
+    `  "the \u{130}[cat] sat": expected 5, got 6`,
+  ]
+
+  right = check_search(probes, claimed, probe => find(probe.text, probe.target()))
+  expect "{right}" == "Passed: 49 of 49 answers are right."
+}
+
+test "a search that counts bytes is diagnosed from these probes too" {
+  report = check_search(
+    cat_probes([dotted_i, thumbs_up]),
+    Convention { unit: :utf16 },
+    probe => probe.text.bytes.find_bytes(probe.target()),
+  )
+  expect "{report}".lines()[..4] == [
+    "Failed: 18 of 53 answers are wrong.",
+    "Every answer is predicted if the function:",
+    "  - counts bytes, not 16-bit units",
+    "For example:",
+  ]
+}
+
+fn check_by_code_point(ellipsis: Str) -> Report {
+  check_truncation(cat_probes([thumbs_up]), Convention { unit: :bytes }, (text, limit) => {
+    if text.size <= limit { return copy text.bytes }
+    concat([text.first_bytes(limit - ellipsis.size), ellipsis])
+  }, ellipsis)
+}
+
+fn limits_tried(report: Report, text: Str) -> List<Int> {
+  report.observations.filter_map(observation => {
+    if observation.probe.text == text and observation.question is :truncate(limit) {
+      limit
+    } else {
+      none
+    }
+  })
+}
+
+test "a truncation is tried at every offset in the character" {
+  report = check_by_code_point("")
+  expect limits_tried(report, "{thumbs_up}the cat sat")
+    == [0, 1, 2, 3, 4, 5, 6, 7, 8, 12, 15, 18, 19]
+  expect "{report}".lines()[..4] == [
+    "Failed: 100 of 438 answers are wrong.",
+    "Every answer is predicted if the function:",
+    "  - cuts between code points, dropping any partial one",
+    "For example:",
+  ]
+
+  expect report.splits().has(Split { character: thumbs_up, is_inside_code_point: false })
+}
+
+test "with an ellipsis, those offsets go up by its room" {
+  expect limits_tried(check_by_code_point("..."), "{thumbs_up}the cat sat")
+    == [3, 4, 5, 6, 7, 8, 9, 10, 11, 15, 18, 19]
 }

@@ -1,8 +1,10 @@
 // These try the package on truncations that add an ellipsis.
 
 import unicode
-import ../textpos { Convention, Job, Probe, Report, Unit, check_truncation, make_probes }
-import ../src/awkward { AwkwardSample, Ellipsis }
+import ../textpos {
+  BadSample, Convention, Job, Probe, Report, Unit, check_truncation, make_probes, make_probes_with,
+}
+import ../src/awkward { AwkwardSample, Ellipsis, OwnCharacters }
 import ../src/model
 
 const bytes = Convention { unit: :bytes }
@@ -190,10 +192,11 @@ fn check_as(probes: [Probe], claimed: Convention, actual: Convention, ellipsis: 
 
 test "under a claim of only a unit, no right answer goes over its limit" (
   sample: AwkwardSample,
+  own: OwnCharacters,
   unit: Unit,
   mark: Ellipsis,
 ) {
-  probes = make_probes([sample.marked()]) catch _ { return }
+  probes = make_probes_with([sample.marked()], awkward.texts(own)) catch BadSample(_) { return }
   report = check_as(probes, Convention { unit }, Convention { unit }, mark.encoded)
   expect report.passed()
   for observation in report.observations {
@@ -233,6 +236,7 @@ type ProbeStep = Int where 4 <= it <= 20
 
 test "a report's verdict, diagnoses and splits are the model's" (
   sample: AwkwardSample,
+  own: OwnCharacters,
   claimed: Convention,
   actual: Convention,
   mark: Ellipsis,
@@ -240,8 +244,10 @@ test "a report's verdict, diagnoses and splits are the model's" (
 ) {
   set_time_limit(120s)
   ellipsis = mark.encoded
-  probes =
-    (make_probes([sample.marked() + " etc"]) catch _ { return }).chunks(step).map(run => run[0])
+  probes = (make_probes_with([sample.marked() + " etc"], awkward.texts(own)) catch BadSample(_) {
+    return
+  }).chunks(step).map(run => run[0])
+
   expect check_as(probes, actual, actual, ellipsis).passed()
 
   report = check_as(probes, claimed, actual, ellipsis)
