@@ -27,6 +27,22 @@ BadCharacter is Shown {
 
 // Returns the user's own characters in order, without any that the catalog or an earlier one has.
 pub fn additions(own: [Str]) -> List<Text> {
+  // The first text that isn't one visible character is refused, and nothing else is.
+  claim match own.first_where(text => unicode.grapheme_count(text) != 1) {
+    some(first) => fails BadCharacter { character: first }
+    none => succeeds
+  }
+
+  // No character is changed, made up or repeated, and only the catalog's are left out.
+  claim if succeeds {
+    every text: Text {
+      result.has(text)
+        == (own.has(text) and every character: Character { character.encoded != text })
+    }
+  }
+
+  claim if succeeds { result.all_distinct(text => text) }
+
   for text in own {
     if unicode.grapheme_count(text) != 1 { fail BadCharacter { character: text } }
   }

@@ -24,39 +24,74 @@ pub type Probe {
   claim @start.is_exact_in(@text) and @end.is_exact_in(@text)
   claim units.is_between_graphemes(@text, @start.bytes)
     and units.is_between_graphemes(@text, @end.bytes)
+  claim if @insertion is some(insertion) { insertion.is_in(@text) }
+
+spec fn Insertion.is_in(self, text: Str) -> Bool {
+  @at + @text.size <= text.size and text.bytes[@at..@at + @text.size] == @text.bytes
+}
 
 pub fn Probe.target(self) -> Str { @text[@start.bytes..@end.bytes] }
 
 // Returns the probes for every target in `marked`. At each place, `own` follow the catalog.
 pub fn generate(marked: [Str], markers: Markers, own: [Text] = []) -> List<Probe> {
+  claim if succeeds {
+    every probe in result {
+      if probe.insertion is some(insertion) { insertion.is_from(own) }
+    }
+  }
+
   marked.flat_map(text => samples.parse(text, markers)).flat_map(sample => probes_for(sample, own))
+}
+
+// Its text is that of the catalog character that it names, or else one of `own`, byte for byte.
+spec fn Insertion.is_from(self, own: [Text]) -> Bool {
+  match @character {
+    some(character) => @text == character.encoded
+    none => own.has(@text)
+  }
 }
 
 fn probes_for(sample: Sample, own: [Text]) -> List<Probe> {
   require sample.has_whole_target()
 
-  var probes: List<Probe> = [measured(sample, none)]
-  for placement in Placement.all {
-    if placement is :text_start and sample.start == 0 { continue }  // It would repeat `before`.
+  [measured(sample, none)] + insertions(sample, own).filter_map(each => probe_with(sample, each))
+}
 
-    at = insertion_point(sample, placement)
-    listed = Character.all.map(character => {
-      Insertion { character, text: character.encoded, placement, at }
-    })
-
-    for insertion in listed + own.map(text => Insertion { character: none, text, placement, at }) {
-      changed = inserted(sample, insertion)
-
-      // If the character merges with an edge of the target, as CR does with a target that starts
-      // with LF, there's no right position. If it makes a copy of the target, there are two, and a
-      // search would be blamed for finding the other one.
-      if changed.has_whole_target() and not adds_copy_of_target(changed, insertion) {
-        probes.push(measured(changed, insertion))
-      }
-    }
+fn insertions(sample: Sample, own: [Text]) -> List<Insertion> {
+  // Every character is offered at every place, and nothing else is.
+  claim every insertion: Insertion {
+    result.has(insertion)
+      == (insertion.is_from(own)
+        and (insertion.placement is not :text_start or sample.start > 0)
+        and insertion.at == insertion_point(sample, insertion.placement))
   }
 
-  probes
+  // The text's start would repeat `before` if the target is there.
+  Placement.all
+    .filter(placement => placement is not :text_start or sample.start > 0)
+    .flat_map(placement => insertions_at(placement, insertion_point(sample, placement), own))
+}
+
+fn insertions_at(placement: Placement, at: Size, own: [Text]) -> List<Insertion> {
+  claim every insertion: Insertion {
+    result.has(insertion)
+      == (insertion.is_from(own) and insertion.placement == placement and insertion.at == at)
+  }
+
+  Character.all.map(character => Insertion { character, text: character.encoded, placement, at })
+    + own.map(text => Insertion { character: none, text, placement, at })
+}
+
+fn probe_with(sample: Sample, take insertion: Insertion) -> Probe? {
+  claim if result is some(probe) { probe.insertion == old insertion }
+
+  changed = inserted(sample, insertion)
+
+  // If the character merges with an edge of the target, as CR does with a target that starts with
+  // LF, there's no right position. If it makes a copy of the target, there are two, and a search
+  // would be blamed for finding the other one.
+  if not changed.has_whole_target() or adds_copy_of_target(changed, insertion) { return none }
+  measured(changed, insertion)
 }
 
 fn insertion_point(sample: Sample, placement: Placement) -> Size {
@@ -118,6 +153,7 @@ fn adds_copy_of_target(changed: Sample, insertion: Insertion) -> Bool {
 
 fn measured(sample: Sample, insertion: Insertion?) -> Probe {
   proved require sample.has_whole_target()
+  proved require if insertion is some(made) { made.is_in(sample.text) }
   claim result.text == sample.text and result.target() == sample.target()
 
   Probe {
@@ -125,5 +161,33 @@ fn measured(sample: Sample, insertion: Insertion?) -> Probe {
     start: Position.after(sample.text[..sample.start]),
     end: Position.after(sample.text[..sample.end]),
     insertion,
+  }
+}
+
+// Adding characters never removes or changes a probe.
+pub proof fn keeps_every_probe(marked: [Str], markers: Markers, own: [Text], more: [Text]) {
+  require every text in own { more.has(text) }
+
+  claim if generate(marked, markers, own) returns fewer
+      and generate(marked, markers, more) returns all {
+    every probe in fewer { all.has(probe) }
+  }
+
+  prove every sample: Sample {
+    if sample.has_whole_target()
+        and probes_for(sample, own) returns fewer
+        and probes_for(sample, more) returns all {
+      every probe in fewer { all.has(probe) }
+    }
+  } by {
+    if sample.has_whole_target() { keeps_for(sample, own, more) }
+  }
+}
+
+proof fn keeps_for(sample: Sample, own: [Text], more: [Text]) {
+  require sample.has_whole_target() and every text in own { more.has(text) }
+
+  claim if probes_for(sample, own) returns fewer and probes_for(sample, more) returns all {
+    every probe in fewer { all.has(probe) }
   }
 }
