@@ -67,7 +67,7 @@ For example:
 - One with the same code points as a catalog character, or as an earlier one of yours, adds nothing.
 - Each has to be one visible character when it's taken alone. Otherwise the call fails with a `BadCharacter` that names the first such text, as it fails with a `BadSample` for a bad sample.
 - A probe's `insertion` has the `text` that was inserted and its `placement`. Its `character` is the catalog's, as in `probe.insertion?.character == :emoji`, or none for one of yours.
-- Like the catalog's, yours is left out where it would make a copy of the target, or merge with one of its edges. So a lone accent is never tried after a target.
+- Like the catalog's, yours is left out where it would make a copy of the target, or merge with one of its edges. So a lone accent isn't tried straight after "[cat]".
 
 ## Checks
 Each takes the probes, the claimed Convention and a closure that calls your function. The closure returns none for no answer.
@@ -155,7 +155,7 @@ Visible characters are as Stet's `unicode` package divides them. The proofs cove
 - A probe's positions are exact in bytes, 16-bit units, code points and visible characters.
 - Inserting a character leaves the target's text as it was, apart from a character that goes inside it.
 - Adding characters never removes or changes a probe. That the probes keep their order is only tested.
-- A probe's text has what was inserted at the place that it names, and that's a catalog character or one of yours, byte for byte.
+- A probe's text has what was inserted at the byte offset that it gives, and that's a catalog character or one of yours, byte for byte.
 - Your characters are refused exactly when one isn't a single visible character, and the first such text is named. Otherwise each is kept once, unless the catalog has it.
 - With line endings as written, the expected start and end offsets count the text before them, and a truncation's limits include both edges of the target, plus any room for an ellipsis, and the text's own length in the unit that it's measured in. A probe's limits never repeat.
 - The expected answer always fits a convention. No other does, unless it's a piece of text and the convention converts line endings. With no ellipsis, it may then differ from the expected piece only in its line endings, and has to be cut from the original text. Under `:to_lf` it may also be cut from the text with only CR LF replaced.
@@ -166,9 +166,9 @@ Visible characters are as Stet's `unicode` package divides them. The proofs cove
 - Every broken piece has a split inside a code point, and a report's splits include those that were found in each answer.
 
 ### Where the proofs stop
-Those about your characters cover sifting them and inserting them. That `make_probes_with` passes them from one to the other is only tested.
+The proofs about your characters cover sifting them and inserting them. That `make_probes_with` passes them from one to the other is only tested.
 
-The proofs take as given the answer that a convention expects, except for offsets and for texts that fit, with line endings as written. They also take as given how line endings are converted, and how much room a claim keeps for an ellipsis. That a piece with other line endings comes from the right place is only tested. The code assumes that converting line endings to LF or CR LF doesn't change a count of visible characters, and the proof about simplest forms rests on that.
+The others take as given the answer that a convention expects, except for offsets and for texts that fit, with line endings as written. They also take as given how line endings are converted, and how much room a claim keeps for an ellipsis. That a piece with other line endings comes from the right place is only tested. The code assumes that converting line endings to LF or CR LF doesn't change a count of visible characters, and the proof about simplest forms rests on that.
 
 ### What's only tested
 These are compared on generated samples with plain versions, most of them in src/model.tests. Those share the `unicode` package with the code, and none of its logic.
