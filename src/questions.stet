@@ -212,6 +212,15 @@ pub fn Observation.fits(self, convention: Convention) -> Bool {
     }
   }
 
+  // A trimmed answer is traced back to its cut in another way, so the two are proved apart.
+  prove if @limit_with_ellipsis() is some(limit)
+      and ellipses.expected_answer(convention, @probe, limit, @ellipsis) returns expected
+      and ellipses.fits(convention, self, limit) returns fits {
+    if @answer == expected { fits }
+  } by {
+    cases convention.trims
+  }
+
   match @limit_with_ellipsis() {
     some(limit) => ellipses.fits(convention, self, limit)
     none => @fits_plainly(convention)
