@@ -150,33 +150,44 @@ A piece is broken if it isn't valid UTF-8, or if it has a U+FFFD and the probe's
 When there's no diagnosis, where a wrong piece was cut is a guess, so a cut between code points can be missed. So can one that leaves U+FFFD, in a text that has a U+FFFD of its own.
 
 ## What's proved
-Visible characters are as Stet's `unicode` package divides them. The proofs cover the calls that return.
+Visible characters are as Stet's `unicode` package divides them. The proofs say nothing about a call that panics.
 
-- A probe's positions are exact in bytes, 16-bit units, code points and visible characters.
-- Inserting a character leaves the target's text as it was, apart from a character that goes inside it.
-- Adding characters never removes or changes a probe. That the probes keep their order is only tested.
-- A probe's text has what was inserted at the byte offset that it gives, and that's a catalog character or one of yours, byte for byte.
+**Probes**
+- A probe's start and end are exact in bytes, 16-bit units, code points and visible characters.
+- Inserting a character leaves the target's text as it was, unless the character goes inside it.
+- What's inserted is a catalog character or one of yours, byte for byte, at the offset that the probe gives.
+- Adding characters never removes or changes a probe.
 - Your characters are refused exactly when one isn't a single visible character, and the first such text is named. Otherwise each is kept once, unless the catalog has it.
-- With line endings as written, the expected start and end offsets count the text before them, and a truncation's limits include both edges of the target, plus any room for an ellipsis, and the text's own length in the unit that it's measured in. A probe's limits never repeat.
-- The expected answer always fits a convention. No other does, unless it's a piece of text and the convention converts line endings. With no ellipsis, it may then differ from the expected piece only in its line endings, and has to be cut from the original text. Under `:to_lf` it may also be cut from the text with only CR LF replaced.
-- Under a claim that gives only `unit: :bytes`, a right answer to a limit that's tried is within that limit, ellipsis included.
-- With an ellipsis and line endings as written, the only right answer for a text that fits is that text, or no answer if the claim refuses a limit beyond it.
-- A report passes exactly when every answer fits the claimed convention, and then it has no diagnoses. Its wrong answers are the ones that don't fit.
-- Every answer fits each diagnosis. A failed report lists every convention that all its answers fit, in its simplest form, which expects the same answer to each of that check's questions.
-- Every broken piece has a split inside a code point, and a report's splits include those that were found in each answer.
+
+**Reports.** An answer *fits* a convention if the package takes it to be right under that convention.
+- A report passes exactly when every answer fits your claim, and then it has no diagnoses. Its wrong answers are the ones that don't fit.
+- Every answer fits each diagnosis.
+- A failed report lists every convention that all the answers fit, with any setting that makes no difference put back to a standard value.
+- Every broken piece has a split inside a code point, and the report has all the splits that were found.
+
+**Answers**
+- The answer that a convention expects always fits it. No other does, except for a piece of text when line endings are converted.
+- With no ellipsis, such a piece may differ from the expected one only in its line endings. It has to be cut from the original text, or under `:to_lf` from the text with only CR LF replaced.
+
+**Truncations**
+- Under a claim that gives only `unit: :bytes`, a right answer is within the limit that was tried, ellipsis included.
+- With an ellipsis and line endings as written, a text that's within the limit has to come back unchanged. The exception is a claim that refuses a limit beyond the text's end, where there has to be no answer.
+- With line endings as written, the limits include the whole text's length, and both edges of the target plus any room for an ellipsis. No limit is repeated for a probe.
 
 ### Where the proofs stop
-The proofs about your characters cover sifting them and inserting them. That `make_probes_with` passes them from one to the other is only tested.
-
-The others take as given the answer that a convention expects, except for offsets and for texts that fit, with line endings as written. They also take as given how line endings are converted, and how much room a claim keeps for an ellipsis. That a piece with other line endings comes from the right place is only tested. The code assumes that converting line endings to LF or CR LF doesn't change a count of visible characters, and the proof about simplest forms rests on that.
+- **That the expected answer is the right one is only tested,** apart from the first two rules for truncations. Counting the text before a target's start and end is proved with line endings as written, but not that a search or a span is judged by those counts.
+- Reading a sample's markers is only tested, so it isn't proved that a probe's target is the one that you marked.
+- The steps that join the proved parts are only tested: that `make_probes_with` uses the characters that it kept, and that a check passes each text and limit to your function and records its answer.
+- A pass covers only the limits that were tried. A text is never cut at a limit below the room that you claim for the ellipsis, so test that case yourself.
+- The list of diagnoses rests on an assumption, which is tested: converting line endings to LF or CR LF doesn't change a count of visible characters.
 
 ### What's only tested
-These are compared on generated samples with plain versions, most of them in src/model.tests. Those share the `unicode` package with the code, and none of its logic.
-- The expected offsets, lines, columns and cuts under each convention, including that assumption about line endings.
+These are compared on generated samples with plain versions, most of them in src/model.tests. Those share only the `unicode` package with the code.
+- The expected offsets, lines, columns and cuts under each convention, and how line endings are converted.
 - That a piece with other line endings fits exactly when it's from the place that was asked for.
 - That a truncation fails if it shortens, adds to or refuses a text that exactly fits.
 - With an ellipsis: the room, the trimming, and which answers fit when line endings are converted. That a right answer is within its limit in the other three units, and that adding the ellipsis to a text which fits fails when line endings are converted.
-- Which samples are refused for splitting a character, which probes are made, what a function is asked, and the recording of its answers.
+- Which samples are refused for splitting a character, which probes are made and in what order, what a function is asked, and the recording of its answers.
 - Finding the splits in an offset, a span, a column, a truncation or a highlight, in every unit, and that a character is only unknown in a broken piece with no other split inside a code point. If a wrong piece has no diagnosis, where it was cut is a guess, and NOTES.md says how that can miss.
 
 The phrases of a diagnosis are tested by applying them to the claim, which has to give that diagnosis. Reading markers is tested by putting them back, and the rest of a report's wording by examples.
