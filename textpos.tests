@@ -671,6 +671,29 @@ test "a piece of the original isn't said to split characters that only meet in t
   expect odd.map(observation => report.splits_in(observation).size) == [0]
 }
 
+fn check_replacing_crlf(marked: Str) -> Report {
+  check_truncation(
+    make_probes([marked]),
+    Convention { ..bytes, line_endings: :to_lf },
+    (written, limit) => {
+      text = written.replace("\r\n", "\n")
+      cut_bytes(text, unicode.grapheme_start(text, limit))
+    },
+  )
+}
+
+test "a truncation that replaces only CR LF passes, though a CR LF follows the target" {
+  expect "{check_replacing_crlf("one [two]\r\nthree")}" == "Passed: 379 of 379 answers are right."
+
+  probes = make_probes(["one [two]\r\nthree"])
+  expect probes.size == 44 and not probes.any(probe => probe.text == "one two\r\r\nthree")
+}
+
+test "a CR CR LF that's written into a sample is still tried, as two visible characters" {
+  expect make_probes(["one [two]\r\r\nthree"]).size == 45
+  expect not check_replacing_crlf("one [two\r]\r\nthree").passed()
+}
+
 test "a function that counts CR LF as LF passes, though it leaves a lone CR alone" (
   sample: AwkwardSample,
   convention: Convention,
