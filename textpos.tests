@@ -4,7 +4,7 @@ import scan
 import sim
 import tasks
 import unicode
-import ./src/awkward { AwkwardSample, OwnCharacters }
+import ./src/awkward { AwkwardSample, Ellipsis, OwnCharacters }
 import ./src/model
 
 const utf16 = Convention { unit: :utf16 }
@@ -696,22 +696,28 @@ test "a CR CR LF that's written into a sample is still tried, as two visible cha
 
 test "a function that counts CR LF as LF passes, though it leaves a lone CR alone" (
   sample: AwkwardSample,
+  own: OwnCharacters,
   convention: Convention,
+  mark: Ellipsis,
 ) {
   set_time_limit(120s)
   claimed = Convention { ..convention, line_endings: :to_lf }
   plain = Convention { ..convention, line_endings: :as_written }
 
   // CR CR LF becomes one visible character, so a function that looks at those really does miscount.
+  // Only one that the user wrote may be held against it.
   sees_graphemes = claimed.unit is :graphemes
     or claimed.rounding is :drop_grapheme | :keep_grapheme | :back_to_grapheme
-  probes = (make_probes([sample.marked(), "a\r\n[b\r\nc]"]) catch _ { return }).filter(
-    probe => not (sees_graphemes and probe.text.contains("\r\r\n"))
-  )
-
-  truncation = check_truncation(probes, claimed, (text, limit) => {
-    model.truncate(plain, text.replace("\r\n", "\n"), limit)
+  probes = [sample.marked(), "a\r\n[b\r\nc]"].flat_map(marked => {
+    all = make_probes_with([marked], awkward.texts(own)) catch BadSample(_) { return [] }
+    is_excused = sees_graphemes and all[0].text.contains("\r\r\n")
+    all.filter(probe => not (is_excused and probe.text.contains("\r\r\n")))
   })
+
+  ellipsis = each("", mark.encoded)
+  truncation = check_truncation(probes, claimed, (text, limit) => {
+    model.truncate(plain, text.replace("\r\n", "\n"), limit, ellipsis)
+  }, ellipsis)
 
   highlight = check_highlight(probes, claimed, (text, start, end) => {
     model.cut(plain, text.replace("\r\n", "\n"), start, end)
