@@ -23,6 +23,7 @@
 - A sample is refused if it has no target, an empty one, markers that don't pair up, or a marker inside a visible character.
 - "Inside" is the middle of the target. If the target is one character, the inserted one goes at its end, as part of it.
 - An insertion is left out if it would merge with an edge of the target, which then has no right position, or if it would make a new copy of the target, which a search could rightly find. That goes for every check, and not only searches, and for my characters as well as the catalog's.
+- An insertion is also left out if the text would then have more CR CR LFs than the sample. So a CR may go in front of one that the sample has.
 - An insertion that merges with any other neighbor is kept, and positions are those of the text that results. So a lone accent that joins the space before a target doesn't move it on in visible characters.
 - If both a character of mine and a sample are bad, the failure names the character. A bad one is refused even if there are no samples.
 - A function that passes gets no diagnoses.
@@ -36,7 +37,7 @@
 - A function that converts line endings and returns text may return a piece of either the converted text or the original. A piece of the original has to be from the place that was asked for, and convert to the expected one. It may include removed line endings at its edges, which under `:cr_removed` are lone CRs. It may not start or end inside a CR LF.
 - Characters that meet once line endings are removed count as one, since that's the text that the function sees. So under `:removed`, the target of "जगत्\n[स]" is half of a character, and a highlighter that drops cut characters is expected to return nothing.
 - `:cr_removed` is a claim and a diagnosis wherever `:removed` is, and the same rules apply to it. There's no other convention that removes a lone CR, and none that converts it to CR LF.
-- Under `:to_lf`, a function may replace only CR LF, and leave every lone CR in its piece. It still has to count CR CR LF as two visible characters.
+- Under `:to_lf`, a function may replace only CR LF, and leave every lone CR in its piece. It still has to count a sample's own CR CR LF as two visible characters.
 - If a function converts LF to CR LF and is cut between the two, only the converted piece is right, since the original has no such place.
 - Splits are reported even if the claim allows them, and then don't fail the check.
 - An offset, a span or a column is read as the claim says, to see what it splits.

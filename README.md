@@ -34,6 +34,7 @@ In a test, write `expect report.passed()`. A report also has `diagnoses`, `split
 - If a sample has brackets of its own, pass other markers, such as `Markers { open: "«", close: "»" }`.
 - If a target appears twice in a sample, mark the one that your function should find.
 - An insertion that would make another copy of the target is left out, for every check. So a target of LF is never tried after an inserted CR LF.
+- So is one that would make a CR CR LF that the sample didn't have.
 - To leave out what your function isn't meant for, filter the probes. A whole-word search could use `probes.filter(probe => probe.insertion?.placement == :text_start)`. That needs text before the target, since an insertion that touches it counts as `:before`.
 
 ### Your own characters
@@ -139,6 +140,8 @@ A claim and a diagnosis are both a Convention. Only `unit` has no default.
 | `trims` | false or true: whether whitespace just before the ellipsis is removed | truncations with an ellipsis |
 
 `:to_lf` covers CR LF, with or without a lone CR. `:to_crlf` and `:removed` cover LF and CR LF, and leave a lone CR alone. `:cr_removed` removes every CR, alone or in a CR LF, and leaves LF. Characters that meet once line endings are removed count as one.
+
+If you write a CR CR LF into a sample, `:to_lf` counts it as two visible characters. A function that replaces only CR LF sees one there, so it can fail on that sample if it counts visible characters or keeps them whole.
 
 By default a truncation has to keep visible characters whole, whatever unit it counts. If the answers can't tell several conventions apart, all of them are listed. If a function is wrong in a way that no convention describes, it fails with no diagnosis.
 

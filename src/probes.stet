@@ -85,13 +85,23 @@ fn insertions_at(placement: Placement, at: Size, own: [Text]) -> List<Insertion>
 fn probe_with(sample: Sample, take insertion: Insertion) -> Probe? {
   claim if result is some(probe) { probe.insertion == old insertion }
 
+  measured(try fairly_inserted(sample, insertion), insertion)
+}
+
+// Returns none if the insertion is left out, since a right function could be blamed for its answer.
+fn fairly_inserted(sample: Sample, insertion: Insertion) -> Sample? {
   changed = inserted(sample, insertion)
 
   // If the character merges with an edge of the target, as CR does with a target that starts with
-  // LF, there's no right position. If it makes a copy of the target, there are two, and a search
-  // would be blamed for finding the other one.
-  if not changed.has_whole_target() or adds_copy_of_target(changed, insertion) { return none }
-  measured(changed, insertion)
+  // LF, there's no right position.
+  if not changed.has_whole_target() { return none }
+
+  // CR CR LF is two visible characters, but only one to a function that replaces just CR LF.
+  if changed.text.count("\r\r\n") > sample.text.count("\r\r\n") { return none }
+
+  // A search could rightly find another copy.
+  if adds_copy_of_target(changed, insertion) { return none }
+  changed
 }
 
 fn insertion_point(sample: Sample, placement: Placement) -> Size {

@@ -27,6 +27,17 @@ test "a character that would make a copy of the target is left out there" {
   expect variants("ab [ab]", :ascii_letter).size == 4
 }
 
+test "a character that would make a CR CR LF is left out there" {
+  expect variants("\r\n[a]\r\n", :cr) == ["\r\n\r[a]\r\n"]
+  expect variants("\r[a]", :lf) == ["\n\r[a]", "\r\n[a]", "\r[a\n]", "\r[a]\n"]
+  expect variants("\r\r[a]", :lf) == ["\n\r\r[a]", "\r\r[a\n]", "\r\r[a]\n"]
+  expect variants("\r[a]", :crlf) == ["\r\n\r[a]", "\r[a\r\n]", "\r[a]\r\n"]
+
+  // The sample's own is no excuse for a second.
+  expect variants("\r\r\n[ab]\r\n", :cr)
+    == ["\r\r\r\n[ab]\r\n", "\r\r\n\r[ab]\r\n", "\r\r\n[a\rb]\r\n"]
+}
+
 test "an ordinary sample is tried as it is, and with every character in every place" {
   probes = generate(["the [cat] sat"], Markers {})
   expect probes[0].marked() == "the [cat] sat" and probes[0].insertion is none
@@ -124,6 +135,16 @@ fn has_other_copy(text: Str, target: Str, start: Size, from: Size, to: Size) -> 
   false
 }
 
+fn crs_before_crlf(text: Str) -> Int {
+  characters = model.visible_characters(text)
+  var count = 0
+  for at in 1..characters.size {
+    if characters[at - 1] == "\r" and characters[at] == "\r\n" { count += 1 }
+  }
+
+  count
+}
+
 // Returns the marked text with `added` in it, or none if NOTES.md says that it's left out.
 fn with_insertion(sample: AwkwardSample, placement: Placement, added: Str) -> Text? {
   (before, target, after) = sample.parts()
@@ -143,6 +164,7 @@ fn with_insertion(sample: AwkwardSample, placement: Placement, added: Str) -> Te
   end = if placement is :inside { text.size } else { at + added.size }
   if has_other_copy(text, new_target, new_before.size, at, end) { return none }
   if not has_whole_target(new_before, new_target, new_after) { return none }
+  if crs_before_crlf(text) > crs_before_crlf(before + target + after) { return none }
   "{new_before}[{new_target}]{new_after}"
 }
 
