@@ -31,6 +31,24 @@ pub fn AwkwardSample.marked(self) -> Text {
   "{before}[{target}]{after}"
 }
 
+// Returns every text of up to `size` letters, CRs and LFs.
+pub fn short_texts(size: Size) -> List<Text> {
+  if size == 0 { return [""] }
+  [""] + short_texts(size - 1).flat_map(text => ["a", "\r", "\n"].map(first => first + text))
+}
+
+// Returns each way to divide those texts into what's before a target, the target and what's after.
+pub fn short_samples(size: Size) -> List<(Text, Text, Text)> {
+  var found = List<(Text, Text, Text)>()
+  for text in short_texts(size) {
+    for end in 1..=text.size {
+      for start in 0..end { found.push((text[..start], text[start..end], text[end..])) }
+    }
+  }
+
+  found
+}
+
 // Besides the everyday ones, these have another length in each unit, or could be taken for part of
 // the text, a line ending, whitespace or what's left of a cut code point.
 pub table Ellipsis | encoded: Str {

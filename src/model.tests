@@ -42,6 +42,16 @@ pub fn converted(line_endings: LineEndings, text: Str) -> Text {
   result
 }
 
+// Returns each byte offset at which `target` appears, even where copies overlap.
+pub fn copies(text: Str, target: Str) -> List<Size> {
+  var found = List<Size>()
+  for at in 0..=text.size {
+    if text.is_boundary(at) and text[at..].starts_with(target) { found.push(at) }
+  }
+
+  found
+}
+
 // Returns the offset of whatever follows `prefix`.
 pub fn start_after(convention: Convention, prefix: Str) -> Int {
   convention.base + length(convention.unit, converted(convention.line_endings, prefix))

@@ -1,4 +1,4 @@
-import ./awkward { AwkwardSample, Ellipsis }
+import ./awkward { AwkwardSample, Ellipsis, short_texts }
 import ./conventions { End }
 import ./cuts { Rounding }
 import ./model
@@ -178,12 +178,6 @@ test "a piece of the original may have a cut code point at each end" {
     line_endings: :to_lf,
     rounding: :replace,
   })
-}
-
-// Returns every text of up to `size` letters, CRs and LFs.
-fn short_texts(size: Size) -> List<Text> {
-  if size == 0 { return [""] }
-  [""] + short_texts(size - 1).flat_map(text => ["a", "\r", "\n"].map(first => first + text))
 }
 
 test "the pieces that fit are the model's, in every short text" {
