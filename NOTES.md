@@ -16,6 +16,7 @@
 10. A truncation that adds its ellipsis to a text which fits fails.
 11. Adding characters of my own never removes or changes a probe that I'd have had without them.
 12. My characters reach my function as I gave them, never normalized or changed in case.
+13. A search that does what it claims passes, if the sample has just one copy of the target once both are converted as claimed.
 
 ## Other rules
 - The package is for Stet programs.
@@ -23,6 +24,7 @@
 - A sample is refused if it has no target, an empty one, markers that don't pair up, or a marker inside a visible character.
 - "Inside" is the middle of the target. If the target is one character, the inserted one goes at its end, as part of it.
 - An insertion is left out if it would merge with an edge of the target, which then has no right position, or if it would make a new copy of the target, which a search could rightly find. That goes for every check, and not only searches, and for my characters as well as the catalog's.
+- Under each conversion, a copy is new if the insertion helped to make it, even where it also broke an old one. If the insertion changes the converted target, every other copy is new. So a target of just CR isn't given an LF inside it if `:removed` would then leave some text and an empty target, which is found everywhere.
 - An insertion is also left out if the text would then have more CR CR LFs than the sample. So a CR may go in front of one that the sample has.
 - An insertion that merges with any other neighbor is kept, and positions are those of the text that results. So a lone accent that joins the space before a target doesn't move it on in visible characters.
 - If both a character of mine and a sample are bad, the failure names the character. A bad one is refused even if there are no samples.

@@ -33,8 +33,9 @@ In a test, write `expect report.passed()`. A report also has `diagnoses`, `split
 - A probe has its `text`, its `target()`, and the target's `start` and `end` in every unit, as in `probe.start.utf16`.
 - If a sample has brackets of its own, pass other markers, such as `Markers { open: "«", close: "»" }`.
 - If a target appears twice in a sample, mark the one that your function should find.
-- An insertion that would make another copy of the target is left out, for every check. So a target of LF is never tried after an inserted CR LF.
-- So is one that would make a CR CR LF that the sample didn't have.
+- An insertion that would make a new copy of the target is left out, for every check. That's with the text and the target as they're written, or both converted under any `line_endings`. So a target of LF is never tried after an inserted CR LF or CR.
+- A conversion that leaves nothing of the sample's target doesn't count, and a search that converts that way can't be tested on such a target. That's a target of only LFs and CR LFs under `:removed`, or of only CRs under `:cr_removed`.
+- An insertion is also left out if it would make a CR CR LF that the sample didn't have.
 - To leave out what your function isn't meant for, filter the probes. A whole-word search could use `probes.filter(probe => probe.insertion?.placement == :text_start)`. That needs text before the target, since an insertion that touches it counts as `:before`.
 
 ### Your own characters
@@ -187,6 +188,7 @@ Visible characters are as Stet's `unicode` package divides them. The proofs say 
 ### What's only tested
 These are compared on generated samples with plain versions, most of them in src/model.tests. Those share only the `unicode` package with the code.
 - The expected offsets, lines, columns and cuts under each convention, and how line endings are converted.
+- That a search which does what it claims passes, if the sample has one copy of the target once both are converted.
 - That a piece with other line endings fits exactly when it's from the place that was asked for.
 - That a truncation fails if it shortens, adds to or refuses a text that exactly fits.
 - With an ellipsis: the room, the trimming, and which answers fit when line endings are converted. That a right answer is within its limit in the other three units, and that adding the ellipsis to a text which fits fails when line endings are converted.

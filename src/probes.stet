@@ -2,6 +2,7 @@
 
 import unicode
 import ./catalog { Character }
+import ./conventions { LineEndings }
 import ./samples { Markers, Sample }
 import ./units { Position }
 
@@ -100,7 +101,10 @@ fn fairly_inserted(sample: Sample, insertion: Insertion) -> Sample? {
   if changed.text.count("\r\r\n") > sample.text.count("\r\r\n") { return none }
 
   // A search could rightly find another copy.
-  if adds_copy_of_target(changed, insertion) { return none }
+  if LineEndings.all.any(each => adds_copy_of_target(each, sample, changed, insertion)) {
+    return none
+  }
+
   changed
 }
 
@@ -146,19 +150,33 @@ fn inserted(sample: Sample, insertion: Insertion) -> Sample {
   }
 }
 
-// Returns true if the insertion that led to `changed` made the target appear somewhere new.
-fn adds_copy_of_target(changed: Sample, insertion: Insertion) -> Bool {
-  text = changed.text.bytes
-  target = changed.target()
-  if insertion.placement is :inside {
-    // The target itself is new, so any other copy is too.
-    return text[..changed.end - 1].contains(target) or text[changed.start + 1..].contains(target)
+// Returns true if the insertion that led to `changed` made the target appear somewhere new, to a
+// search that converts both the text and the target in this way.
+fn adds_copy_of_target(
+  line_endings: LineEndings,
+  sample: Sample,
+  changed: Sample,
+  insertion: Insertion,
+) -> Bool {
+  old_target = line_endings.convert_bytes(sample.target())
+  if old_target.is_empty() { return false }  // There's nothing for such a search to find.
+
+  text = line_endings.convert_bytes(changed.text)
+  target = line_endings.convert_bytes(changed.target())
+  if target != old_target {
+    // The target itself is new, so any other copy is too. It's empty if LF took its only CR along.
+    start = line_endings.convert_bytes(changed.text[..changed.start]).size
+    return text.find_bytes(target) != start
+      or (start < text.size and text[start + 1..].contains(target))
   }
 
-  // A new copy has to overlap the inserted character.
+  if text == line_endings.convert_bytes(sample.text) { return false }
+
+  // A new copy has to overlap the inserted character, or span the gap where LF took a CR along.
   reach = target.size - 1
-  insertion_end = insertion.at + insertion.text.size
-  text[max(insertion.at - reach, 0)..min(insertion_end + reach, text.size)].contains(target)
+  end = line_endings.convert_bytes(changed.text[..insertion.at + insertion.text.size]).size
+  start = min(line_endings.convert_bytes(changed.text[..insertion.at]).size, end)
+  text[max(start - reach, 0)..min(end + reach, text.size)].contains(target)
 }
 
 fn measured(sample: Sample, insertion: Insertion?) -> Probe {

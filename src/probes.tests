@@ -27,6 +27,14 @@ test "a character that would make a copy of the target is left out there" {
   expect variants("ab [ab]", :ascii_letter).size == 4
 }
 
+test "so is one that would make a copy once line endings are converted" {
+  expect variants("a\r\nb [ab]", :lf) == ["\na\r\nb [ab]", "a\r\nb \n[ab]", "a\r\nb [ab]\n"]
+
+  // Removing line endings takes the CR with the LF, which joins two letters or empties the target.
+  expect variants("a\r[aaa]", :lf) == ["\na\r[aaa]", "a\r[aa\na]", "a\r[aaa]\n"]
+  expect variants("a[\r]b", :lf) == []
+}
+
 test "a character that would make a CR CR LF is left out there" {
   expect variants("\r\n[a]\r\n", :cr) == ["\r\n\r[a]\r\n"]
   expect variants("\r[a]", :lf) == ["\n\r[a]", "\r\n[a]", "\r[a\n]", "\r[a]\n"]
@@ -121,18 +129,31 @@ fn has_whole_target(before: Str, target: Str, after: Str) -> Bool {
     and is_between_characters(text, before.size + target.size)
 }
 
-// Returns true if `target` appears in `text` anywhere but at `start`, and overlaps `from..to`.
-fn has_other_copy(text: Str, target: Str, start: Size, from: Size, to: Size) -> Bool {
-  for at in 0..text.size {
-    if at != start
-        and at < to
-        and at + target.size > from
-        and text.bytes[at..].starts_with(target) {
-      return true
-    }
+// The text before a target, the target, and the text after it.
+type Parts = (Text, Text, Text)
+
+// Returns true if, once they're converted, `changed` has a copy of its target that `sample` didn't.
+// They differ by an insertion at `at`.
+fn has_new_copy(line_endings: LineEndings, sample: Parts, changed: Parts, at: Size) -> Bool {
+  old_target = model.converted(line_endings, sample.1)
+  if old_target == "" { return false }
+
+  written = sample.0 + sample.1 + sample.2
+  old_text = model.converted(line_endings, written)
+  text = model.converted(line_endings, changed.0 + changed.1 + changed.2)
+  target = model.converted(line_endings, changed.1)
+  split = model.converted(line_endings, written[..at]).size
+
+  // An old copy is whole, and as far from one end of the text as it was. If the target has changed,
+  // there are none.
+  var known: List<Int> = [model.converted(line_endings, changed.0).size]
+  for start in model.copies(old_text, old_target) {
+    if target != old_target { break }
+    if text == old_text or start + target.size <= split { known.push(start) }
+    if start >= split { known.push(start + text.size - old_text.size) }
   }
 
-  false
+  model.copies(text, target).any(start => not known.has(start))
 }
 
 fn crs_before_crlf(text: Str) -> Int {
@@ -146,26 +167,35 @@ fn crs_before_crlf(text: Str) -> Int {
 }
 
 // Returns the marked text with `added` in it, or none if NOTES.md says that it's left out.
-fn with_insertion(sample: AwkwardSample, placement: Placement, added: Str) -> Text? {
-  (before, target, after) = sample.parts()
+fn with_insertion(sample: Parts, placement: Placement, added: Str) -> Text? {
+  (before, target, after) = sample
   characters = model.visible_characters(target)
   middle = (characters.size + 1) / 2
   (new_before, new_target, new_after, at) = match placement {
     :text_start if before.is_empty() => return none
     :text_start => (added + before, target, after, 0)
     :before => (before + added, target, after, before.size)
-    :inside =>
-      (before, characters[..middle].join("") + added + characters[middle..].join(""), after, 0)
+    :inside => {
+      half = characters[..middle].join("")
+      (before, half + added + target[half.size..], after, before.size + half.size)
+    }
     :after => (before, target, added + after, before.size + target.size)
   }
 
-  // A target that has grown is new, and so is every copy of it.
   text = new_before + new_target + new_after
-  end = if placement is :inside { text.size } else { at + added.size }
-  if has_other_copy(text, new_target, new_before.size, at, end) { return none }
   if not has_whole_target(new_before, new_target, new_after) { return none }
   if crs_before_crlf(text) > crs_before_crlf(before + target + after) { return none }
+  for line_endings in LineEndings.all {
+    if has_new_copy(line_endings, sample, (new_before, new_target, new_after), at) { return none }
+  }
+
   "{new_before}[{new_target}]{new_after}"
+}
+
+fn with_each(sample: Parts, characters: [Str]) -> List<Text> {
+  Placement.all.flat_map(placement => {
+    characters.filter_map(character => with_insertion(sample, placement, character))
+  })
 }
 
 test "no sample is refused, and no insertion is left out, without a reason" (
@@ -181,11 +211,18 @@ test "no sample is refused, and no insertion is left out, without a reason" (
 
   var characters = Character.all.map(character => character.encoded)
   for each in own { characters.push_unique(each.encoded) }
-  expected = Placement.all.flat_map(placement => {
-    characters.filter_map(character => with_insertion(sample, placement, character))
-  })
+  expect generate_with(sample, own).map(probe => probe.marked())
+    == [sample.marked()] + with_each(sample.parts(), characters)
+}
 
-  expect generate_with(sample, own).map(probe => probe.marked()) == [sample.marked()] + expected
+test "nor is one left out of any short sample of letters and line endings" {
+  set_time_limit(120s)
+  for sample in awkward.short_samples(5) {
+    marked = "{sample.0}[{sample.1}]{sample.2}"
+    probes = generate([marked], Markers {}) catch _ { continue }
+    expect probes.map(probe => probe.marked())
+      == [marked] + with_each(sample, Character.all.map(character => character.encoded))
+  }
 }
 
 test "adding characters never removes, changes or reorders a probe" (
