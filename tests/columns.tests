@@ -1,0 +1,49 @@
+// These try the package on functions that return a line and a column.
+
+import ../textpos {
+  Convention, Probe, Report, Unit, check_line_column, check_search, make_probes, make_probes_with,
+}
+import ../src/model
+
+const utf16 = Convention { unit: :utf16 }
+
+// Runs a finder that takes the line's start in one unit from the target's offset in the claimed
+// one. It counts lines from 0, by LF.
+fn check_subtracting(probes: [Probe], claimed: Unit, line_start_unit: Unit) -> Report {
+  check_line_column(probes, Convention { unit: claimed }, probe => {
+    before = probe.text[..probe.start.bytes]
+    line_start = if before.find_last('\n') is some(at) { at + 1 } else { 0 }
+    column = model.length(claimed, before) - model.length(line_start_unit, before[..line_start])
+    (before.count("\n"), column)
+  })
+}
+
+test "a column finder that mixes units fails on a sample of one line" {
+  report = check_subtracting(make_probes(["the [cat] sat"]), :utf16, :bytes)
+  expect "{report}".lines().first_items(4) == [
+    "Failed: 7 of 55 answers are wrong.",
+    "No diagnosis predicts every answer.",
+    "For example:",
+    `  "\u{e9}\r\nthe [cat] sat": expected line 1 column 4, got line 1 column 3`,
+  ]
+}
+
+test "it fails if the target starts the text, and on the user's own character" {
+  expect "{check_subtracting(make_probes(["[cat] sat"]), :utf16, :bytes)}".lines()[0]
+    == "Failed: 7 of 44 answers are wrong."
+
+  probes = make_probes_with(["the [cat] sat"], ["\u{130}"])
+  expect "{check_subtracting(probes, :utf16, :bytes)}".lines()[0]
+    == "Failed: 8 of 60 answers are wrong."
+}
+
+test "a right column finder passes, and only its check asks about more than the probes" {
+  probes = make_probes(["the [cat] sat"])
+  report = check_subtracting(probes, :utf16, :utf16)
+  expect "{report}" == "Passed: 55 of 55 answers are right."
+  expect not report.observations.any(each => each.probe.text == "\r\r\nthe cat sat")
+
+  expect probes.size == 45
+  expect "{check_search(probes, utf16, probe => probe.start.utf16)}"
+    == "Passed: 45 of 45 answers are right."
+}
