@@ -3,6 +3,7 @@
 import ../textpos {
   Convention, Probe, Report, Unit, check_line_column, check_search, make_probes, make_probes_with,
 }
+import ../src/awkward { AwkwardSample }
 import ../src/model
 
 const utf16 = Convention { unit: :utf16 }
@@ -46,4 +47,17 @@ test "a right column finder passes, and only its check asks about more than the 
   expect probes.size == 45
   expect "{check_search(probes, utf16, probe => probe.start.utf16)}"
     == "Passed: 45 of 45 answers are right."
+}
+
+test "a column finder passes exactly when it keeps to one unit, whatever is around the target" (
+  around: AwkwardSample,
+) {
+  (before, _, after) = around.parts()
+  probes = make_probes(["{before}[cat]{after}"]) catch _ { return }
+  for claimed in Unit.all {
+    for line_start_unit in Unit.all {
+      expect check_subtracting(probes, claimed, line_start_unit).passed()
+        == (claimed == line_start_unit)
+    }
+  }
 }
