@@ -82,6 +82,8 @@ Each takes the probes, the claimed Convention and a closure that calls your func
 | `check_truncation` | a text and a limit | the bytes that are kept, and the ellipsis if the check is given one |
 | `check_highlight` | a text, a start and an end | the bytes that are highlighted, without any markup |
 
+Straight after each probe whose inserted character starts the text, `check_line_column` also asks about that text with CR LF put after the character. That catches a function which finds the line's start in one unit and the target in another. The extra probe has the same `insertion`, and is left out wherever inserting that CR LF would be, as for a target of LF.
+
 A highlighter is only asked for whole targets, so a pass says nothing about its `rounding` or `overrun`.
 
 A failure or a panic in the closure ends the check. To diagnose a function that panics, isolate it and return none, as demo/main.tests does.
@@ -189,6 +191,7 @@ Visible characters are as Stet's `unicode` package divides them. The proofs say 
 These are compared on generated samples with plain versions, most of them in src/model.tests. Those share only the `unicode` package with the code.
 - The expected offsets, lines, columns and cuts under each convention, and how line endings are converted.
 - That a search which does what it claims passes, if the sample has one copy of the target once both are converted.
+- That a column finder fails if it takes the line's start in one unit from the target's offset in another.
 - That a piece with other line endings fits exactly when it's from the place that was asked for.
 - That a truncation fails if it shortens, adds to or refuses a text that exactly fits.
 - With an ellipsis: the room, the trimming, and which answers fit when line endings are converted. That a right answer is within its limit in the other three units, and that adding the ellipsis to a text which fits fails when line endings are converted.

@@ -87,19 +87,24 @@ pub fn check_span<E>(
   })
 }
 
-// Tests a function that returns the line and the column at which a probe's target starts.
+// Tests a function that returns the line and the column at which a probe's target starts. Where
+// the inserted character starts the text, it's also asked with CR LF put after that character.
 pub fn check_line_column<E>(
   probes: [Probe],
   claimed: Convention,
   find: fn(Probe) -> (Int, Int)? fails E,
 ) -> Report fails E {
   check(:line_column, probes, claimed, probe => {
-    answer: Answer = match find(probe) {
-      some((line, column)) => :line_column(line, column)
-      none => :nothing
-    }
+    var asked: List<Frozen<Probe>> = [probe]
+    if probing.with_crlf_after_character(probe) is some(extra) { asked.push(Frozen.of(extra)) }
+    asked.map(each => {
+      answer: Answer = match find(each) {
+        some((line, column)) => :line_column(line, column)
+        none => :nothing
+      }
 
-    [Observation { probe, question: :line_column, answer }]
+      Observation { probe: each, question: :line_column, answer }
+    })
   })
 }
 

@@ -453,8 +453,12 @@ test "checking with no probes panics" {
 
 test "no answer is a wrong answer" {
   probes = cat_probes()
-  report = each(check_span(probes, utf16, _ => none), check_line_column(probes, utf16, _ => none))
-  expect report.wrong_answers().size == probes.size and report.diagnoses.is_empty()
+  (report, asked) = each(
+    (check_span(probes, utf16, _ => none), 45),
+    (check_line_column(probes, utf16, _ => none), 55),
+  )
+
+  expect report.wrong_answers().size == asked and report.diagnoses.is_empty()
 }
 
 test "an inserted LF that takes a CR with it, when line endings are removed, is still tried" {
@@ -518,7 +522,14 @@ test "a report records each question that was asked, and its answer" (
   probes = make_probes_with([sample.marked()], awkward.texts(own)) catch BadSample(_) { return }
   report = check_as(job, probes, claimed, actual)
   expect report.job == job and report.claimed == claimed
-  expect report.observations == probes.flat_map(probe => {
+
+  // src/probes.tests compares each extra probe with a plain version.
+  asked = probes.flat_map(probe => {
+    extra = if job is :line_column { probing.with_crlf_after_character(probe) } else { none }
+    if extra is some(made) { [probe, made] } else { [probe] }
+  })
+
+  expect report.observations == asked.flat_map(probe => {
     model.questions_for(job, claimed, probe).map(question => {
       Observation {
         probe: Frozen.of(probe),

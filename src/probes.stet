@@ -89,6 +89,19 @@ fn probe_with(sample: Sample, take insertion: Insertion) -> Probe? {
   measured(try fairly_inserted(sample, insertion), insertion)
 }
 
+// If a probe's inserted character starts its text, returns it with CR LF put after that character.
+// The target's line then starts at an offset that depends on the unit.
+pub fn with_crlf_after_character(probe: Probe) -> Probe? {
+  claim if result is some(made) { made.insertion == probe.insertion }
+
+  insertion = try probe.insertion
+  if insertion.at > 0 { return none }
+
+  sample = Sample { text: probe.text, start: probe.start.bytes, end: probe.end.bytes }
+  crlf = Insertion { character: :crlf, text: "\r\n", placement: :before, at: insertion.text.size }
+  measured(try fairly_inserted(sample, crlf), insertion)
+}
+
 // Returns none if the insertion is left out, since a right function could be blamed for its answer.
 fn fairly_inserted(sample: Sample, insertion: Insertion) -> Sample? {
   changed = inserted(sample, insertion)

@@ -182,14 +182,18 @@ fn with_insertion(sample: Parts, placement: Placement, added: Str) -> Text? {
     :after => (before, target, added + after, before.size + target.size)
   }
 
-  text = new_before + new_target + new_after
-  if not has_whole_target(new_before, new_target, new_after) { return none }
-  if crs_before_crlf(text) > crs_before_crlf(before + target + after) { return none }
-  for line_endings in LineEndings.all {
-    if has_new_copy(line_endings, sample, (new_before, new_target, new_after), at) { return none }
+  unless_left_out(sample, (new_before, new_target, new_after), at)
+}
+
+fn unless_left_out(sample: Parts, changed: Parts, at: Size) -> Text? {
+  (before, target, after) = changed
+  if not has_whole_target(before, target, after)
+      or crs_before_crlf(before + target + after) > crs_before_crlf(sample.0 + sample.1 + sample.2)
+      or LineEndings.all.any(line_endings => has_new_copy(line_endings, sample, changed, at)) {
+    return none
   }
 
-  "{new_before}[{new_target}]{new_after}"
+  "{before}[{target}]{after}"
 }
 
 fn with_each(sample: Parts, characters: [Str]) -> List<Text> {
@@ -222,6 +226,32 @@ test "nor is one left out of any short sample of letters and line endings" {
     probes = generate([marked], Markers {}) catch _ { continue }
     expect probes.map(probe => probe.marked())
       == [marked] + with_each(sample, Character.all.map(character => character.encoded))
+  }
+}
+
+// Returns the marked text with CR LF after its inserted character, if a line check asks about it.
+fn with_crlf(probe: Probe) -> Text? {
+  insertion = try probe.insertion
+  (before, after) = (probe.text[..probe.start.bytes], probe.text[probe.end.bytes..])
+  if insertion.placement is not :text_start and before != insertion.text { return none }
+  if insertion.placement is :inside | :after { return none }
+
+  at = insertion.text.size
+  changed = before[..at] + "\r\n" + before[at..]
+  unless_left_out((before, probe.target(), after), (changed, probe.target(), after), at)
+}
+
+test "CR LF is put after a character that starts the text, unless that insertion is left out" (
+  sample: AwkwardSample,
+  own: OwnCharacters,
+) {
+  for probe in generate_with(sample, own) catch _ { return } {
+    extra = with_crlf_after_character(probe)
+    expect extra.map(each => each.marked()) == with_crlf(probe)
+
+    made = extra else continue
+    expect made.insertion == probe.insertion
+    expect all_positions(made.text).has(made.start) and all_positions(made.text).has(made.end)
   }
 }
 

@@ -49,6 +49,19 @@ test "a right column finder passes, and only its check asks about more than the 
     == "Passed: 45 of 45 answers are right."
 }
 
+test "the text with CR LF comes straight after its probe, and has that probe's insertion" {
+  report = check_subtracting(make_probes(["[cat] sat"]), :utf16, :utf16)
+  asked = report.observations.map(each => each.probe)
+  expect asked[..5].map(probe => probe.text)
+    == ["cat sat", "xcat sat", "x\r\ncat sat", "écat sat", "é\r\ncat sat"]
+  expect asked[2].insertion == asked[1].insertion and asked[4].insertion == asked[3].insertion
+}
+
+test "no CR LF is added where it would be a copy of the target" {
+  probes = make_probes(["one[\n]two"])
+  expect check_subtracting(probes, :utf16, :utf16).observations.size == probes.size
+}
+
 test "a column finder passes exactly when it keeps to one unit, whatever is around the target" (
   around: AwkwardSample,
 ) {
