@@ -187,6 +187,20 @@ test "a truncation that refuses awkward limits is diagnosed" {
   expect report.diagnoses == [Convention { ..bytes, rounding: :refuse, overrun: :refuse }]
 }
 
+test "a truncation that's given the index of its last byte passes, though it refuses a bad one" {
+  claimed = Convention { ..bytes, end: :inclusive, overrun: :refuse }
+  report = check_truncation(cat_probes(), claimed, (text, last) => {
+    if not (0 <= last < text.size) { return none }
+    cut_bytes(text, unicode.grapheme_start(text, last + 1))
+  })
+
+  expect "{report}" == "Passed: 377 of 377 answers are right."
+  expect report.observations
+      .filter(each => each.probe.text == "xthe cat sat")
+      .map(each => each.question)
+    == [0, 4, 7, 10, 11].map(limit => Question.truncate(limit))
+}
+
 test "a truncation that counts code points to see if a text already fits in bytes fails" {
   probes = make_probes(["the [cat] sat on the mat by the door"])
   report = check_truncation(probes, bytes, (text, limit) => {
