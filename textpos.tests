@@ -573,6 +573,23 @@ test "a truncation fails if it would take any probe's text to be shorter than it
     == probes.all(probe => model.end_of(measure, probe.text) >= model.end_of(claimed, probe.text))
 }
 
+test "a truncation is never given a negative limit" (
+  sample: AwkwardSample,
+  own: OwnCharacters,
+  convention: Convention,
+  mark: Ellipsis,
+) {
+  probes = make_probes_with([sample.marked()], awkward.texts(own)) catch BadSample(_) { return }
+  claimed = Convention { ..convention, end: each(End.all) }
+  ellipsis = each("", mark.encoded)
+  report = check_truncation(probes, claimed, (text, limit) => {
+    expect limit >= 0
+    model.truncate(claimed, text, limit, ellipsis)
+  }, ellipsis)
+
+  expect report.passed()
+}
+
 type Change = shorten | add_ellipsis | refuse
 
 test "a truncation is wrong for every probe whose text it changes though it exactly fits" (

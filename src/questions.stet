@@ -97,6 +97,9 @@ pub fn truncation_limits(claimed: Convention, probe: Probe, ellipsis: Str = "") 
   claim result.has(limit_to_fit(claimed, probe.text, ellipsis))
   claim every at in 1..result.size { result[at - 1] < result[at] }
 
+  // A function may take its limit as a size or an index, and neither is ever negative.
+  claim every limit in result { limit >= 0 }
+
   // An answer can always be short enough: either the whole text fits, or the room does.
   claim every limit in result {
     limit >= limit_to_fit(claimed, probe.text, ellipsis)
