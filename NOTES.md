@@ -2,6 +2,7 @@
 
 ## Open questions
 - Should I be told when a character of mine is left out, or merges with its neighbor? Each is meant to add four probes for a target, and to move the target on by its own length. Some can't without breaking rule 1, 4 or 5: a lone accent joins the character before it, and "a" is a copy of the target "a". For now they're treated as the catalog's are, with no warning (see "Other rules").
+- Should a truncation check panic if it has probes, but no limit to try? That happens if I keep only probes whose text my claim removes entirely, and claim an inclusive end, so that every limit would be -1. For now it passes with 0 of 0, since a right function has to pass (rule 5).
 
 ## Rules that must always hold
 1. The position that I'm told to expect is exact, in bytes, 16-bit units, code points and visible characters.
@@ -17,6 +18,7 @@
 11. Adding characters of my own never removes or changes a probe that I'd have had without them.
 12. My characters reach my function as I gave them, never normalized or changed in case.
 13. A search that does what it claims passes, if the sample has just one copy of the target once both are converted as claimed.
+14. A truncation is never given a negative limit.
 
 ## Other rules
 - The package is for Stet programs.
@@ -32,7 +34,7 @@
 - Conventions that give the same answers on every text count as one diagnosis. It's listed with its unused settings at their defaults.
 - Room settings that give the ellipsis the same size are one diagnosis: the default if it's among them, else the first of bytes, 16-bit units, code points and visible characters. A fit unit that's the diagnosis's own unit is the default.
 - Checking with no probes panics, since any function would pass.
-- Truncation is tried at the target's edges, at every offset in the inserted character (or in a plain sample's first target character), at the limit that keeps exactly each whole text under the claim, one unit short of that, and once beyond a plain sample's end. No limit is asked twice for a probe.
+- Truncation is tried at the target's edges, at every offset in the inserted character (or in a plain sample's first target character), at the limit that keeps exactly each whole text under the claim, one unit short of that, and once beyond a plain sample's end. No limit is asked twice for a probe, and one below 0 is left out, with or without an ellipsis.
 - With an ellipsis, the limits at the target's edges and in a character go up by the claim's room. The three that go by the whole text's length don't, and use the claim's fit unit. The one that's a unit short is left out if the room is more than it allows.
 - With an ellipsis, a text that fits has to come back whole: all of the converted text, all of the original, or under `:to_lf` all of it with only CR LF replaced. So the original may not lose a line ending at its end, even one that the claim removes.
 - Trimming removes code points that are Unicode White_Space from the end of the kept part. It stops at what's left of a cut code point. It splits a visible character that ends in a space, as U+0600 and a space do, and that's reported.

@@ -84,6 +84,8 @@ Each takes the probes, the claimed Convention and a closure that calls your func
 
 Straight after each probe whose inserted character starts the text, `check_line_column` also asks about that text with CR LF put after the character. That catches a function which finds the line's start in one unit and the target in another. The extra probe has the same `insertion`, and is left out wherever inserting that CR LF would be, as for a target of LF.
 
+A truncation is never given a negative limit. So with `end: :inclusive`, it isn't tried at the -1 that would keep nothing.
+
 A highlighter is only asked for whole targets, so a pass says nothing about its `rounding` or `overrun`.
 
 A failure or a panic in the closure ends the check. To diagnose a function that panics, isolate it and return none, as demo/main.tests does.
@@ -178,7 +180,8 @@ Visible characters are as Stet's `unicode` package divides them. The proofs say 
 **Truncations**
 - Under a claim that gives only `unit: :bytes`, a right answer is within the limit that was tried, ellipsis included.
 - With an ellipsis and line endings as written, a text that's within the limit has to come back unchanged. The exception is a claim that refuses a limit beyond the text's end, where there has to be no answer.
-- With line endings as written, the limits include the whole text's length, and both edges of the target plus any room for an ellipsis. No limit is repeated for a probe.
+- With line endings as written, the limits include the whole text's length, and both edges of the target plus any room for an ellipsis, unless that limit would be negative.
+- No limit is negative, or is repeated for a probe.
 
 ### Where the proofs stop
 - **That the expected answer is the right one is only tested,** apart from the first two rules for truncations. Counting the text before a target's start and end is proved with line endings as written, but not that a search or a span is judged by those counts.

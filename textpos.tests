@@ -609,8 +609,16 @@ test "a truncation is wrong for every probe whose text it changes though it exac
     }
   })
 
+  // A text that converts to nothing may fit a limit of -1, which is never tried.
   expect report.wrong_answers().map(observation => observation.probe)
-    == probes.map(probe => Frozen.of(probe))
+    == probes.filter(probe => model.end_of(claimed, probe.text) >= 0).map(probe => Frozen.of(probe))
+}
+
+test "a probe isn't asked about if its only limit would be negative" {
+  claimed = Convention { ..bytes, end: :inclusive, line_endings: :removed }
+  probes = make_probes(["[\r\n]"]).filter(probe => probe.text == "\r\n\r\n")
+  expect "{check_truncation(probes, claimed, (_, _) => none)}"
+    == "Passed: 0 of 0 answers are right."
 }
 
 // With few probes, many conventions fit.

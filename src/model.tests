@@ -133,7 +133,7 @@ pub fn limits(claimed: Convention, probe: Probe, ellipsis: Str = "") -> List<Int
   tried.add(whole)
   if raised <= allowed(claimed, whole - 1) { tried.add(whole - 1) }
   if probe.insertion is none { tried.add(whole + 2) }
-  tried.keys().sorted()
+  tried.keys().filter(limit => limit >= 0).sorted()
 }
 
 pub fn truncate(convention: Convention, text: Str, limit: Int, ellipsis: Str = "") -> List<u8>? {

@@ -89,12 +89,16 @@ pub fn expected_cut(convention: Convention, text: Str, question: Question) -> Cu
 // text gets the limit that it just fits and the one that it just exceeds, which catch a function
 // that's wrong about whether it fits. The limits that aim at a cut leave room for any `ellipsis`.
 pub fn truncation_limits(claimed: Convention, probe: Probe, ellipsis: Str = "") -> List<Int> {
+  spec at_start = start_offset(claimed, probe) + claimed.end.shift + claimed.room_for(ellipsis)
+  spec at_end = end_offset(claimed, probe) + claimed.room_for(ellipsis)
+  spec exact_fit = limit_to_fit(claimed, probe.text, ellipsis)
+
   // Both edges of the target are tried, at the offsets that the claim gives them.
-  claim result.has(start_offset(claimed, probe) + claimed.end.shift + claimed.room_for(ellipsis))
-  claim result.has(end_offset(claimed, probe) + claimed.room_for(ellipsis))
+  claim at_start < 0 or result.has(at_start)
+  claim at_end < 0 or result.has(at_end)
 
   // So is the whole text's own length, and no limit is tried twice.
-  claim result.has(limit_to_fit(claimed, probe.text, ellipsis))
+  claim exact_fit < 0 or result.has(exact_fit)
   claim every at in 1..result.size { result[at - 1] < result[at] }
 
   // A function may take its limit as a size or an index, and neither is ever negative.
@@ -127,6 +131,8 @@ pub fn truncation_limits(claimed: Convention, probe: Probe, ellipsis: Str = "") 
   if whole > limit_to_keep(claimed, "") + room { limits.push(whole - 1) }
   if probe.insertion is none { limits.push(whole + 2) }
 
+  // With an inclusive end, the limit that keeps nothing may be -1.
+  limits.retain(limit => limit >= 0)
   limits.sort()
   limits.dedup()
   limits
