@@ -133,6 +133,32 @@ test "a truncation that cuts bytes before its ellipsis is diagnosed, and its spl
   expect report.splits().all(split => split.character != "")
 }
 
+// Slices bytes, and has no answer inside a code point, or if it would keep fewer than `least`.
+fn check_slicing(claimed: Convention, least: Int) -> Report {
+  check_truncation(cat_probes(), claimed, (text, limit) => {
+    if text.size <= limit { return copy text.bytes }
+    if limit - 3 < least { return none }
+    concat([try text.slice(0, limit - 3), "…"])
+  }, "…")
+}
+
+test "a truncation that can't slice before the text's start is diagnosed" {
+  expect verdict(check_slicing(Convention { unit: :code_points }, 0)) == [
+    "Failed: 254 of 276 answers are wrong.",
+    "  - counts bytes, not code points, and refuses to cut through a code point",
+  ]
+
+  expect verdict(check_slicing(Convention { ..bytes, rounding: :refuse }, 0))
+    == ["Passed: 343 of 343 answers are right."]
+}
+
+test "no diagnosis explains refusing a limit that the ellipsis alone would fit" {
+  expect verdict(check_slicing(Convention { unit: :code_points }, 1))
+    == ["Failed: 255 of 276 answers are wrong.", "No diagnosis predicts every answer."]
+  expect verdict(check_slicing(Convention { ..bytes, rounding: :refuse }, 1))
+    == ["Failed: 11 of 343 answers are wrong.", "No diagnosis predicts every answer."]
+}
+
 test "a text isn't tried at a limit that's too short for the ellipsis" {
   report = check_truncation(
     make_probes(["[a]b"]),
