@@ -260,6 +260,31 @@ test "a truncation fails if it adds its ellipsis to a text that fits, exactly or
 // With few probes, many conventions fit.
 type ProbeStep = Int where 4 <= it <= 20
 
+test "any truncation is diagnosed, though it refuses a limit that has no room for its ellipsis" (
+  sample: AwkwardSample,
+  convention: Convention,
+  actual: Convention,
+  mark: Ellipsis,
+  step: ProbeStep,
+) {
+  set_time_limit(120s)
+  ellipsis = mark.encoded
+  probes =
+    (make_probes([sample.marked() + " etc"]) catch _ { return }).chunks(step).map(run => run[0])
+
+  // A claim that keeps no room is tried at the lowest limits.
+  for claimed in [actual, convention, Convention { ..convention, room: :nothing }] {
+    report = check_truncation(probes, claimed, (text, limit) => {
+      is_too_low = limit < model.end_of(actual, "") + model.room(actual, ellipsis)
+      if is_too_low and model.spare(actual, text, limit) < 0 { return none }
+      model.truncate(actual, text, limit, ellipsis)
+    }, ellipsis)
+
+    expect report.passed()
+      or (claimed != actual and report.diagnoses.has(Job.truncation.simplest(actual, ellipsis)))
+  }
+}
+
 test "a report's verdict, diagnoses and splits are the model's" (
   sample: AwkwardSample,
   own: OwnCharacters,
