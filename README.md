@@ -124,6 +124,7 @@ For example:
 ```
 - A text that fits, once its line endings are converted, has to come back whole and untrimmed, with no ellipsis. Under `overrun: :refuse`, a limit beyond its length is still refused.
 - Any other text is cut as usual, at the limit less the `room` for the ellipsis. It's then trimmed if the claim `trims`, and the ellipsis is added as it was given.
+- If the limit less the room falls before the start of a text that doesn't fit, giving no answer is right too. Your claim is never tried at such a limit, so this only matters to a diagnosis.
 - **A sample needs enough text after its target for a cut to happen there,** which is more than the ellipsis takes. Otherwise the whole text fits those limits. With "...", the plain sample "[a]b" is never cut at all.
 - Trimming covers all of Unicode's whitespace. A function that only trims ASCII fails on U+2028, with no diagnosis.
 
@@ -174,7 +175,8 @@ Visible characters are as Stet's `unicode` package divides them. The proofs say 
 - Every broken piece has a split inside a code point, and the report has all the splits that were found.
 
 **Answers**
-- The answer that a convention expects always fits it. No other does, except for a piece of text when line endings are converted.
+- The answer that a convention expects always fits it. No other does, with two exceptions: a piece of text when line endings are converted, and no answer when a text doesn't fit and its limit has no room for the ellipsis.
+- The second never applies to your claim, at a limit that's tried.
 - With no ellipsis, such a piece may differ from the expected one only in its line endings. It has to be cut from the original text, or under `:to_lf` from the text with only CR LF replaced.
 
 **Truncations**
@@ -197,7 +199,7 @@ These are compared on generated samples with plain versions, most of them in src
 - That a column finder fails if it takes the line's start in one unit from the target's offset in another.
 - That a piece with other line endings fits exactly when it's from the place that was asked for.
 - That a truncation fails if it shortens, adds to or refuses a text that exactly fits.
-- With an ellipsis: the room, the trimming, and which answers fit when line endings are converted. That a right answer is within its limit in the other three units, and that adding the ellipsis to a text which fits fails when line endings are converted.
+- With an ellipsis: the room, the trimming, that a refusal fits where the limit has no room, and which answers fit when line endings are converted. That a right answer is within its limit in the other three units, and that adding the ellipsis to a text which fits fails when line endings are converted.
 - Which samples are refused for splitting a character, which probes are made and in what order, what a function is asked, and the recording of its answers.
 - Finding the splits in an offset, a span, a column, a truncation or a highlight, in every unit, and that a character is only unknown in a broken piece with no other split inside a code point. If a wrong piece has no diagnosis, where it was cut is a guess, and NOTES.md says how that can miss.
 

@@ -49,9 +49,18 @@ pub fn fits(convention: Convention, observation: Observation, limit: Int) -> Boo
   match plan(convention, written, limit, observation.ellipsis) {
     :keep_whole => observation.answer is :piece(bytes) and is_whole(convention, written, bytes)
     :refuse => observation.answer is :nothing
+
+    // Even a function that accepts a limit beyond the end may have no answer before the start.
+    :cut(_)
+      if observation.answer is :nothing
+        and cuts_before_start(convention, limit, observation.ellipsis) => true
     :cut(question) => plain_truncations(convention, observation, question)
       .any(plain => plain.fits_plainly(convention))
   }
+}
+
+fn cuts_before_start(convention: Convention, limit: Int, ellipsis: Str) -> Bool {
+  limit < convention.base + convention.end.shift + convention.room_for(ellipsis)
 }
 
 // As with a piece, the text's line endings may be converted or not, and a lone CR may be left.
@@ -109,6 +118,15 @@ pub proof fn stays_within_bytes(observation: Observation, limit: Int) {
   require questions.truncation_limits(claimed, observation.probe, observation.ellipsis).has(limit)
 
   claim observation.answer is :piece(bytes) and bytes.size <= limit
+}
+
+// At a limit that's tried, a refusal is only right where the claim expects none.
+pub proof fn excuses_no_refusal(claimed: Convention, observation: Observation, limit: Int) {
+  require observation.question == :truncate(limit) and observation.answer is :nothing
+  require observation.fits(claimed)
+  require questions.truncation_limits(claimed, observation.probe, observation.ellipsis).has(limit)
+
+  claim if observation.expected(claimed) returns expected { expected is :nothing }
 }
 
 // With line endings as written, a text that fits may not have the ellipsis added, or any other

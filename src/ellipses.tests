@@ -97,6 +97,25 @@ test is_right {
   "a\n[b]\n", :removed, 2, "a\nb"              => false
 }
 
+fn refusal_fits(marked: Str, convention: Convention, limit: Int, ellipsis: Str) -> Bool {
+  Observation {
+    probe: plain_probe(marked),
+    question: :truncate(limit),
+    answer: :nothing,
+    ellipsis,
+  }.fits(convention)
+}
+
+test refusal_fits {
+  "[a]bcde", bytes, 2, "…"                                   => true
+  "[a]bcde", bytes, 3, "…"                                   => false
+  "[a]bcde", Convention { ..bytes, base: 1 }, 3, "…"         => true
+  "[a]bcde", Convention { ..bytes, end: :inclusive }, 1, "…" => true
+  "[a]bcde", Convention { ..bytes, end: :inclusive }, 2, "…" => false
+  "[a]b", bytes, 2, "…"                                      => false
+  "[a]bcde", Convention { ..bytes, base: 1 }, 0, ""          => false
+}
+
 test "the answers that fit are the model's, whichever text they're cut from" (
   sample: AwkwardSample,
   convention: Convention,

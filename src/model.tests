@@ -343,7 +343,11 @@ fn predicts_with_ellipsis(convention: Convention, observation: Observation, limi
   written = observation.probe.text
   expected = truncate(convention, written, limit, observation.ellipsis)
     else return observation.answer is :nothing
-  :piece(bytes) = observation.answer else return false
+  :piece(bytes) = observation.answer
+    else return observation.answer is :nothing
+      and spare(convention, written, limit) < 0
+      and allowed(convention, limit) - room(convention, observation.ellipsis) < 0
+
   if bytes == expected { return true }
   if spare(convention, written, limit) >= 0 {
     return bytes == written.bytes

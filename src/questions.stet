@@ -210,14 +210,16 @@ pub fn Observation.fits(self, convention: Convention) -> Bool {
     result == @fits_plainly(convention)
   }
 
-  // With an ellipsis too, the expected answer fits, and only line endings can let another in.
+  // With an ellipsis too, the expected answer fits. Only line endings can let another in, or a
+  // limit that has no room for the ellipsis.
   claim if @expected(convention) returns expected {
     if @answer == expected { result }
   }
 
   claim if @expected(convention) returns expected {
     if result and @answer != expected {
-      convention.line_endings is not :as_written and @answer is :piece(_)
+      (convention.line_endings is not :as_written and @answer is :piece(_))
+        or (@answer is :nothing and @lacks_room(convention))
     }
   }
 
@@ -234,6 +236,13 @@ pub fn Observation.fits(self, convention: Convention) -> Bool {
     some(limit) => ellipses.fits(convention, self, limit)
     none => @fits_plainly(convention)
   }
+}
+
+// The text has to be cut, and the limit is less than the room for its ellipsis.
+spec fn Observation.lacks_room(self, convention: Convention) -> Bool {
+  @limit_with_ellipsis() is some(limit)
+    and limit < limit_to_fit(convention, @probe.text, @ellipsis)
+    and limit - convention.base - convention.end.shift < convention.room_for(@ellipsis)
 }
 
 // The same, for a function that adds no ellipsis.
