@@ -1,7 +1,7 @@
 # Notes
 
 ## Open questions
-- Should I be told when a character of mine is left out, or merges with its neighbor? Each is meant to add four probes for a target, and to move the target on by its own length. Some can't without breaking rule 1, 4 or 5: a lone accent joins the character before it, and "a" is a copy of the target "a". For now they're treated as the catalog's are, with no warning (see "Other rules").
+- Under `:to_crlf`, should a piece of the original that starts inside a CR LF be right if it also has a lone LF? It may start there, but it still has to be the expected piece or convert to it, and converting gives its first LF a CR. So for "\r\na\nb" from 1 to 6, cut raw, "\na\nb" is wrong for now. That can only cost a diagnosis, since no claim is tried at such a start.
 - Should a truncation check panic if it has probes, but no limit to try? That happens if I keep only probes whose text my claim removes entirely, and claim an inclusive end, so that every limit would be -1. For now it passes with 0 of 0, since a right function has to pass (rule 5).
 
 ## Rules that must always hold
@@ -29,6 +29,7 @@
 - Under each conversion, a copy is new if the insertion helped to make it, even where it also broke an old one. If the insertion changes the converted target, every other copy is new. So a target of just CR isn't given an LF inside it if `:removed` would then leave some text and an empty target, which is found everywhere.
 - An insertion is also left out if the text would then have more CR CR LFs than the sample. So a CR may go in front of one that the sample has.
 - An insertion that merges with any other neighbor is kept, and positions are those of the text that results. So a lone accent that joins the space before a target doesn't move it on in visible characters.
+- There's no warning when a character of mine is left out, or merges with a neighbor.
 - If both a character of mine and a sample are bad, the failure names the character. A bad one is refused even if there are no samples.
 - A function that passes gets no diagnoses.
 - Conventions that give the same answers on every text count as one diagnosis. It's listed with its unused settings at their defaults.
@@ -38,7 +39,7 @@
 - With an ellipsis, the limits at the target's edges and in a character go up by the claim's room. The three that go by the whole text's length don't, and use the claim's fit unit. The one that's a unit short is left out if the room is more than it allows.
 - With an ellipsis, a text that fits has to come back whole: all of the converted text, all of the original, or under `:to_lf` all of it with only CR LF replaced. So the original may not lose a line ending at its end, even one that the claim removes.
 - Trimming removes code points that are Unicode White_Space from the end of the kept part. It stops at what's left of a cut code point. It splits a visible character that ends in a space, as U+0600 and a space do, and that's reported.
-- A function that converts line endings and returns text may return a piece of either the converted text or the original. A piece of the original has to be from the place that was asked for, and convert to the expected one. It may include removed line endings at its edges, which under `:cr_removed` are lone CRs. It may not start or end inside a CR LF.
+- A function that converts line endings and returns text may return a piece of either the converted text or the original. A piece of the original has to be from the place that was asked for, and convert to the expected one. It may include removed line endings at its edges, which under `:cr_removed` are lone CRs. It may not start or end inside a CR LF, except under `:to_crlf`, where it may if the converted piece does.
 - Characters that meet once line endings are removed count as one, since that's the text that the function sees. So under `:removed`, the target of "जगत्\n[स]" is half of a character, and a highlighter that drops cut characters is expected to return nothing.
 - `:cr_removed` is a claim and a diagnosis wherever `:removed` is, and the same rules apply to it. There's no other convention that removes a lone CR, and none that converts it to CR LF.
 - Under `:to_lf`, a function may replace only CR LF, and leave every lone CR in its piece. It still has to count a sample's own CR CR LF as two visible characters.

@@ -170,6 +170,22 @@ test truncation_fits {
   "[a]\r\nb\rc", :cr_removed, 1, "a\r"                 => false
 }
 
+fn fits_as_crlf(marked: Str, start: Int, end: Int, piece: Str) -> Bool {
+  probe = Frozen.of(probes.generate([marked], Markers {})[0])
+  convention = Convention { unit: :bytes, line_endings: :to_crlf, rounding: :raw }
+  Observation { probe, question: :highlight(start, end), answer: :piece(copy piece.bytes) }.fits(
+    convention
+  )
+}
+
+test fits_as_crlf {
+  "\r\n[a]\nb\r\n", 2, 7, "a\nb\r" => true
+  "\r\n[a]\nb\r\n", 1, 3, "\na"    => true
+
+  // This isn't the converted piece, and doesn't convert to it, since its first LF gains a CR.
+  "\r\n[a]\nb\r\n", 1, 6, "\na\nb" => false
+}
+
 test "a piece of the original may have a cut code point at each end" {
   probe = Frozen.of(probes.generate(["[語]\r\n語"], Markers {})[0])
   piece = copy "\u{fffd}\u{fffd}\r\n\u{fffd}".bytes
