@@ -33,7 +33,7 @@ In a test, write `expect report.passed()`. A report also has `diagnoses`, `split
 - A probe has its `text`, its `target()`, and the target's `start` and `end` in every unit, as in `probe.start.utf16`.
 - If a sample has brackets of its own, pass other markers, such as `Markers { open: "«", close: "»" }`.
 - If a target appears twice in a sample, mark the one that your function should find.
-- An insertion that would make a new copy of the target is left out, for every check. That's with the text and the target as they're written, or both converted under any `line_endings`. So a target of LF is never tried after an inserted CR LF or CR.
+- An insertion that would make a new copy of the target is left out, for every check. That's with the text and the target as they're written, or both converted under any `line_endings`. So a target of LF is never tried after an inserted CR LF, or a CR that stays alone.
 - A conversion that leaves nothing of the sample's target doesn't count, and a search that converts that way can't be tested on such a target. That's a target of only LFs and CR LFs under `:removed`, or of only CRs under `:cr_removed`.
 - An insertion is also left out if it would make a CR CR LF that the sample didn't have.
 - To leave out what your function isn't meant for, filter the probes. A whole-word search could use `probes.filter(probe => probe.insertion?.placement == :text_start)`. That needs text before the target, since an insertion that touches it counts as `:before`.
@@ -175,9 +175,9 @@ Visible characters are as Stet's `unicode` package divides them. The proofs say 
 - Every broken piece has a split inside a code point, and the report has all the splits that were found.
 
 **Answers**
-- The answer that a convention expects always fits it. No other does, with two exceptions: a piece of text when line endings are converted, and no answer when a text doesn't fit and its limit has no room for the ellipsis.
-- The second never applies to your claim, at a limit that's tried.
-- With no ellipsis, such a piece may differ from the expected one only in its line endings. It has to be cut from the original text, or under `:to_lf` from the text with only CR LF replaced.
+- The answer that a convention expects always fits it. No other does, with two exceptions: a piece of text when line endings are converted, and giving no answer when a text doesn't fit and its limit has no room for the ellipsis.
+- At a limit that's tried, giving no answer fits your claim only if that's what it expects.
+- With no ellipsis, a piece that fits may differ from the expected one only in its line endings. It has to be cut from the original text, or under `:to_lf` from the text with only CR LF replaced.
 
 **Truncations**
 - Under a claim that gives only `unit: :bytes`, a right answer is within the limit that was tried, ellipsis included.
@@ -196,9 +196,9 @@ Visible characters are as Stet's `unicode` package divides them. The proofs say 
 These are compared on generated samples with plain versions, most of them in src/model.tests. Those share only the `unicode` package with the code.
 - The expected offsets, lines, columns and cuts under each convention, and how line endings are converted.
 - That a search which does what it claims passes, if the sample has one copy of the target once both are converted.
-- That a column finder fails if it takes the line's start in one unit from the target's offset in another.
+- That a column finder fails if it takes the line's start in one unit from the target's offset in another, when the target is a word.
 - That a piece with other line endings fits exactly when it's from the place that was asked for.
-- That a truncation fails if it shortens, adds to or refuses a text that exactly fits.
+- That a truncation fails if it shortens, adds to or refuses a text that exactly fits, unless that limit is negative.
 - With an ellipsis: the room, the trimming, that a refusal fits where the limit has no room, and which answers fit when line endings are converted. That a right answer is within its limit in the other three units, and that adding the ellipsis to a text which fits fails when line endings are converted.
 - Which samples are refused for splitting a character, which probes are made and in what order, what a function is asked, and the recording of its answers.
 - Finding the splits in an offset, a span, a column, a truncation or a highlight, in every unit, and that a character is only unknown in a broken piece with no other split inside a code point. If a wrong piece has no diagnosis, where it was cut is a guess, and NOTES.md says how that can miss.
