@@ -143,14 +143,15 @@ fn has_new_copy(line_endings: LineEndings, sample: Parts, changed: Parts, at: Si
   text = model.converted(line_endings, changed.0 + changed.1 + changed.2)
   target = model.converted(line_endings, changed.1)
   split = model.converted(line_endings, written[..at]).size
+  growth = text.size - old_text.size  // It's negative if an LF took the CR before it along.
 
   // An old copy is whole, and as far from one end of the text as it was. If the target has changed,
   // there are none.
   var known: List<Int> = [model.converted(line_endings, changed.0).size]
   for start in model.copies(old_text, old_target) {
     if target != old_target { break }
-    if text == old_text or start + target.size <= split { known.push(start) }
-    if start >= split { known.push(start + text.size - old_text.size) }
+    if text == old_text or start + target.size <= split + min(growth, 0) { known.push(start) }
+    if start >= split { known.push(start + growth) }
   }
 
   model.copies(text, target).any(start => not known.has(start))
@@ -227,6 +228,11 @@ test "nor is one left out of any short sample of letters and line endings" {
     expect probes.map(probe => probe.marked())
       == [marked] + with_each(sample, Character.all.map(character => character.encoded))
   }
+}
+
+test "a copy that an insertion makes is new, though it breaks an old one in the same place" {
+  expect not variants("\ra\r[\ra\r]", :lf).has("\ra\r\n[\ra\r]")
+  expect with_insertion(("\ra\r", "\ra\r", ""), :before, "\n") is none
 }
 
 // Returns the marked text with CR LF after its inserted character, if a line check asks about it.
