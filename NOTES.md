@@ -1,24 +1,17 @@
 # Notes
 
-## Open questions
-- Under `:to_crlf`, should a piece of the original that starts inside a CR LF be right if it also has a lone LF? It may start there, but it still has to be the expected piece or convert to it, and converting gives its first LF a CR. So for "\r\na\nb" from 1 to 6, cut raw, "\na\nb" is wrong for now. That can only cost a diagnosis, since no claim is tried at such a start.
-- Should a truncation check panic if it has probes, but no limit to try? That happens if I keep only probes whose text my claim removes entirely, and claim an inclusive end, so that every limit would be -1. For now it passes with 0 of 0, since a right function has to pass (rule 5).
-
 ## Rules that must always hold
 1. The position that I'm told to expect is exact, in bytes, 16-bit units, code points and visible characters.
 2. A diagnosis is given only if it predicts every answer that my function gave.
-3. Every diagnosis that fits is listed, including those that differ in room, fit or trimming.
+3. Every diagnosis that fits is listed, whichever settings they differ in.
 4. My function is only ever given validly encoded text, with a target made of whole visible characters.
-5. A function that does what it claims passes, and one that gives a wrong answer doesn't.
-6. An answer that splits a character is reported. With no diagnosis, the guess at where a wrong piece was cut can miss (see "Other rules").
-7. A truncation that changes a text which exactly fits its limit fails, unless the claim allows that change.
-8. Every broken piece is reported as a split inside a code point. A truncated or highlighted piece is broken if it isn't valid UTF-8, or if it has a U+FFFD and the probe's text has none. A truncation's piece is the part that it kept, without its ellipsis.
-9. Under a claim that gives only a unit, a truncation that passes never went over its limit, ellipsis included.
-10. A truncation that adds its ellipsis to a text which fits fails.
-11. Adding characters of my own never removes or changes a probe that I'd have had without them.
-12. My characters reach my function as I gave them, never normalized or changed in case.
-13. A search that does what it claims passes, if the sample has just one copy of the target once both are converted as claimed.
-14. A truncation is never given a negative limit.
+5. A function that does what it claims passes, and one that gives a wrong answer doesn't. A search can rely on that if the sample has just one copy of the target, once both are converted as claimed.
+6. An answer that splits a character is reported. With no diagnosis, the guess at where a wrong piece was cut can miss (see "Other rules"), but a broken piece is always reported as a split inside a code point. A truncated or highlighted piece is broken if it isn't valid UTF-8, or if it has a U+FFFD and the probe's text has none. A truncation's piece is the part that it kept, without its ellipsis.
+7. A truncation fails if it adds its ellipsis to a text that fits, or if it changes a text that exactly fits in any other way that the claim doesn't allow.
+8. Under a claim that gives only a unit, a truncation that passes never went over its limit, ellipsis included.
+9. A truncation is never given a negative limit.
+10. Adding characters of my own never removes or changes a probe that I'd have had without them.
+11. My characters reach my function as I gave them, never normalized or changed in case.
 
 ## Other rules
 - The package is for Stet programs.
@@ -35,11 +28,13 @@
 - Conventions that give the same answers on every text count as one diagnosis. It's listed with its unused settings at their defaults.
 - Room settings that give the ellipsis the same size are one diagnosis: the default if it's among them, else the first of bytes, 16-bit units, code points and visible characters. A fit unit that's the diagnosis's own unit is the default.
 - Checking with no probes panics, since any function would pass.
+- A truncation check that has probes, but no limit to try, passes with 0 of 0. That happens if the claim has an inclusive end and removes all of every probe's text, so that each limit would be -1.
 - Truncation is tried at the target's edges, at every offset in the inserted character (or in a plain sample's first target character), at the limit that keeps exactly each whole text under the claim, one unit short of that, and once beyond a plain sample's end. No limit is asked twice for a probe, and one below 0 is left out, with or without an ellipsis.
 - With an ellipsis, the limits at the target's edges and in a character go up by the claim's room. The three that go by the whole text's length don't, and use the claim's fit unit. The one that's a unit short is left out if the room is more than it allows.
 - With an ellipsis, a text that fits has to come back whole: all of the converted text, all of the original, or under `:to_lf` all of it with only CR LF replaced. So the original may not lose a line ending at its end, even one that the claim removes.
 - Trimming removes code points that are Unicode White_Space from the end of the kept part. It stops at what's left of a cut code point. It splits a visible character that ends in a space, as U+0600 and a space do, and that's reported.
 - A function that converts line endings and returns text may return a piece of either the converted text or the original. A piece of the original has to be from the place that was asked for, and convert to the expected one. It may include removed line endings at its edges, which under `:cr_removed` are lone CRs. It may not start or end inside a CR LF, except under `:to_crlf`, where it may if the converted piece does.
+- Under `:to_crlf`, a piece of the original that starts inside a CR LF still has to be the expected piece, or convert to it, and converting gives its first LF a CR. So for "\r\na\nb" from 1 to 6, cut raw, "\na\nb" is wrong.
 - Characters that meet once line endings are removed count as one, since that's the text that the function sees. So under `:removed`, the target of "जगत्\n[स]" is half of a character, and a highlighter that drops cut characters is expected to return nothing.
 - `:cr_removed` is a claim and a diagnosis wherever `:removed` is, and the same rules apply to it. There's no other convention that removes a lone CR, and none that converts it to CR LF.
 - Under `:to_lf`, a function may replace only CR LF, and leave every lone CR in its piece. It still has to count a sample's own CR CR LF as two visible characters.
