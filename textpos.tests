@@ -5,11 +5,8 @@ import sim
 import tasks
 import unicode
 import ./src/awkward { AwkwardSample, Ellipsis, OwnCharacters }
+import ./src/helpers { ProbeStep, bytes, cat_probes, check_as, utf16 }
 import ./src/model
-
-const utf16 = Convention { unit: :utf16 }
-
-fn cat_probes() -> List<Probe> { make_probes(["the [cat] sat"]) }
 
 fn text_before_match(probe: Probe) -> Str { probe.text.cut_text(probe.target()).0 }
 
@@ -149,8 +146,6 @@ test "splitting at both CR and LF is diagnosed" {
 
   expect report.diagnoses == [Convention { ..utf16, line_breaks: :lf_and_cr_apart }]
 }
-
-const bytes = Convention { unit: :bytes }
 
 fn cut_bytes(text: Str, limit: Int) -> List<u8> { text.bytes.first_items(limit) }
 
@@ -493,24 +488,6 @@ test "the function's own failure reaches the caller" {
   expect check_search(cat_probes(), utf16, _ => fail Unavailable {}) fails Unavailable {}
 }
 
-// Runs a function that follows `actual` to the letter. It's the model, so it shares no code with
-// what judges it.
-fn check_as(job: Job, probes: [Probe], claimed: Convention, actual: Convention) -> Report {
-  match job {
-    :search => check_search(probes, claimed, probe => model.span(actual, probe).0)
-    :span => check_span(probes, claimed, probe => model.span(actual, probe))
-    :line_column => check_line_column(
-      probes,
-      claimed,
-      probe => model.line_and_column(actual, probe.text[..probe.start.bytes]),
-    )
-    :truncation =>
-      check_truncation(probes, claimed, (text, limit) => model.truncate(actual, text, limit))
-    :highlight =>
-      check_highlight(probes, claimed, (text, start, end) => model.cut(actual, text, start, end))
-  }
-}
-
 test "a function that follows any convention passes, or has it among its diagnoses" (
   sample: AwkwardSample,
   own: OwnCharacters,
@@ -620,9 +597,6 @@ test "a probe isn't asked about if its only limit would be negative" {
   expect "{check_truncation(probes, claimed, (_, _) => none)}"
     == "Passed: 0 of 0 answers are right."
 }
-
-// With few probes, many conventions fit.
-type ProbeStep = Int where 1 <= it <= 20
 
 test "a report's verdict and diagnoses are the model's" (
   sample: AwkwardSample,

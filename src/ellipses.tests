@@ -1,15 +1,10 @@
 import ./awkward { AwkwardSample, Ellipsis }
 import ./conventions { End, LineEndings }
+import ./helpers { baseline_probe, bytes }
 import ./model
-import ./probes
-import ./samples { Markers }
-
-const bytes = Convention { unit: :bytes }
-
-fn plain_probe(marked: Str) -> Frozen<Probe> { Frozen.of(probes.generate([marked], Markers {})[0]) }
 
 fn expected_text(convention: Convention, limit: Int) -> Text? {
-  probe = plain_probe("é [cat] sat") catch _ { panic("it's well marked") }
+  probe = baseline_probe("é [cat] sat") catch _ { panic("it's well marked") }
   :piece(piece) = expected_answer(convention, probe, limit, "…") else return none
   piece.utf8_lossy()
 }
@@ -38,7 +33,7 @@ test expected_text {
 
 fn trimmed_at(marked: Str, limit: Int) -> List<u8>? {
   convention = Convention { ..bytes, rounding: :raw, room: :nothing, trims: true }
-  :piece(piece) = expected_answer(convention, plain_probe(marked), limit, " + ") else return none
+  :piece(piece) = expected_answer(convention, baseline_probe(marked), limit, " + ") else return none
   piece
 }
 
@@ -61,7 +56,7 @@ test "every expected answer is the model's, and fits" (
   convention: Convention,
   mark: Ellipsis,
 ) {
-  probe = plain_probe(sample.marked()) catch _ { return }
+  probe = baseline_probe(sample.marked()) catch _ { return }
   ellipsis = mark.encoded
   for limit in -2..2 * probe.text.size + 3 {
     answer = expected_answer(convention, probe, limit, ellipsis)
@@ -73,7 +68,7 @@ test "every expected answer is the model's, and fits" (
 
 fn is_right(marked: Str, line_endings: LineEndings, limit: Int, piece: Str) -> Bool {
   Observation {
-    probe: plain_probe(marked),
+    probe: baseline_probe(marked),
     question: :truncate(limit),
     answer: :piece(copy piece.bytes),
     ellipsis: "\r\n+",
@@ -99,7 +94,7 @@ test is_right {
 
 fn refusal_fits(marked: Str, convention: Convention, limit: Int, ellipsis: Str) -> Bool {
   Observation {
-    probe: plain_probe(marked),
+    probe: baseline_probe(marked),
     question: :truncate(limit),
     answer: :nothing,
     ellipsis,
@@ -122,7 +117,7 @@ test "the answers that fit are the model's, whichever text they're cut from" (
   mark: Ellipsis,
 ) {
   set_time_limit(120s)
-  probe = plain_probe("\n\r" + sample.marked() + "\r\n.") catch _ { return }
+  probe = baseline_probe("\n\r" + sample.marked() + "\r\n.") catch _ { return }
   ellipsis = mark.encoded
   texts = LineEndings.all.map(line_endings => model.converted(line_endings, probe.text))
     + [probe.text.replace("\r\n", "\n")]

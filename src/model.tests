@@ -43,10 +43,10 @@ pub fn converted(line_endings: LineEndings, text: Str) -> Text {
 }
 
 // Returns each byte offset at which `target` appears, even where copies overlap.
-pub fn copies(text: Str, target: Str) -> List<Size> {
+pub fn copies(text: Str, target: [u8]) -> List<Size> {
   var found = List<Size>()
   for at in 0..=text.size {
-    if text.is_boundary(at) and text[at..].starts_with(target) { found.push(at) }
+    if text.is_boundary(at) and text.bytes[at..].starts_with(target) { found.push(at) }
   }
 
   found

@@ -1,12 +1,11 @@
 import ./awkward { AwkwardSample, OwnCharacters }
+import ./helpers { marked }
 import ./model
-
-fn Probe.marked(self) -> Text { "{@text[..@start.bytes]}[{@target()}]{@text[@end.bytes..]}" }
 
 fn variants(sample: Str, character: Character) -> List<Text> {
   generate([sample], Markers {})
     .filter(probe => probe.insertion?.character == character)
-    .map(probe => probe.marked())
+    .map(marked)
 }
 
 test variants {
@@ -48,7 +47,7 @@ test "a character that would make a CR CR LF is left out there" {
 
 test "an ordinary sample is tried as it is, and with every character in every place" {
   probes = generate(["the [cat] sat"], Markers {})
-  expect probes[0].marked() == "the [cat] sat" and probes[0].insertion is none
+  expect marked(probes[0]) == "the [cat] sat" and probes[0].insertion is none
   expect probes.size == 1 + 4 * 11
 }
 
@@ -78,15 +77,6 @@ fn all_positions(text: Str) -> List<Position> {
   positions
 }
 
-fn copies(probe: Probe) -> Int {
-  var count = 0
-  for at in 0..probe.text.size {
-    if probe.text.bytes[at..].starts_with(probe.target()) { count += 1 }
-  }
-
-  count
-}
-
 fn generate_with(sample: AwkwardSample, own: OwnCharacters) -> List<Probe> {
   added = catalog.additions(awkward.texts(own)) catch bad { panic("{bad}") }
   generate([sample.marked()], Markers {}, added)
@@ -101,11 +91,12 @@ test "every probe is its sample plus one character, with exact positions" (
     return
   }
 
-  expect probes[0].marked() == sample.marked()
+  expect marked(probes[0]) == sample.marked()
   for probe in probes {
     expect probe.text.bytes.utf8() is not none
     expect all_positions(probe.text).has(probe.start) and all_positions(probe.text).has(probe.end)
-    expect copies(probe) <= copies(probes[0])
+    expect model.copies(probe.text, probe.target()).size
+      <= model.copies(probes[0].text, probes[0].target()).size
 
     insertion = probe.insertion else continue
     expect match insertion.character {
@@ -216,17 +207,17 @@ test "no sample is refused, and no insertion is left out, without a reason" (
 
   var characters = Character.all.map(character => character.encoded)
   for each in own { characters.push_unique(each.encoded) }
-  expect generate_with(sample, own).map(probe => probe.marked())
+  expect generate_with(sample, own).map(marked)
     == [sample.marked()] + with_each(sample.parts(), characters)
 }
 
 test "nor is one left out of any short sample of letters and line endings" {
   set_time_limit(120s)
   for sample in awkward.short_samples(5) {
-    marked = "{sample.0}[{sample.1}]{sample.2}"
-    probes = generate([marked], Markers {}) catch _ { continue }
-    expect probes.map(probe => probe.marked())
-      == [marked] + with_each(sample, Character.all.map(character => character.encoded))
+    written = "{sample.0}[{sample.1}]{sample.2}"
+    probes = generate([written], Markers {}) catch _ { continue }
+    expect probes.map(marked)
+      == [written] + with_each(sample, Character.all.map(character => character.encoded))
   }
 }
 
@@ -253,7 +244,7 @@ test "CR LF is put after a character that starts the text, unless that insertion
 ) {
   for probe in generate_with(sample, own) catch _ { return } {
     extra = with_crlf_after_character(probe)
-    expect extra.map(each => each.marked()) == with_crlf(probe)
+    expect extra.map(marked) == with_crlf(probe)
 
     made = extra else continue
     expect made.insertion == probe.insertion
@@ -266,13 +257,13 @@ test "adding characters never removes, changes or reorders a probe" (
   own: OwnCharacters,
   more: OwnCharacters,
 ) {
-  marked: List<Str> = [sample.marked(), "[a] [b]"]
+  written: List<Str> = [sample.marked(), "[a] [b]"]
   texts = awkward.texts(own)
-  fewer = generate(marked, Markers {}, catalog.additions(texts)) catch samples.BadSample(_) {
+  fewer = generate(written, Markers {}, catalog.additions(texts)) catch samples.BadSample(_) {
     return
   }
 
-  all = generate(marked, Markers {}, catalog.additions(texts + awkward.texts(more)))
+  all = generate(written, Markers {}, catalog.additions(texts + awkward.texts(more)))
   expect fewer == all.filter(probe => {
     insertion = probe.insertion else return true
     insertion.character is not none or texts.has(insertion.text)
@@ -281,5 +272,5 @@ test "adding characters never removes, changes or reorders a probe" (
 
 test "every sample is tried, in order" {
   plain = generate(["[a] [b]", "[c]"], Markers {}).filter(probe => probe.insertion is none)
-  expect plain.map(probe => probe.marked()) == ["[a] b", "a [b]", "[c]"]
+  expect plain.map(marked) == ["[a] b", "a [b]", "[c]"]
 }

@@ -1,12 +1,13 @@
 import ./awkward { AwkwardSample, Ellipsis, short_texts }
 import ./conventions { End }
 import ./cuts { Rounding }
+import ./helpers { baseline_probe }
 import ./model
 import ./probes
 import ./samples { Markers }
 
 fn answer(marked: Str, question: Question, convention: Convention) -> Answer {
-  expected_answer(convention, probes.generate([marked], Markers {})[0], question)
+  expected_answer(convention, baseline_probe(marked), question)
 }
 
 fn span(convention: Convention) -> Answer {
@@ -62,14 +63,14 @@ fn expect_every_cut_as_modeled(convention: Convention, probe: Probe) {
 }
 
 test "every cut is the model's" (sample: AwkwardSample, convention: Convention) {
-  plain = (probes.generate([sample.marked()], Markers {}) catch _ { return })[0]
-  expect_every_cut_as_modeled(convention, plain)
+  probe = baseline_probe(sample.marked()) catch _ { return }
+  expect_every_cut_as_modeled(convention, probe)
 }
 
 test "every cut is the model's, for each unit and rounding" {
-  plain = probes.generate(["[é]\r\n😀\u{308}\n語"], Markers {})[0]
+  probe = baseline_probe("[é]\r\n😀\u{308}\n語")
   convention = Convention { unit: each(Unit.all), rounding: each(Rounding.all) }
-  expect_every_cut_as_modeled(convention, plain)
+  expect_every_cut_as_modeled(convention, probe)
 }
 
 fn limits(unit: Unit, text: Str) -> List<Int> {
@@ -85,12 +86,12 @@ test limits {
 }
 
 test "a sample that goes on after its target is tried on both sides of its end, and at it" {
-  plain = probes.generate(["the [cat] sat"], Markers {})[0]
-  expect truncation_limits(Convention { unit: :bytes }, plain) == [4, 5, 7, 10, 11, 13]
+  probe = baseline_probe("the [cat] sat")
+  expect truncation_limits(Convention { unit: :bytes }, probe) == [4, 5, 7, 10, 11, 13]
 }
 
 test "a limit counts from the claim's base, and includes its end if the claim does" {
-  probe = probes.generate(["ab [é]"], Markers {})[0]
+  probe = baseline_probe("ab [é]")
   usual = Convention { unit: :bytes }
   expect truncation_limits(Convention { ..usual, base: 1 }, probe) == [4, 5, 6, 8]
   expect truncation_limits(Convention { ..usual, end: :inclusive }, probe) == [2, 3, 4, 6]
@@ -98,9 +99,9 @@ test "a limit counts from the claim's base, and includes its end if the claim do
 }
 
 test "limits don't count the CRs that the claim removes" {
-  plain = probes.generate(["[a]\r\nb\rc"], Markers {})[0]
+  probe = baseline_probe("[a]\r\nb\rc")
   claimed = Convention { unit: :bytes, line_endings: :cr_removed }
-  expect truncation_limits(claimed, plain) == [0, 1, 3, 4, 6]
+  expect truncation_limits(claimed, probe) == [0, 1, 3, 4, 6]
 }
 
 test "the limits are the model's" (sample: AwkwardSample, claimed: Convention, mark: Ellipsis) {
@@ -113,7 +114,7 @@ test "the limits are the model's" (sample: AwkwardSample, claimed: Convention, m
 
 // Highlights the target of `marked`, which is counted in bytes, and gets `piece` back.
 fn highlight_fits(marked: Str, line_endings: LineEndings, piece: Str) -> Bool {
-  probe = Frozen.of(probes.generate([marked], Markers {})[0])
+  probe = baseline_probe(marked)
   convention = Convention { unit: :bytes, line_endings }
   question = Question.highlight(start_offset(convention, probe), end_offset(convention, probe))
   Observation { probe, question, answer: :piece(copy piece.bytes) }.fits(convention)
@@ -152,7 +153,7 @@ test highlight_fits {
 }
 
 fn truncation_fits(marked: Str, line_endings: LineEndings, limit: Int, piece: Str) -> Bool {
-  probe = Frozen.of(probes.generate([marked], Markers {})[0])
+  probe = baseline_probe(marked)
   Observation { probe, question: :truncate(limit), answer: :piece(copy piece.bytes) }.fits(
     Convention { unit: :bytes, line_endings, rounding: :replace }
   )
@@ -171,7 +172,7 @@ test truncation_fits {
 }
 
 fn fits_as_crlf(marked: Str, start: Int, end: Int, piece: Str) -> Bool {
-  probe = Frozen.of(probes.generate([marked], Markers {})[0])
+  probe = baseline_probe(marked)
   convention = Convention { unit: :bytes, line_endings: :to_crlf, rounding: :raw }
   Observation { probe, question: :highlight(start, end), answer: :piece(copy piece.bytes) }.fits(
     convention
@@ -187,7 +188,7 @@ test fits_as_crlf {
 }
 
 test "a piece of the original may have a cut code point at each end" {
-  probe = Frozen.of(probes.generate(["[語]\r\n語"], Markers {})[0])
+  probe = baseline_probe("[語]\r\n語")
   piece = copy "\u{fffd}\u{fffd}\r\n\u{fffd}".bytes
   expect Observation { probe, question: :highlight(1, 5), answer: :piece(piece) }.fits(Convention {
     unit: :bytes,
@@ -201,7 +202,7 @@ test "the pieces that fit are the model's, in every short text" {
   question = each(Question.truncate(3), :highlight(1, 2), :highlight(1, 3), :highlight(2, 4))
   pieces = short_texts(4)
   for text in short_texts(4) {
-    probe = Frozen.of(probes.generate(["[b]{text}"], Markers {})[0])
+    probe = baseline_probe("[b]{text}")
     for piece in pieces {
       answer = Answer.piece(concat([if question is :truncate(_) { "b" } else { "" }, piece]))
       observation = Observation { probe, question, answer }
@@ -219,7 +220,7 @@ test "a piece of the original only fits in the place that was asked for" (
   // The text is there twice, so that every piece is also in a wrong place.
   (before, target, after) = sample.parts()
   marked = "{before}[{target}]{after}\r\n{before}\n{target}\r{after}"
-  probe = Frozen.of((probes.generate([marked], Markers {}) catch _ { return })[0])
+  probe = baseline_probe(marked) catch _ { return }
   blunt = Convention { unit: convention.unit, rounding: convention.rounding }
   size = model.length(convention.unit, probe.text)
   for first in 0..=size {

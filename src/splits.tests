@@ -1,16 +1,14 @@
 import ./awkward { AwkwardSample, Ellipsis }
 import ./cuts { Rounding }
+import ./helpers { baseline_probe }
 import ./model
-import ./probes
 import ./questions { Answer, Question }
-import ./samples { Markers }
+import ./samples
 import ./units { Unit }
-
-fn plain_probe(marked: Str) -> Frozen<Probe> { Frozen.of(probes.generate([marked], Markers {})[0]) }
 
 // Shows a split inside a code point with "!" after its character.
 fn shown(marked: Str, claimed: Convention, question: Question, answer: Answer) -> List<Text> {
-  find(claimed, Observation { probe: plain_probe(marked), question, answer })
+  find(claimed, Observation { probe: baseline_probe(marked), question, answer })
     .map(split => split.character + if split.is_inside_code_point { "!" } else { "" })
 }
 
@@ -62,7 +60,7 @@ test split_by_piece {
 
 test "an unknown character comes after the guess, which may be between code points" {
   answer = Answer.piece(concat(["o-", [u8(0xc3)]]))
-  observation = Observation { probe: plain_probe("[o\u{308}]é"), question: :truncate(1), answer }
+  observation = Observation { probe: baseline_probe("[o\u{308}]é"), question: :truncate(1), answer }
   expect in_answer(Convention { unit: :bytes }, [], observation) == [
     Split { character: "o\u{308}", is_inside_code_point: false },
     Split { character: "", is_inside_code_point: true },
@@ -97,7 +95,7 @@ test "every offset and span is reported as what it splits" (
   convention: Convention,
 ) {
   claimed = Convention { ..convention, unit: each(Unit.all) }
-  probe = plain_probe(sample.marked()) catch _ { return }
+  probe = baseline_probe(sample.marked()) catch _ { return }
   text = model.converted(claimed.line_endings, probe.text)
   beyond = model.length(claimed.unit, text) + 2
   for first in -1..beyond {
@@ -128,7 +126,7 @@ test "every line and column is reported as what it splits" (
   convention: Convention,
 ) {
   claimed = Convention { ..convention, unit: each(Unit.all) }
-  probe = plain_probe(sample.marked()) catch _ { return }
+  probe = baseline_probe(sample.marked()) catch _ { return }
   var before = ""
   for character in model.visible_characters(probe.text) {
     (line, column) = model.line_and_column(claimed, before)
@@ -144,7 +142,7 @@ test "every line and column is reported as what it splits" (
 
 test "CR LF is split by a place between them, even if each ends a line" {
   claimed = Convention { unit: each(Unit.all), line_breaks: :lf_and_cr_apart }
-  probe = plain_probe("[a]\r\nb")
+  probe = baseline_probe("[a]\r\nb")
   crlf = [Split { character: "\r\n", is_inside_code_point: false }]
   expect split_by_column(claimed, probe, 0, 2) == crlf
   expect split_by_column(claimed, probe, 1, 0) == crlf
@@ -172,7 +170,7 @@ fn blunt_roundings(text: Str) -> List<Rounding> {
 
 test "every truncation is reported as what it splits" (sample: AwkwardSample, claimed: Convention) {
   unit = each(Unit.all)
-  probe = plain_probe(sample.marked()) catch _ { return }
+  probe = baseline_probe(sample.marked()) catch _ { return }
   converted = model.converted(claimed.line_endings, probe.text)
   for text in [converted, probe.text] {
     for rounding in blunt_roundings(text) {
@@ -189,14 +187,10 @@ test "every truncation is reported as what it splits" (sample: AwkwardSample, cl
   }
 }
 
-fn copies(text: Str, piece: [u8]) -> Int {
-  List.filled_by(text.size, at => text.bytes[at..].starts_with(piece)).count(is_copy => is_copy)
-}
-
 test "every highlight is reported as what it splits" (sample: AwkwardSample, claimed: Convention) {
   set_time_limit(120s)
   unit = each(Unit.all)
-  probe = plain_probe(sample.marked()) catch _ { return }
+  probe = baseline_probe(sample.marked()) catch _ { return }
   text = model.converted(claimed.line_endings, probe.text)
   before = model.converted(claimed.line_endings, probe.text[..probe.start.bytes])
   size = model.length(unit, text)
@@ -214,7 +208,7 @@ test "every highlight is reported as what it splits" (sample: AwkwardSample, cla
 
         // Repeated text may hide where a piece came from, but not that a code point was cut.
         expect found.any(split => split.is_inside_code_point) == is_broken
-        if (not intact.is_empty() and copies(text, intact) == 1)
+        if (not intact.is_empty() and model.copies(text, intact).size == 1)
             or (not is_broken and blunt_cut(unit, :raw, text, 0, first) == before.bytes) {
           expect found == expected
         }
@@ -253,7 +247,7 @@ test split_by_original {
 test "a target that starts with LF doesn't split the CR LF that it would become" {
   claimed = Convention { unit: :bytes, line_endings: :to_crlf }
   answer = Answer.piece(copy "\nb".bytes)
-  observation = Observation { probe: plain_probe("a[\nb]"), question: :highlight(1, 4), answer }
+  observation = Observation { probe: baseline_probe("a[\nb]"), question: :highlight(1, 4), answer }
   expect in_answer(claimed, [], observation) == []
 }
 
@@ -265,7 +259,7 @@ test "a piece that's only in the original text splits what it does there" (
   claimed = Convention { ..convention, line_endings: each(LineEndings.all) }
 
   // Removing a line ending joins the letter and the accent around it.
-  probe = plain_probe(sample.marked() + "\r\ne\n\u{301}\ro\r\u{308}") catch _ { return }
+  probe = baseline_probe(sample.marked() + "\r\ne\n\u{301}\ro\r\u{308}") catch _ { return }
   size = model.length(claimed.unit, probe.text)
   for first in 0..=size {
     for last in first..=size {
@@ -298,7 +292,7 @@ test split_by_repeated {
 
 // No limit is this short, so where the answer was cut has to be guessed.
 fn guessed_before(ellipsis: Str, piece: Str) -> List<Text> {
-  probe = plain_probe("[a].\u{301}.\u{301}é") catch _ { panic("it's well marked") }
+  probe = baseline_probe("[a].\u{301}.\u{301}é") catch _ { panic("it's well marked") }
   answer = Answer.piece(copy piece.bytes)
   observation = Observation { probe, question: :truncate(0), answer, ellipsis }
   in_answer(Convention { unit: :bytes }, [], observation)
@@ -319,7 +313,7 @@ test guessed_before {
 test "an ellipsis that's cut through is a broken piece" {
   answer = Answer.piece(concat(["a", "…".bytes[..2]]))
   observation = Observation {
-    probe: plain_probe("[a]bcde"),
+    probe: baseline_probe("[a]bcde"),
     question: :truncate(3),
     answer,
     ellipsis: "…",
@@ -332,7 +326,7 @@ test "an ellipsis that's cut through is a broken piece" {
 test "a text that fits isn't split, though its last character ends with the ellipsis" {
   text = "o\u{308}"
   observation = Observation {
-    probe: plain_probe("[{text}]"),
+    probe: baseline_probe("[{text}]"),
     question: :truncate(3),
     answer: :piece(copy text.bytes),
     ellipsis: "\u{308}",
@@ -347,7 +341,7 @@ test "a right answer with an ellipsis splits what its kept part does" (
   mark: Ellipsis,
 ) {
   set_time_limit(120s)
-  probe = plain_probe(sample.marked() + "\r\ne\n\u{301}\ro\r\u{308}..") catch _ { return }
+  probe = baseline_probe(sample.marked() + "\r\ne\n\u{301}\ro\r\u{308}..") catch _ { return }
   ellipsis = mark.encoded
   answers = [model.converted(claimed.line_endings, probe.text), probe.text].flat_map(text => {
     List.filled_by(text.size + 1, end => concat([text.bytes[..end], ellipsis]))
@@ -372,7 +366,7 @@ fn split_after_trimming(marked: Str, limit: Int, piece: Str) -> List<Text> {
   claimed = Convention { unit: :code_points, rounding: :drop_code_point, trims: true }
   answer = Answer.piece(copy piece.bytes)
   observation = Observation {
-    probe: plain_probe(marked),
+    probe: baseline_probe(marked),
     question: :truncate(limit),
     answer,
     ellipsis: "…",

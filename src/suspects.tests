@@ -1,4 +1,5 @@
 import ./awkward { AwkwardSample, Ellipsis }
+import ./helpers { baseline_probe }
 import ./probes { Probe }
 import ./questions { Answer, Question }
 import ./samples { Markers }
@@ -87,7 +88,7 @@ test "with an ellipsis, a convention answers as a suspect that's listed for it" 
   mark: Ellipsis,
 ) {
   set_time_limit(120s)
-  probe = Frozen.of((probes.generate([sample.marked()], Markers {}) catch _ { return })[0])
+  probe = baseline_probe(sample.marked()) catch _ { return }
   listed = Job.truncation.simplest(convention, mark.encoded)
   expect Job.truncation.suspects(mark.encoded).has(listed)
   expect answers_with(mark.encoded, listed, probe) == answers_with(mark.encoded, convention, probe)
@@ -100,7 +101,7 @@ test "no two suspects truncate alike with an ellipsis" {
   // Its lengths in any two units are further apart than `base` and `end` can make up for, and
   // it goes on long enough to be cut after each odd character, in every unit.
   marked = "[a] \u{1f468}\u{200d}\u{1f469}\u{200d}\u{1f467}\r\n\nb\rc" + " and so on".repeat(3)
-  probe = Frozen.of(probes.generate([marked], Markers {})[0])
+  probe = baseline_probe(marked)
   all = Job.truncation.suspects(ellipsis)
   expect Set.of(all.map(suspect => answers_with(ellipsis, suspect, probe))).size == all.size
 }

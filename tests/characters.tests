@@ -5,23 +5,18 @@ import ../textpos {
   BadCharacter, BadSample, Convention, Markers, Placement, Position, Probe, Report, Split,
   check_search, check_truncation, make_probes, make_probes_with,
 }
+import ../src/helpers { cat_probes_with, marked }
 import ../src/model
 
 const dotted_i = "\u{130}"
 const thumbs_up = "\u{1f44d}\u{1f3fd}"
 
-fn cat_probes(characters: [Str]) -> List<Probe> { make_probes_with(["the [cat] sat"], characters) }
-
 fn is_own(probe: Probe) -> Bool {
   probe.insertion is some(insertion) and insertion.character is none
 }
 
-fn marked(probe: Probe) -> Text {
-  "{probe.text[..probe.start.bytes]}[{probe.target()}]{probe.text[probe.end.bytes..]}"
-}
-
 test "a character is tried at each place, straight after the catalog's last" {
-  probes = cat_probes([dotted_i])
+  probes = cat_probes_with([dotted_i])
   own = probes.filter(is_own)
   expect probes.size == 49
   expect own.map(marked) == ["İthe [cat] sat", "the İ[cat] sat", "the [caİt] sat", "the [cat]İ sat"]
@@ -36,29 +31,29 @@ test "a character is tried at each place, straight after the catalog's last" {
 }
 
 test "characters are tried in the order that they were given" {
-  own = cat_probes([thumbs_up, dotted_i, thumbs_up]).filter(is_own)
+  own = cat_probes_with([thumbs_up, dotted_i, thumbs_up]).filter(is_own)
   expect own.filter_map(probe => probe.insertion?.text).join("")
     == "{thumbs_up}{dotted_i}".repeat(4)
 }
 
 test "probes can still be picked out by catalog character" {
-  emoji = cat_probes([thumbs_up, "😀"]).filter(probe => probe.insertion?.character == :emoji)
+  emoji = cat_probes_with([thumbs_up, "😀"]).filter(probe => probe.insertion?.character == :emoji)
   expect emoji.map(marked)
     == ["😀the [cat] sat", "the 😀[cat] sat", "the [ca😀t] sat", "the [cat]😀 sat"]
 }
 
 test "a character that's in the catalog, or is repeated, adds nothing" {
-  expect cat_probes(["\u{e9}", dotted_i, dotted_i]) == cat_probes([dotted_i])
-  expect cat_probes(["\r\n", "x"]) == make_probes(["the [cat] sat"])
-  expect cat_probes([]) == make_probes(["the [cat] sat"])
+  expect cat_probes_with(["\u{e9}", dotted_i, dotted_i]) == cat_probes_with([dotted_i])
+  expect cat_probes_with(["\r\n", "x"]) == make_probes(["the [cat] sat"])
+  expect cat_probes_with([]) == make_probes(["the [cat] sat"])
 }
 
 test "a character is only the catalog's if it has the same code points" {
-  probes = cat_probes(["\u{e9}", "e\u{301}"])
+  probes = cat_probes_with(["\u{e9}", "e\u{301}"])
   first = probes.filter(is_own)[0]
   expect probes.size == 49 and first.text == "e\u{301}the cat sat"
   expect first.start == Position { bytes: 7, utf16: 6, code_points: 6, graphemes: 5 }
-  expect cat_probes(["X", "\u{f6}", "\u{c5}", "\u{212b}"]).size == 45 + 4 * 4
+  expect cat_probes_with(["X", "\u{f6}", "\u{c5}", "\u{212b}"]).size == 45 + 4 * 4
 }
 
 test "a marker is an ordinary character" {
@@ -74,18 +69,18 @@ test "other markers reach the samples" {
 }
 
 test "a character is left out where it would merge with an edge of the target, or copy it" {
-  expect cat_probes(["\u{301}"]).filter(is_own).map(marked)
+  expect cat_probes_with(["\u{301}"]).filter(is_own).map(marked)
     == ["\u{301}the [cat] sat", "the \u{301}[cat] sat", "the [ca\u{301}t] sat"]
   expect make_probes_with(["b [a]"], ["a"]).filter(is_own).map(marked) == ["b [aa]"]
 }
 
 test "positions stay exact when a character merges with its neighbor" {
-  before = cat_probes(["\u{301}"]).filter(is_own)[1]
+  before = cat_probes_with(["\u{301}"]).filter(is_own)[1]
   expect before.start == Position { bytes: 6, utf16: 5, code_points: 5, graphemes: 4 }
 }
 
 fn refusal(characters: [Str]) -> Text? {
-  _ = cat_probes(characters) catch bad { return "{bad}" }
+  _ = cat_probes_with(characters) catch bad { return "{bad}" }
   none
 }
 
@@ -96,7 +91,7 @@ test "the first text that isn't one visible character is named" {
 
 test "a text is refused if it's several characters alone, though it might merge in a sample" {
   text = each("\n\r", "\u{301}a", "\u{1f1ef}\u{1f1f5}\u{1f1ef}", "\n\u{301}", "xx")
-  expect cat_probes([text]) fails BadCharacter { character: text }
+  expect cat_probes_with([text]) fails BadCharacter { character: text }
 }
 
 test "a bad character is refused whatever the samples are, and a bad sample still is" {
@@ -138,10 +133,10 @@ fn find_lowercased(probe: Probe) -> Int? {
 
 test "a search that returns its offset in the lowercased text is caught by İ" {
   claimed = Convention { unit: :code_points }
-  expect "{check_search(cat_probes([]), claimed, find_lowercased)}"
+  expect "{check_search(cat_probes_with([]), claimed, find_lowercased)}"
     == "Passed: 45 of 45 answers are right."
 
-  probes = cat_probes([dotted_i])
+  probes = cat_probes_with([dotted_i])
   expect "{check_search(probes, claimed, find_lowercased)}".lines() == [
     "Failed: 2 of 49 answers are wrong.",
     "No diagnosis predicts every answer.",
@@ -156,7 +151,7 @@ test "a search that returns its offset in the lowercased text is caught by İ" {
 
 test "a search that counts bytes is diagnosed from these probes too" {
   report = check_search(
-    cat_probes([dotted_i, thumbs_up]),
+    cat_probes_with([dotted_i, thumbs_up]),
     Convention { unit: :utf16 },
     probe => probe.text.bytes.find_bytes(probe.target()),
   )
@@ -169,7 +164,7 @@ test "a search that counts bytes is diagnosed from these probes too" {
 }
 
 fn check_by_code_point(ellipsis: Str) -> Report {
-  check_truncation(cat_probes([thumbs_up]), Convention { unit: :bytes }, (text, limit) => {
+  check_truncation(cat_probes_with([thumbs_up]), Convention { unit: :bytes }, (text, limit) => {
     if text.size <= limit { return copy text.bytes }
     concat([text.first_bytes(limit - ellipsis.size), ellipsis])
   }, ellipsis)

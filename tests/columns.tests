@@ -4,9 +4,8 @@ import ../textpos {
   Convention, Probe, Report, Unit, check_line_column, check_search, make_probes, make_probes_with,
 }
 import ../src/awkward { AwkwardSample }
+import ../src/helpers { cat_probes, cat_probes_with, utf16 }
 import ../src/model
-
-const utf16 = Convention { unit: :utf16 }
 
 // Runs a finder that takes the line's start in one unit from the target's offset in the claimed
 // one. It counts lines from 0, by LF.
@@ -20,7 +19,7 @@ fn check_subtracting(probes: [Probe], claimed: Unit, line_start_unit: Unit) -> R
 }
 
 test "a column finder that mixes units fails on a sample of one line" {
-  report = check_subtracting(make_probes(["the [cat] sat"]), :utf16, :bytes)
+  report = check_subtracting(cat_probes(), :utf16, :bytes)
   expect "{report}".lines().first_items(4) == [
     "Failed: 7 of 55 answers are wrong.",
     "No diagnosis predicts every answer.",
@@ -33,13 +32,13 @@ test "it fails if the target starts the text, and on the user's own character" {
   expect "{check_subtracting(make_probes(["[cat] sat"]), :utf16, :bytes)}".lines()[0]
     == "Failed: 7 of 44 answers are wrong."
 
-  probes = make_probes_with(["the [cat] sat"], ["\u{130}"])
+  probes = cat_probes_with(["\u{130}"])
   expect "{check_subtracting(probes, :utf16, :bytes)}".lines()[0]
     == "Failed: 8 of 60 answers are wrong."
 }
 
 test "a right column finder passes, and only its check asks about more than the probes" {
-  probes = make_probes(["the [cat] sat"])
+  probes = cat_probes()
   report = check_subtracting(probes, :utf16, :utf16)
   expect "{report}" == "Passed: 55 of 55 answers are right."
   expect not report.observations.any(each => each.probe.text == "\r\r\nthe cat sat")

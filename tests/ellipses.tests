@@ -5,11 +5,8 @@ import ../textpos {
   BadSample, Convention, Job, Probe, Report, Unit, check_truncation, make_probes, make_probes_with,
 }
 import ../src/awkward { AwkwardSample, Ellipsis, OwnCharacters }
+import ../src/helpers { ProbeStep, bytes, cat_probes, check_as }
 import ../src/model
-
-const bytes = Convention { unit: :bytes }
-
-fn cat_probes() -> List<Probe> { make_probes(["the [cat] sat"]) }
 
 // Returns as many whole visible characters as fit in `size` bytes.
 fn keep(text: Str, size: Int) -> Str { text[..unicode.grapheme_start(text, size)] }
@@ -205,17 +202,6 @@ test "the text's line endings are converted, and the ellipsis's aren't" {
   ]
 }
 
-// Runs a function that follows `actual` to the letter. It's the model, so it shares no code with
-// what judges it.
-fn check_as(probes: [Probe], claimed: Convention, actual: Convention, ellipsis: Str) -> Report {
-  check_truncation(
-    probes,
-    claimed,
-    (text, limit) => model.truncate(actual, text, limit, ellipsis),
-    ellipsis,
-  )
-}
-
 test "under a claim of only a unit, no right answer goes over its limit" (
   sample: AwkwardSample,
   own: OwnCharacters,
@@ -223,7 +209,7 @@ test "under a claim of only a unit, no right answer goes over its limit" (
   mark: Ellipsis,
 ) {
   probes = make_probes_with([sample.marked()], awkward.texts(own)) catch BadSample(_) { return }
-  report = check_as(probes, Convention { unit }, Convention { unit }, mark.encoded)
+  report = check_as(:truncation, probes, Convention { unit }, Convention { unit }, mark.encoded)
   expect report.passed()
   for observation in report.observations {
     expect observation.question is :truncate(limit)
@@ -257,8 +243,10 @@ test "a truncation fails if it adds its ellipsis to a text that fits, exactly or
   expect not report.passed()
 }
 
-// With few probes, many conventions fit.
-type ProbeStep = Int where 4 <= it <= 20
+// An ellipsis makes a check much slower, so this keeps at most a quarter of the probes.
+fn few_of(probes: [Probe], step: ProbeStep) -> List<Probe> {
+  probes.chunks(max(step, 4)).map(run => run[0])
+}
 
 test "any truncation is diagnosed, though it refuses a limit that has no room for its ellipsis" (
   sample: AwkwardSample,
@@ -269,8 +257,7 @@ test "any truncation is diagnosed, though it refuses a limit that has no room fo
 ) {
   set_time_limit(120s)
   ellipsis = mark.encoded
-  probes =
-    (make_probes([sample.marked() + " etc"]) catch _ { return }).chunks(step).map(run => run[0])
+  probes = few_of(make_probes([sample.marked() + " etc"]) catch _ { return }, step)
 
   // A claim that keeps no room is tried at the lowest limits.
   for claimed in [actual, convention, Convention { ..convention, room: :nothing }] {
@@ -295,13 +282,15 @@ test "a report's verdict, diagnoses and splits are the model's" (
 ) {
   set_time_limit(120s)
   ellipsis = mark.encoded
-  probes = (make_probes_with([sample.marked() + " etc"], awkward.texts(own)) catch BadSample(_) {
+  all = make_probes_with([sample.marked() + " etc"], awkward.texts(own)) catch BadSample(_) {
     return
-  }).chunks(step).map(run => run[0])
+  }
 
-  expect check_as(probes, actual, actual, ellipsis).passed()
+  probes = few_of(all, step)
 
-  report = check_as(probes, claimed, actual, ellipsis)
+  expect check_as(:truncation, probes, actual, actual, ellipsis).passed()
+
+  report = check_as(:truncation, probes, claimed, actual, ellipsis)
   wrong = report.observations.filter(observation => not model.predicts(claimed, observation))
   expect report.wrong_answers() == wrong
   expect report.passed() or report.diagnoses.has(Job.truncation.simplest(actual, ellipsis))

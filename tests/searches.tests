@@ -5,13 +5,10 @@ import ../textpos {
   make_probes_with,
 }
 import ../src/awkward { AwkwardSample, OwnCharacters }
+import ../src/helpers { marked }
 import ../src/model
 
 const blank_line = "Subject: hi[\r\n\r\n]body"
-
-fn marked(probe: Probe) -> Text {
-  "{probe.text[..probe.start.bytes]}[{probe.target()}]{probe.text[probe.end.bytes..]}"
-}
 
 // Runs a search in bytes that converts line endings as `actual` says.
 fn check_converting(sample: Str, claimed: LineEndings, actual: LineEndings) -> Report {

@@ -1,0 +1,55 @@
+// What several test files need to set up a check.
+
+import ../textpos {
+  Convention, Job, Probe, Report, check_highlight, check_line_column, check_search, check_span,
+  check_truncation, make_probes, make_probes_with,
+}
+import ./model
+
+pub const bytes = Convention { unit: :bytes }
+pub const utf16 = Convention { unit: :utf16 }
+
+pub fn cat_probes() -> List<Probe> { make_probes(["the [cat] sat"]) }
+
+pub fn cat_probes_with(characters: [Str]) -> List<Probe> {
+  make_probes_with(["the [cat] sat"], characters)
+}
+
+// Returns the probe that has no insertion, for the sample's first target.
+pub fn baseline_probe(sample: Str) -> Frozen<Probe> { Frozen.of(make_probes([sample])[0]) }
+
+// Returns a probe's text with markers around its target.
+pub fn marked(probe: Probe) -> Text {
+  "{probe.text[..probe.start.bytes]}[{probe.target()}]{probe.text[probe.end.bytes..]}"
+}
+
+// With few probes, many conventions fit.
+pub type ProbeStep = Int where 1 <= it <= 20
+
+// Runs a function that follows `actual` to the letter. It's the model, so it shares no code with
+// what judges it.
+pub fn check_as(
+  job: Job,
+  probes: [Probe],
+  claimed: Convention,
+  actual: Convention,
+  ellipsis: Str = "",
+) -> Report {
+  match job {
+    :search => check_search(probes, claimed, probe => model.span(actual, probe).0)
+    :span => check_span(probes, claimed, probe => model.span(actual, probe))
+    :line_column => check_line_column(
+      probes,
+      claimed,
+      probe => model.line_and_column(actual, probe.text[..probe.start.bytes]),
+    )
+    :truncation => check_truncation(
+      probes,
+      claimed,
+      (text, limit) => model.truncate(actual, text, limit, ellipsis),
+      ellipsis,
+    )
+    :highlight =>
+      check_highlight(probes, claimed, (text, start, end) => model.cut(actual, text, start, end))
+  }
+}
