@@ -1,6 +1,6 @@
 import ./awkward { AwkwardSample, Ellipsis }
 import ./conventions { End, LineEndings }
-import ./helpers { baseline_probe, bytes }
+import ./helpers { baseline_probe, bytes, observed }
 import ./model
 
 fn expected_text(convention: Convention, limit: Int) -> Text? {
@@ -66,49 +66,36 @@ test "every expected answer is the model's, and fits" (
   }
 }
 
-fn is_right(marked: Str, line_endings: LineEndings, limit: Int, piece: Str) -> Bool {
-  Observation {
-    probe: baseline_probe(marked),
-    question: :truncate(limit),
-    answer: :piece(copy piece.bytes),
-    ellipsis: "\r\n+",
-  }.fits(Convention { ..bytes, line_endings })
-}
-
-test is_right {
-  "a\r\n[b]cdefg", :to_lf, 6, "a\nb\r\n+"      => true
-  "a\r\n[b]cdefg", :to_lf, 6, "a\r\nb\r\n+"    => true
-  "a\r\n[b]cdefg", :to_lf, 6, "a\nb\n+"        => false
-  "a\r\n[b]cdefg", :to_lf, 6, "a\nb"           => false
-  "a\r\n[b]cdefg", :to_lf, 8, "a\nbcdefg"      => true
-  "a\r\n[b]cdefg", :to_lf, 8, "a\r\nbcdefg"    => true
-  "a\r\n[b]cdefg", :to_lf, 8, "a\nbcdefg\r\n+" => false
-  "a\r\n[b]\rc", :to_lf, 5, "a\nb\rc"          => true
+test "the text before an ellipsis may keep its line endings, and so may a text that fits" {
+  ellipsis = "\r\n+"
+  to_lf = Convention { ..bytes, line_endings: :to_lf }
+  removed = Convention { ..bytes, line_endings: :removed }
+  expect observed("a\r\n[b]cdefg", :truncate(6), "a\nb\r\n+", ellipsis).fits(to_lf)
+  expect observed("a\r\n[b]cdefg", :truncate(6), "a\r\nb\r\n+", ellipsis).fits(to_lf)
+  expect not observed("a\r\n[b]cdefg", :truncate(6), "a\nb\n+", ellipsis).fits(to_lf)
+  expect not observed("a\r\n[b]cdefg", :truncate(6), "a\nb", ellipsis).fits(to_lf)
+  expect observed("a\r\n[b]cdefg", :truncate(8), "a\nbcdefg", ellipsis).fits(to_lf)
+  expect observed("a\r\n[b]cdefg", :truncate(8), "a\r\nbcdefg", ellipsis).fits(to_lf)
+  expect not observed("a\r\n[b]cdefg", :truncate(8), "a\nbcdefg\r\n+", ellipsis).fits(to_lf)
+  expect observed("a\r\n[b]\rc", :truncate(5), "a\nb\rc", ellipsis).fits(to_lf)
 
   // A piece may leave out a removed line ending at its edge, but a whole text may not.
-  "a\n[b]\ncdef", :removed, 5, "a\nb\r\n+"     => true
-  "a\n[b]\ncdef", :removed, 5, "a\nb\n\r\n+"   => true
-  "a\n[b]\n", :removed, 2, "a\nb\n"            => true
-  "a\n[b]\n", :removed, 2, "a\nb"              => false
+  expect observed("a\n[b]\ncdef", :truncate(5), "a\nb\r\n+", ellipsis).fits(removed)
+  expect observed("a\n[b]\ncdef", :truncate(5), "a\nb\n\r\n+", ellipsis).fits(removed)
+  expect observed("a\n[b]\n", :truncate(2), "a\nb\n", ellipsis).fits(removed)
+  expect not observed("a\n[b]\n", :truncate(2), "a\nb", ellipsis).fits(removed)
 }
 
-fn refusal_fits(marked: Str, convention: Convention, limit: Int, ellipsis: Str) -> Bool {
-  Observation {
-    probe: baseline_probe(marked),
-    question: :truncate(limit),
-    answer: :nothing,
-    ellipsis,
-  }.fits(convention)
-}
-
-test refusal_fits {
-  "[a]bcde", bytes, 2, "…"                                   => true
-  "[a]bcde", bytes, 3, "…"                                   => false
-  "[a]bcde", Convention { ..bytes, base: 1 }, 3, "…"         => true
-  "[a]bcde", Convention { ..bytes, end: :inclusive }, 1, "…" => true
-  "[a]bcde", Convention { ..bytes, end: :inclusive }, 2, "…" => false
-  "[a]b", bytes, 2, "…"                                      => false
-  "[a]bcde", Convention { ..bytes, base: 1 }, 0, ""          => false
+test "a refusal fits if the text has to be cut and the limit has no room for the ellipsis" {
+  from_one = Convention { ..bytes, base: 1 }
+  inclusive = Convention { ..bytes, end: :inclusive }
+  expect observed("[a]bcde", :truncate(2), none, "…").fits(bytes)
+  expect not observed("[a]bcde", :truncate(3), none, "…").fits(bytes)
+  expect observed("[a]bcde", :truncate(3), none, "…").fits(from_one)
+  expect observed("[a]bcde", :truncate(1), none, "…").fits(inclusive)
+  expect not observed("[a]bcde", :truncate(2), none, "…").fits(inclusive)
+  expect not observed("[a]b", :truncate(2), none, "…").fits(bytes)
+  expect not observed("[a]bcde", :truncate(0), none, "").fits(from_one)
 }
 
 test "the answers that fit are the model's, whichever text they're cut from" (

@@ -1,8 +1,8 @@
 // What several test files need to set up a check.
 
 import ../textpos {
-  Convention, Job, Probe, Report, check_highlight, check_line_column, check_search, check_span,
-  check_truncation, make_probes, make_probes_with,
+  Answer, Convention, Job, Observation, Probe, Question, Report, check_highlight, check_line_column,
+  check_search, check_span, check_truncation, make_probes, make_probes_with,
 }
 import ./model
 
@@ -17,6 +17,12 @@ pub fn cat_probes_with(characters: [Str]) -> List<Probe> {
 
 // Returns the probe that has no insertion, for the sample's first target.
 pub fn baseline_probe(sample: Str) -> Frozen<Probe> { Frozen.of(make_probes([sample])[0]) }
+
+// Returns what's recorded if a function gives `piece` for a sample's baseline probe, or no answer.
+pub fn observed(sample: Str, question: Question, piece: Str?, ellipsis: Str = "") -> Observation {
+  answer = piece.map(text => Answer.piece(copy text.bytes)) else :nothing
+  Observation { probe: baseline_probe(sample), question, answer, ellipsis }
+}
 
 // Returns a probe's text with markers around its target.
 pub fn marked(probe: Probe) -> Text {

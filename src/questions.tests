@@ -1,7 +1,7 @@
 import ./awkward { AwkwardSample, Ellipsis, short_texts }
 import ./conventions { End }
 import ./cuts { Rounding }
-import ./helpers { baseline_probe }
+import ./helpers { baseline_probe, bytes, observed }
 import ./model
 import ./probes
 import ./samples { Markers }
@@ -112,12 +112,11 @@ test "the limits are the model's" (sample: AwkwardSample, claimed: Convention, m
   }
 }
 
-// Highlights the target of `marked`, which is counted in bytes, and gets `piece` back.
-fn highlight_fits(marked: Str, line_endings: LineEndings, piece: Str) -> Bool {
-  probe = baseline_probe(marked)
-  convention = Convention { unit: :bytes, line_endings }
-  question = Question.highlight(start_offset(convention, probe), end_offset(convention, probe))
-  Observation { probe, question, answer: :piece(copy piece.bytes) }.fits(convention)
+// Highlights the sample's target, which is counted in bytes, and gets `piece` back.
+fn highlight_fits(sample: Str, line_endings: LineEndings, piece: Str) -> Bool {
+  claimed = Convention { ..bytes, line_endings }
+  (start, end) = model.span(claimed, baseline_probe(sample))
+  observed(sample, :highlight(start, end), piece).fits(claimed)
 }
 
 test highlight_fits {
@@ -152,49 +151,33 @@ test highlight_fits {
   "[\r\nb\rc]", :cr_removed, "\nb\rc"     => false
 }
 
-fn truncation_fits(marked: Str, line_endings: LineEndings, limit: Int, piece: Str) -> Bool {
-  probe = baseline_probe(marked)
-  Observation { probe, question: :truncate(limit), answer: :piece(copy piece.bytes) }.fits(
-    Convention { unit: :bytes, line_endings, rounding: :replace }
-  )
+test "a truncation may be cut from the original, at the place that was asked for" {
+  to_lf = Convention { ..bytes, line_endings: :to_lf, rounding: :replace }
+  to_crlf = Convention { ..bytes, line_endings: :to_crlf, rounding: :replace }
+  cr_removed = Convention { ..bytes, line_endings: :cr_removed, rounding: :replace }
+  expect observed("[\u{fffd}]\r\né", :truncate(5), "\u{fffd}\r\n\u{fffd}").fits(to_lf)
+  expect observed("[a]\nb\r\n", :truncate(5), "a\nb\r").fits(to_crlf)
+  expect not observed("[a]\r\n", :truncate(2), "a\r").fits(to_lf)
+  expect not observed("[a]\na\r", :truncate(2), "a\r").fits(to_lf)
+  expect observed("[a]\r\nb\rc", :truncate(3), "a\nb").fits(cr_removed)
+  expect observed("[a]\r\nb\rc", :truncate(3), "a\r\nb").fits(cr_removed)
+  expect observed("[a]\r\nb\rc", :truncate(3), "a\r\nb\r").fits(cr_removed)
+  expect observed("[a]\r\nb\rc", :truncate(1), "a").fits(cr_removed)
+  expect not observed("[a]\r\nb\rc", :truncate(1), "a\r").fits(cr_removed)
 }
 
-test truncation_fits {
-  "[\u{fffd}]\r\né", :to_lf, 5, "\u{fffd}\r\n\u{fffd}" => true
-  "[a]\nb\r\n", :to_crlf, 5, "a\nb\r"                  => true
-  "[a]\r\n", :to_lf, 2, "a\r"                          => false
-  "[a]\na\r", :to_lf, 2, "a\r"                         => false
-  "[a]\r\nb\rc", :cr_removed, 3, "a\nb"                => true
-  "[a]\r\nb\rc", :cr_removed, 3, "a\r\nb"              => true
-  "[a]\r\nb\rc", :cr_removed, 3, "a\r\nb\r"            => true
-  "[a]\r\nb\rc", :cr_removed, 1, "a"                   => true
-  "[a]\r\nb\rc", :cr_removed, 1, "a\r"                 => false
-}
-
-fn fits_as_crlf(marked: Str, start: Int, end: Int, piece: Str) -> Bool {
-  probe = baseline_probe(marked)
-  convention = Convention { unit: :bytes, line_endings: :to_crlf, rounding: :raw }
-  Observation { probe, question: :highlight(start, end), answer: :piece(copy piece.bytes) }.fits(
-    convention
-  )
-}
-
-test fits_as_crlf {
-  "\r\n[a]\nb\r\n", 2, 7, "a\nb\r" => true
-  "\r\n[a]\nb\r\n", 1, 3, "\na"    => true
+test "under conversion to CR LF, a piece of the original may start or end inside one" {
+  to_crlf = Convention { ..bytes, line_endings: :to_crlf, rounding: :raw }
+  expect observed("\r\n[a]\nb\r\n", :highlight(2, 7), "a\nb\r").fits(to_crlf)
+  expect observed("\r\n[a]\nb\r\n", :highlight(1, 3), "\na").fits(to_crlf)
 
   // This isn't the converted piece, and doesn't convert to it, since its first LF gains a CR.
-  "\r\n[a]\nb\r\n", 1, 6, "\na\nb" => false
+  expect not observed("\r\n[a]\nb\r\n", :highlight(1, 6), "\na\nb").fits(to_crlf)
 }
 
 test "a piece of the original may have a cut code point at each end" {
-  probe = baseline_probe("[語]\r\n語")
-  piece = copy "\u{fffd}\u{fffd}\r\n\u{fffd}".bytes
-  expect Observation { probe, question: :highlight(1, 5), answer: :piece(piece) }.fits(Convention {
-    unit: :bytes,
-    line_endings: :to_lf,
-    rounding: :replace,
-  })
+  to_lf = Convention { ..bytes, line_endings: :to_lf, rounding: :replace }
+  expect observed("[語]\r\n語", :highlight(1, 5), "\u{fffd}\u{fffd}\r\n\u{fffd}").fits(to_lf)
 }
 
 test "the pieces that fit are the model's, in every short text" {

@@ -1,6 +1,6 @@
 import ./awkward { AwkwardSample, Ellipsis }
 import ./cuts { Rounding }
-import ./helpers { baseline_probe }
+import ./helpers { baseline_probe, observed }
 import ./model
 import ./questions { Answer, Question }
 import ./samples
@@ -246,9 +246,7 @@ test split_by_original {
 
 test "a target that starts with LF doesn't split the CR LF that it would become" {
   claimed = Convention { unit: :bytes, line_endings: :to_crlf }
-  answer = Answer.piece(copy "\nb".bytes)
-  observation = Observation { probe: baseline_probe("a[\nb]"), question: :highlight(1, 4), answer }
-  expect in_answer(claimed, [], observation) == []
+  expect in_answer(claimed, [], observed("a[\nb]", :highlight(1, 4), "\nb")) == []
 }
 
 test "a piece that's only in the original text splits what it does there" (
@@ -292,9 +290,7 @@ test split_by_repeated {
 
 // No limit is this short, so where the answer was cut has to be guessed.
 fn guessed_before(ellipsis: Str, piece: Str) -> List<Text> {
-  probe = baseline_probe("[a].\u{301}.\u{301}é") catch _ { panic("it's well marked") }
-  answer = Answer.piece(copy piece.bytes)
-  observation = Observation { probe, question: :truncate(0), answer, ellipsis }
+  observation = observed("[a].\u{301}.\u{301}é", :truncate(0), piece, ellipsis)
   in_answer(Convention { unit: :bytes }, [], observation)
     .map(split => split.character + if split.is_inside_code_point { "!" } else { "" })
 }
@@ -324,14 +320,7 @@ test "an ellipsis that's cut through is a broken piece" {
 }
 
 test "a text that fits isn't split, though its last character ends with the ellipsis" {
-  text = "o\u{308}"
-  observation = Observation {
-    probe: baseline_probe("[{text}]"),
-    question: :truncate(3),
-    answer: :piece(copy text.bytes),
-    ellipsis: "\u{308}",
-  }
-
+  observation = observed("[o\u{308}]", :truncate(3), "o\u{308}", ellipsis: "\u{308}")
   expect in_answer(Convention { unit: :bytes }, [], observation) == []
 }
 
@@ -364,14 +353,7 @@ test "a right answer with an ellipsis splits what its kept part does" (
 
 fn split_after_trimming(marked: Str, limit: Int, piece: Str) -> List<Text> {
   claimed = Convention { unit: :code_points, rounding: :drop_code_point, trims: true }
-  answer = Answer.piece(copy piece.bytes)
-  observation = Observation {
-    probe: baseline_probe(marked),
-    question: :truncate(limit),
-    answer,
-    ellipsis: "…",
-  }
-
+  observation = observed(marked, :truncate(limit), piece, ellipsis: "…")
   expect observation.fits(claimed)
   in_answer(claimed, [], observation).map(split => split.character)
 }
