@@ -1,27 +1,11 @@
 // These try the package on functions that are written the way that real ones are.
 
-import scan
 import sim
 import tasks
 import unicode
 import ./src/awkward { AwkwardSample, Ellipsis, OwnCharacters }
-import ./src/helpers { ProbeStep, bytes, cat_probes, check_as, utf16 }
+import ./src/helpers { ProbeStep, bytes, cat_probes, check_as, text_before_match, utf16 }
 import ./src/model
-
-fn text_before_match(probe: Probe) -> Str { probe.text.cut_text(probe.target()).0 }
-
-test "a search passes in its own unit, and that unit is the diagnosis in any other" {
-  claimed = each(Unit.all)
-  actual = each(Unit.all)
-  report = check_search(
-    cat_probes(),
-    Convention { unit: claimed },
-    probe => model.length(actual, text_before_match(probe)),
-  )
-
-  expect report.passed() == (claimed == actual)
-  expect report.diagnoses == if claimed == actual { [] } else { [Convention { unit: actual }] }
-}
 
 test "only the wrong answers are listed as wrong" {
   report = check_search(cat_probes(), utf16, probe => text_before_match(probe).char_count())
@@ -35,70 +19,6 @@ test "only the wrong answers are listed as wrong" {
     ("before", "flag"),
     ("before", "joined_emoji"),
   ]
-}
-
-test "several mistakes are diagnosed together" {
-  report = check_search(
-    cat_probes(),
-    utf16,
-    probe => text_before_match(probe).replace("\r\n", "\n").size + 1,
-  )
-  expect report.diagnoses == [Convention { unit: :bytes, base: 1, line_endings: :to_lf }]
-}
-
-test "adding up the lengths of lines loses their endings" {
-  report = check_search(
-    cat_probes(),
-    utf16,
-    probe => text_before_match(probe).lines().sum(line => line.utf16_size()),
-  )
-  expect report.diagnoses == [Convention { ..utf16, line_endings: :removed }]
-}
-
-fn find_without_crs(probe: Probe) -> Int { text_before_match(probe).replace("\r", "").utf16_size() }
-
-test "a search that deletes every CR is diagnosed, and passes if it says so" {
-  report = check_search(cat_probes(), utf16, probe => find_without_crs(probe))
-  expect "{report}".lines()[..4] == [
-    "Failed: 4 of 45 answers are wrong.",
-    "Every answer is predicted if the function:",
-    "  - removes every CR",
-    "For example:",
-  ]
-
-  claimed = Convention { ..utf16, line_endings: :cr_removed }
-  expect report.diagnoses == [claimed]
-  expect "{check_search(cat_probes(), claimed, probe => find_without_crs(probe))}"
-    == "Passed: 45 of 45 answers are right."
-}
-
-test "replacing CR LF with LF isn't removing every CR" {
-  claimed = Convention { ..utf16, line_endings: :cr_removed }
-  report = check_search(
-    cat_probes(),
-    claimed,
-    probe => text_before_match(probe).replace("\r\n", "\n").utf16_size(),
-  )
-  expect "{report}".lines()[..4] == [
-    "Failed: 2 of 45 answers are wrong.",
-    "Every answer is predicted if the function:",
-    "  - converts line endings to LF",
-    "For example:",
-  ]
-}
-
-test "a span that includes its end is diagnosed" {
-  report = check_span(cat_probes(), utf16, probe => (probe.start.utf16, probe.end.utf16 - 1))
-  expect report.diagnoses == [Convention { ..utf16, end: :inclusive }]
-}
-
-test "a span whose start and length are in different units fails with no diagnosis" {
-  report = check_span(
-    cat_probes(),
-    utf16,
-    probe => (probe.start.utf16, probe.start.utf16 + probe.target().size),
-  )
-  expect not report.passed() and report.diagnoses.is_empty()
 }
 
 test "one answer that a convention doesn't predict rules it out" {
@@ -121,30 +41,6 @@ test "diagnoses that the probes can't tell apart are all listed" {
     ("graphemes", "removed"),
     ("graphemes", "cr_removed"),
   ]
-}
-
-fn scan_position(probe: Probe) -> (Int, Int) {
-  position = scan.position(probe.text, probe.start.bytes)
-  (position.line, position.column)
-}
-
-test "a compiler's lines and columns aren't a language server's" {
-  probes = make_probes(["let a = 1\nlet [b] = 2"])
-  compiler = Convention { unit: :code_points, base: 1, line_base: 1 }
-  language_server = Convention { unit: :utf16, line_breaks: :lf_or_cr }
-  expect check_line_column(probes, compiler, probe => scan_position(probe)).passed()
-
-  report = check_line_column(probes, language_server, probe => scan_position(probe))
-  expect report.diagnoses == [compiler]
-}
-
-test "splitting at both CR and LF is diagnosed" {
-  report = check_line_column(cat_probes(), utf16, probe => {
-    rows = text_before_match(probe).split_in(ascii_set("\r\n"))
-    (rows.size - 1, rows[rows.size - 1].utf16_size())
-  })
-
-  expect report.diagnoses == [Convention { ..utf16, line_breaks: :lf_and_cr_apart }]
 }
 
 fn cut_bytes(text: Str, limit: Int) -> List<u8> { text.bytes.first_items(limit) }

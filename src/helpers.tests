@@ -9,6 +9,10 @@ import ./model
 pub const bytes = Convention { unit: :bytes }
 pub const utf16 = Convention { unit: :utf16 }
 
+// Characters of a user's own.
+pub const dotted_i = "\u{130}"
+pub const thumbs_up = "\u{1f44d}\u{1f3fd}"
+
 pub fn cat_probes() -> List<Probe> { make_probes(["the [cat] sat"]) }
 
 pub fn cat_probes_with(characters: [Str]) -> List<Probe> {
@@ -59,3 +63,5 @@ pub fn check_as(
       check_highlight(probes, claimed, (text, start, end) => model.cut(actual, text, start, end))
   }
 }
+
+pub fn text_before_match(probe: Probe) -> Str { probe.text.cut_text(probe.target()).0 }

@@ -1,15 +1,11 @@
 // These try the package with characters of the user's own.
 
-import unicode
 import ../textpos {
   BadCharacter, BadSample, Convention, Markers, Placement, Position, Probe, Report, Split,
-  check_search, check_truncation, make_probes, make_probes_with,
+  check_truncation, make_probes, make_probes_with,
 }
-import ../src/helpers { cat_probes_with, marked }
+import ../src/helpers { cat_probes_with, dotted_i, marked, thumbs_up }
 import ../src/model
-
-const dotted_i = "\u{130}"
-const thumbs_up = "\u{1f44d}\u{1f3fd}"
 
 fn is_own(probe: Probe) -> Bool {
   probe.insertion is some(insertion) and insertion.character is none
@@ -122,45 +118,6 @@ test "any text is either refused, or is tried as it was given" (text: Text) {
   probes = make_probes_with(["[\u{1}\u{2}]"], [text])
   after = probes.filter(probe => probe.insertion?.placement == :after)
   expect after.count(probe => probe.text.bytes == concat(["\u{1}\u{2}", text])) == 1
-}
-
-// Returns the offset in code points, in the text that it's given.
-fn find(text: Str, word: Str) -> Int? { text[..try text.bytes.find_bytes(word)].char_count() }
-
-fn find_lowercased(probe: Probe) -> Int? {
-  find(unicode.lower(probe.text), unicode.lower(probe.target()))
-}
-
-test "a search that returns its offset in the lowercased text is caught by İ" {
-  claimed = Convention { unit: :code_points }
-  expect "{check_search(cat_probes_with([]), claimed, find_lowercased)}"
-    == "Passed: 45 of 45 answers are right."
-
-  probes = cat_probes_with([dotted_i])
-  expect "{check_search(probes, claimed, find_lowercased)}".lines() == [
-    "Failed: 2 of 49 answers are wrong.",
-    "No diagnosis predicts every answer.",
-    "For example:",
-    `  "\u{130}the [cat] sat": expected 5, got 6`,
-    `  "the \u{130}[cat] sat": expected 5, got 6`,
-  ]
-
-  right = check_search(probes, claimed, probe => find(probe.text, probe.target()))
-  expect "{right}" == "Passed: 49 of 49 answers are right."
-}
-
-test "a search that counts bytes is diagnosed from these probes too" {
-  report = check_search(
-    cat_probes_with([dotted_i, thumbs_up]),
-    Convention { unit: :utf16 },
-    probe => probe.text.bytes.find_bytes(probe.target()),
-  )
-  expect "{report}".lines()[..4] == [
-    "Failed: 18 of 53 answers are wrong.",
-    "Every answer is predicted if the function:",
-    "  - counts bytes, not 16-bit units",
-    "For example:",
-  ]
 }
 
 fn check_by_code_point(ellipsis: Str) -> Report {

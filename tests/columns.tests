@@ -1,11 +1,34 @@
-// These try the package on functions that return a line and a column.
+// Functions that return a line and a column.
 
-import ../textpos {
-  Convention, Probe, Report, Unit, check_line_column, check_search, make_probes, make_probes_with,
-}
+import scan
+import ../textpos { Convention, Probe, Report, Unit, check_line_column, check_search, make_probes }
 import ../src/awkward { AwkwardSample }
-import ../src/helpers { cat_probes, cat_probes_with, utf16 }
+import ../src/helpers { cat_probes, cat_probes_with, dotted_i, text_before_match, utf16 }
 import ../src/model
+
+fn scan_position(probe: Probe) -> (Int, Int) {
+  position = scan.position(probe.text, probe.start.bytes)
+  (position.line, position.column)
+}
+
+test "a compiler's lines and columns aren't a language server's" {
+  probes = make_probes(["let a = 1\nlet [b] = 2"])
+  compiler = Convention { unit: :code_points, base: 1, line_base: 1 }
+  language_server = Convention { unit: :utf16, line_breaks: :lf_or_cr }
+  expect check_line_column(probes, compiler, probe => scan_position(probe)).passed()
+
+  report = check_line_column(probes, language_server, probe => scan_position(probe))
+  expect report.diagnoses == [compiler]
+}
+
+test "splitting at both CR and LF is diagnosed" {
+  report = check_line_column(cat_probes(), utf16, probe => {
+    rows = text_before_match(probe).split_in(ascii_set("\r\n"))
+    (rows.size - 1, rows[rows.size - 1].utf16_size())
+  })
+
+  expect report.diagnoses == [Convention { ..utf16, line_breaks: :lf_and_cr_apart }]
+}
 
 // Runs a finder that takes the line's start in one unit from the target's offset in the claimed
 // one. It counts lines from 0, by LF.
@@ -32,7 +55,7 @@ test "it fails if the target starts the text, and on the user's own character" {
   expect "{check_subtracting(make_probes(["[cat] sat"]), :utf16, :bytes)}".lines()[0]
     == "Failed: 7 of 44 answers are wrong."
 
-  probes = cat_probes_with(["\u{130}"])
+  probes = cat_probes_with([dotted_i])
   expect "{check_subtracting(probes, :utf16, :bytes)}".lines()[0]
     == "Failed: 8 of 60 answers are wrong."
 }

@@ -1,12 +1,131 @@
-// These try the package on searches that convert line endings, in the text and in the target.
+// Searches, which return where a target starts or its whole span.
 
+import unicode
 import ../textpos {
-  BadSample, Convention, LineEndings, Probe, Report, check_search, check_span, make_probes,
+  BadSample, Convention, LineEndings, Probe, Report, Unit, check_search, check_span, make_probes,
   make_probes_with,
 }
 import ../src/awkward { AwkwardSample, OwnCharacters }
-import ../src/helpers { marked }
+import ../src/helpers {
+  bytes, cat_probes, cat_probes_with, dotted_i, marked, text_before_match, thumbs_up, utf16,
+}
 import ../src/model
+
+test "a search passes in its own unit, and that unit is the diagnosis in any other" {
+  claimed = each(Unit.all)
+  actual = each(Unit.all)
+  report = check_search(
+    cat_probes(),
+    Convention { unit: claimed },
+    probe => model.length(actual, text_before_match(probe)),
+  )
+
+  expect report.passed() == (claimed == actual)
+  expect report.diagnoses == if claimed == actual { [] } else { [Convention { unit: actual }] }
+}
+
+test "several mistakes are diagnosed together" {
+  report = check_search(
+    cat_probes(),
+    utf16,
+    probe => text_before_match(probe).replace("\r\n", "\n").size + 1,
+  )
+  expect report.diagnoses == [Convention { unit: :bytes, base: 1, line_endings: :to_lf }]
+}
+
+test "adding up the lengths of lines loses their endings" {
+  report = check_search(
+    cat_probes(),
+    utf16,
+    probe => text_before_match(probe).lines().sum(line => line.utf16_size()),
+  )
+  expect report.diagnoses == [Convention { ..utf16, line_endings: :removed }]
+}
+
+fn find_without_crs(probe: Probe) -> Int { text_before_match(probe).replace("\r", "").utf16_size() }
+
+test "a search that deletes every CR is diagnosed, and passes if it says so" {
+  report = check_search(cat_probes(), utf16, probe => find_without_crs(probe))
+  expect "{report}".lines()[..4] == [
+    "Failed: 4 of 45 answers are wrong.",
+    "Every answer is predicted if the function:",
+    "  - removes every CR",
+    "For example:",
+  ]
+
+  claimed = Convention { ..utf16, line_endings: :cr_removed }
+  expect report.diagnoses == [claimed]
+  expect "{check_search(cat_probes(), claimed, probe => find_without_crs(probe))}"
+    == "Passed: 45 of 45 answers are right."
+}
+
+test "replacing CR LF with LF isn't removing every CR" {
+  claimed = Convention { ..utf16, line_endings: :cr_removed }
+  report = check_search(
+    cat_probes(),
+    claimed,
+    probe => text_before_match(probe).replace("\r\n", "\n").utf16_size(),
+  )
+  expect "{report}".lines()[..4] == [
+    "Failed: 2 of 45 answers are wrong.",
+    "Every answer is predicted if the function:",
+    "  - converts line endings to LF",
+    "For example:",
+  ]
+}
+
+test "a span that includes its end is diagnosed" {
+  report = check_span(cat_probes(), utf16, probe => (probe.start.utf16, probe.end.utf16 - 1))
+  expect report.diagnoses == [Convention { ..utf16, end: :inclusive }]
+}
+
+test "a span whose start and length are in different units fails with no diagnosis" {
+  report = check_span(
+    cat_probes(),
+    utf16,
+    probe => (probe.start.utf16, probe.start.utf16 + probe.target().size),
+  )
+  expect not report.passed() and report.diagnoses.is_empty()
+}
+
+// Returns the offset in code points, in the text that it's given.
+fn find(text: Str, word: Str) -> Int? { text[..try text.bytes.find_bytes(word)].char_count() }
+
+fn find_lowercased(probe: Probe) -> Int? {
+  find(unicode.lower(probe.text), unicode.lower(probe.target()))
+}
+
+test "a search that returns its offset in the lowercased text is caught by İ" {
+  claimed = Convention { unit: :code_points }
+  expect "{check_search(cat_probes_with([]), claimed, find_lowercased)}"
+    == "Passed: 45 of 45 answers are right."
+
+  probes = cat_probes_with([dotted_i])
+  expect "{check_search(probes, claimed, find_lowercased)}".lines() == [
+    "Failed: 2 of 49 answers are wrong.",
+    "No diagnosis predicts every answer.",
+    "For example:",
+    `  "\u{130}the [cat] sat": expected 5, got 6`,
+    `  "the \u{130}[cat] sat": expected 5, got 6`,
+  ]
+
+  right = check_search(probes, claimed, probe => find(probe.text, probe.target()))
+  expect "{right}" == "Passed: 49 of 49 answers are right."
+}
+
+test "a search that counts bytes is diagnosed from these probes too" {
+  report = check_search(
+    cat_probes_with([dotted_i, thumbs_up]),
+    Convention { unit: :utf16 },
+    probe => probe.text.bytes.find_bytes(probe.target()),
+  )
+  expect "{report}".lines()[..4] == [
+    "Failed: 18 of 53 answers are wrong.",
+    "Every answer is predicted if the function:",
+    "  - counts bytes, not 16-bit units",
+    "For example:",
+  ]
+}
 
 const blank_line = "Subject: hi[\r\n\r\n]body"
 
