@@ -4,7 +4,7 @@ import sim
 import tasks
 import unicode
 import ./src/awkward { AwkwardSample, Ellipsis, OwnCharacters }
-import ./src/helpers { ProbeStep, bytes, cat_probes, check_as, text_before_match, utf16 }
+import ./src/helpers { ProbeStep, bytes, cat_probes, check_as, cut_bytes, text_before_match, utf16 }
 import ./src/model
 
 test "only the wrong answers are listed as wrong" {
@@ -41,78 +41,6 @@ test "diagnoses that the probes can't tell apart are all listed" {
     ("graphemes", "removed"),
     ("graphemes", "cr_removed"),
   ]
-}
-
-fn cut_bytes(text: Str, limit: Int) -> List<u8> { text.bytes.first_items(limit) }
-
-test "a truncation that counts the right unit still fails if it splits a character" {
-  raw = check_truncation(cat_probes(), bytes, (text, limit) => cut_bytes(text, limit))
-  expect raw.diagnoses == [Convention { ..bytes, rounding: :raw }]
-
-  whole_code_points = Convention { ..bytes, rounding: :drop_code_point }
-  claimed = each(bytes, whole_code_points)
-  report =
-    check_truncation(cat_probes(), claimed, (text, limit) => copy text.first_bytes(limit).bytes)
-  expect report.diagnoses == if claimed == bytes { [whole_code_points] } else { [] }
-}
-
-test "a truncation that keeps visible characters whole passes" {
-  report = check_truncation(
-    cat_probes(),
-    bytes,
-    (text, limit) => cut_bytes(text, unicode.grapheme_start(text, limit)),
-  )
-  expect "{report}" == "Passed: 388 of 388 answers are right."
-}
-
-test "a truncation that counts the wrong unit, or is off by one, is diagnosed" {
-  report =
-    check_truncation(cat_probes(), utf16, (text, limit) => copy text.first_chars(limit - 1).bytes)
-  expect report.diagnoses
-    == [Convention { unit: :code_points, base: 1, rounding: :drop_code_point }]
-}
-
-test "a truncation that refuses awkward limits is diagnosed" {
-  report =
-    check_truncation(cat_probes(), bytes, (text, limit) => copy (try text.slice(0, limit)).bytes)
-  expect report.diagnoses == [Convention { ..bytes, rounding: :refuse, overrun: :refuse }]
-}
-
-test "a truncation that's given the index of its last byte passes, though it refuses a bad one" {
-  claimed = Convention { ..bytes, end: :inclusive, overrun: :refuse }
-  report = check_truncation(cat_probes(), claimed, (text, last) => {
-    if not (0 <= last < text.size) { return none }
-    cut_bytes(text, unicode.grapheme_start(text, last + 1))
-  })
-
-  expect "{report}" == "Passed: 377 of 377 answers are right."
-  expect report.observations
-      .filter(each => each.probe.text == "xthe cat sat")
-      .map(each => each.question)
-    == [0, 4, 7, 10, 11].map(limit => Question.truncate(limit))
-}
-
-test "a truncation that counts code points to see if a text already fits in bytes fails" {
-  probes = make_probes(["the [cat] sat on the mat by the door"])
-  report = check_truncation(probes, bytes, (text, limit) => {
-    if text.char_count() <= limit { return copy text.bytes }
-    cut_bytes(text, unicode.grapheme_start(text, limit))
-  })
-
-  expect not report.passed()
-}
-
-test "a truncation that shortens a text that just fits fails" {
-  report = check_truncation(cat_probes(), bytes, (text, limit) => {
-    cut_bytes(
-      text,
-      unicode.grapheme_start(text, if limit == text.size { limit - 1 } else { limit }),
-    )
-  })
-
-  expect not report.passed()
-  expect "{report}".lines()[..2]
-    == ["Failed: 45 of 388 answers are wrong.", "No diagnosis predicts every answer."]
 }
 
 fn slice_utf16(text: Str, start: Int, end: Int) -> List<u8> {
@@ -366,18 +294,6 @@ test "no answer is a wrong answer" {
   expect report.wrong_answers().size == asked and report.diagnoses.is_empty()
 }
 
-test "an inserted LF that takes a CR with it, when line endings are removed, is still tried" {
-  probes = make_probes(["[a\rb]"]).filter(probe => probe.text == "a\r\nb")
-  report = check_truncation(
-    probes,
-    Convention { ..bytes, line_endings: :removed },
-    (text, limit) => cut_bytes(text.lines().join(""), limit),
-  )
-  expect report.passed()
-  expect report.observations.map(each => each.question)
-    == [:truncate(0), :truncate(1), :truncate(2)]
-}
-
 data Unavailable {}
 
 test "the function's own failure reaches the caller" {
@@ -425,73 +341,6 @@ test "a report records each question that was asked, and its answer" (
       }
     })
   })
-}
-
-test "a truncation fails if it would take any probe's text to be shorter than it is" (
-  sample: AwkwardSample,
-  claimed: Convention,
-  unit: Unit,
-  line_endings: LineEndings,
-) {
-  set_time_limit(120s)
-  measure = Convention { ..claimed, unit, line_endings }
-  probes = make_probes([sample.marked() + " and then a long way to the end"]) catch _ { return }
-  report = check_truncation(probes, claimed, (text, limit) => {
-    whole = model.end_of(claimed, text)
-    is_let_through = model.end_of(measure, text) <= limit < whole
-    model.truncate(claimed, text, if is_let_through { whole } else { limit })
-  })
-
-  expect report.passed()
-    == probes.all(probe => model.end_of(measure, probe.text) >= model.end_of(claimed, probe.text))
-}
-
-test "a truncation is never given a negative limit" (
-  sample: AwkwardSample,
-  own: OwnCharacters,
-  convention: Convention,
-  mark: Ellipsis,
-) {
-  probes = make_probes_with([sample.marked()], awkward.texts(own)) catch BadSample(_) { return }
-  claimed = Convention { ..convention, end: each(End.all) }
-  ellipsis = each("", mark.encoded)
-  report = check_truncation(probes, claimed, (text, limit) => {
-    expect limit >= 0
-    model.truncate(claimed, text, limit, ellipsis)
-  }, ellipsis)
-
-  expect report.passed()
-}
-
-type Change = shorten | add_ellipsis | refuse
-
-test "a truncation is wrong for every probe whose text it changes though it exactly fits" (
-  sample: AwkwardSample,
-  claimed: Convention,
-  change: Change,
-) {
-  set_time_limit(120s)
-  probes = make_probes([sample.marked()]) catch _ { return }
-  report = check_truncation(probes, claimed, (text, limit) => {
-    if limit != model.end_of(claimed, text) { return model.truncate(claimed, text, limit) }
-    whole = model.visible_characters(model.converted(claimed.line_endings, text))
-    match change {
-      :shorten if not whole.is_empty() => whole[..whole.size - 1].join("").into_bytes()
-      :shorten | :add_ellipsis => concat([whole.join(""), "…"])
-      :refuse => none
-    }
-  })
-
-  // A text that converts to nothing may fit a limit of -1, which is never tried.
-  expect report.wrong_answers().map(observation => observation.probe)
-    == probes.filter(probe => model.end_of(claimed, probe.text) >= 0).map(probe => Frozen.of(probe))
-}
-
-test "a probe isn't asked about if its only limit would be negative" {
-  claimed = Convention { ..bytes, end: :inclusive, line_endings: :removed }
-  probes = make_probes(["[\r\n]"]).filter(probe => probe.text == "\r\n\r\n")
-  expect "{check_truncation(probes, claimed, (_, _) => none)}"
-    == "Passed: 0 of 0 answers are right."
 }
 
 test "a report's verdict and diagnoses are the model's" (
@@ -589,29 +438,6 @@ test "a piece of the original isn't said to split characters that only meet in t
   )
   expect report.passed()
   expect odd.map(observation => report.splits_in(observation).size) == [0]
-}
-
-fn check_replacing_crlf(marked: Str) -> Report {
-  check_truncation(
-    make_probes([marked]),
-    Convention { ..bytes, line_endings: :to_lf },
-    (written, limit) => {
-      text = written.replace("\r\n", "\n")
-      cut_bytes(text, unicode.grapheme_start(text, limit))
-    },
-  )
-}
-
-test "a truncation that replaces only CR LF passes, though a CR LF follows the target" {
-  expect "{check_replacing_crlf("one [two]\r\nthree")}" == "Passed: 379 of 379 answers are right."
-
-  probes = make_probes(["one [two]\r\nthree"])
-  expect probes.size == 44 and not probes.any(probe => probe.text == "one two\r\r\nthree")
-}
-
-test "a CR CR LF that's written into a sample is still tried, as two visible characters" {
-  expect make_probes(["one [two]\r\r\nthree"]).size == 45
-  expect not check_replacing_crlf("one [two\r]\r\nthree").passed()
 }
 
 test "a function that counts CR LF as LF passes, though it leaves a lone CR alone" (

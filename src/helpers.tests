@@ -65,3 +65,5 @@ pub fn check_as(
 }
 
 pub fn text_before_match(probe: Probe) -> Str { probe.text.cut_text(probe.target()).0 }
+
+pub fn cut_bytes(text: Str, limit: Int) -> List<u8> { text.bytes.first_items(limit) }

@@ -1,8 +1,7 @@
 // These try the package with characters of the user's own.
 
 import ../textpos {
-  BadCharacter, BadSample, Convention, Markers, Placement, Position, Probe, Report, Split,
-  check_truncation, make_probes, make_probes_with,
+  BadCharacter, BadSample, Markers, Placement, Position, Probe, make_probes, make_probes_with,
 }
 import ../src/helpers { cat_probes_with, dotted_i, marked, thumbs_up }
 import ../src/model
@@ -118,40 +117,4 @@ test "any text is either refused, or is tried as it was given" (text: Text) {
   probes = make_probes_with(["[\u{1}\u{2}]"], [text])
   after = probes.filter(probe => probe.insertion?.placement == :after)
   expect after.count(probe => probe.text.bytes == concat(["\u{1}\u{2}", text])) == 1
-}
-
-fn check_by_code_point(ellipsis: Str) -> Report {
-  check_truncation(cat_probes_with([thumbs_up]), Convention { unit: :bytes }, (text, limit) => {
-    if text.size <= limit { return copy text.bytes }
-    concat([text.first_bytes(limit - ellipsis.size), ellipsis])
-  }, ellipsis)
-}
-
-fn limits_tried(report: Report, text: Str) -> List<Int> {
-  report.observations.filter_map(observation => {
-    if observation.probe.text == text and observation.question is :truncate(limit) {
-      limit
-    } else {
-      none
-    }
-  })
-}
-
-test "a truncation is tried at every offset in the character" {
-  report = check_by_code_point("")
-  expect limits_tried(report, "{thumbs_up}the cat sat")
-    == [0, 1, 2, 3, 4, 5, 6, 7, 8, 12, 15, 18, 19]
-  expect "{report}".lines()[..4] == [
-    "Failed: 100 of 438 answers are wrong.",
-    "Every answer is predicted if the function:",
-    "  - cuts between code points, dropping any partial one",
-    "For example:",
-  ]
-
-  expect report.splits().has(Split { character: thumbs_up, is_inside_code_point: false })
-}
-
-test "with an ellipsis, those offsets go up by its room" {
-  expect limits_tried(check_by_code_point("..."), "{thumbs_up}the cat sat")
-    == [3, 4, 5, 6, 7, 8, 9, 10, 11, 15, 18, 19]
 }
