@@ -1,8 +1,8 @@
 // What several test files need to set up a check.
 
 import ../textpos {
-  Answer, Convention, Job, Observation, Probe, Question, Report, check_highlight, check_line_column,
-  check_search, check_span, check_truncation, make_probes, make_probes_with,
+  Answer, Convention, Job, LineEndings, Observation, Probe, Question, Report, check_highlight,
+  check_line_column, check_search, check_span, check_truncation, make_probes, make_probes_with,
 }
 import ./model
 
@@ -67,3 +67,16 @@ pub fn check_as(
 pub fn text_before_match(probe: Probe) -> Str { probe.text.cut_text(probe.target()).0 }
 
 pub fn cut_bytes(text: Str, limit: Int) -> List<u8> { text.bytes.first_items(limit) }
+
+pub fn slice_utf16(text: Str, start: Int, end: Int) -> List<u8> {
+  Text.from_utf16(text.to_utf16().first_items(end)[start..]).into_bytes()
+}
+
+// Leaves out the probes in which removing line endings joins two characters into one.
+pub fn unjoined(probes: [Probe], line_endings: LineEndings) -> List<Probe> {
+  probes.filter(probe => {
+    if line_endings is not :removed | :cr_removed { return true }
+    apart = model.visible_characters(probe.text).map(each => model.converted(line_endings, each))
+    model.visible_characters(apart.join("")) == apart.filter(each => not each.is_empty())
+  })
+}
