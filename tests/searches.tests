@@ -170,13 +170,6 @@ test "a search for LF isn't given a CR that it would take for one" {
   expect "{check_converting("one[\n]two", :to_lf, :to_lf)}" == "Passed: 36 of 36 answers are right."
 }
 
-test "a copy of the target that the sample already had costs no probe" {
-  expect make_probes(["[cat] and cat"]).size == 34
-
-  texts = make_probes(["the cat and the [cat]"]).map(marked)
-  expect texts.size == 45 and texts.has("the cat and the [ca{each("\n", "\r\n", "\r")}t]")
-}
-
 // Under `:to_lf`, a search may also leave a lone CR alone.
 type Search { claimed: Convention, keeps_lone_cr: Bool }
 

@@ -1,10 +1,22 @@
-// These try the package with characters of the user's own.
+// The probes that are made from samples, and from characters of the user's own.
 
 import ../textpos {
   BadCharacter, BadSample, Markers, Placement, Position, Probe, make_probes, make_probes_with,
 }
 import ../src/helpers { cat_probes_with, dotted_i, marked, thumbs_up }
 import ../src/model
+
+test "other markers reach the samples" {
+  probe = make_probes(["xs[«i»]"], Markers { open: "«", close: "»" })[0]
+  expect probe.text == "xs[i]" and probe.target() == "i"
+}
+
+test "a copy of the target that the sample already had costs no probe" {
+  expect make_probes(["[cat] and cat"]).size == 34
+
+  texts = make_probes(["the cat and the [cat]"]).map(marked)
+  expect texts.size == 45 and texts.has("the cat and the [ca{each("\n", "\r\n", "\r")}t]")
+}
 
 fn is_own(probe: Probe) -> Bool {
   probe.insertion is some(insertion) and insertion.character is none
@@ -58,7 +70,7 @@ test "a marker is an ordinary character" {
     == [("]cat sat", "cat"), ("ca]t sat", "ca]t"), ("cat] sat", "cat")]
 }
 
-test "other markers reach the samples" {
+test "other markers reach the samples when there are characters too" {
   own = make_probes_with(["xs[«i»]"], ["«"], Markers { open: "«", close: "»" }).filter(is_own)
   expect own.map(probe => probe.text) == ["«xs[i]", "xs[«i]", "xs[i«]", "xs[i«]"]
 }
