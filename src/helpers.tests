@@ -1,4 +1,4 @@
-// What several test files need to set up a check.
+// What several test files need to set up a check, and the everyday functions that they try.
 
 import ../textpos {
   Answer, Convention, Job, LineEndings, Observation, Probe, Question, Report, check_highlight,

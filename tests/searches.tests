@@ -7,7 +7,7 @@ import ../textpos {
 }
 import ../src/awkward { AwkwardSample, OwnCharacters }
 import ../src/helpers {
-  bytes, cat_probes, cat_probes_with, dotted_i, marked, text_before_match, thumbs_up, utf16,
+  cat_probes, cat_probes_with, dotted_i, marked, text_before_match, thumbs_up, utf16,
 }
 import ../src/model
 
