@@ -26,7 +26,7 @@ test "a character that would make a copy of the target is left out there" {
   expect variants("ab [ab]", :ascii_letter).size == 4
 }
 
-test "so is one that would make a copy once line endings are converted" {
+test "a character that would copy the target once line endings are converted is left out there" {
   expect variants("a\r\nb [ab]", :lf) == ["\na\r\nb [ab]", "a\r\nb \n[ab]", "a\r\nb [ab]\n"]
 
   // Removing line endings takes the CR with the LF, which joins two letters or empties the target.
@@ -211,7 +211,7 @@ test "no sample is refused, and no insertion is left out, without a reason" (
     == [sample.marked()] + with_each(sample.parts(), characters)
 }
 
-test "nor is one left out of any short sample of letters and line endings" {
+test "no insertion is left out of a short sample of letters and line endings without a reason" {
   set_time_limit(120s)
   for sample in awkward.short_samples(5) {
     written = "{sample.0}[{sample.1}]{sample.2}"

@@ -219,7 +219,7 @@ test "a piece of the original only fits in the place that was asked for" (
   }
 }
 
-test "any number can be asked for" {
+test "any number can be an offset to cut at" {
   convention = Convention { unit: :bytes, base: each(0, 1), end: each(End.all) }
   (lowest, highest) = (Int.min_value(), Int.max_value())
   expect answer("[ab]", :highlight(lowest, highest), convention) == :piece(['a', 'b'])

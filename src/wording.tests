@@ -122,7 +122,7 @@ test "a claim that's corrected as the phrases say is the diagnosis, and needs ea
   for diagnosis in job.suspects() { expect_exact_phrases(job, claimed, diagnosis, "") }
 }
 
-test "the phrases about an ellipsis correct a claim in the same way" (
+test "the phrases about an ellipsis correct a claim to the diagnosis, and each is needed" (
   claimed: Convention,
   actual: Convention,
 ) {

@@ -62,7 +62,7 @@ test "checking with no probes panics" {
   }
 }
 
-test "no answer is a wrong answer" {
+test "giving no answer for a span or a column is wrong" {
   probes = cat_probes()
   (report, asked) = each(
     (check_span(probes, utf16, _ => none), 45),

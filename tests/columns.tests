@@ -21,7 +21,7 @@ test "a compiler's lines and columns aren't a language server's" {
   expect report.diagnoses == [compiler]
 }
 
-test "splitting at both CR and LF is diagnosed" {
+test "a line finder that splits at both CR and LF is diagnosed" {
   report = check_line_column(cat_probes(), utf16, probe => {
     rows = text_before_match(probe).split_in(ascii_set("\r\n"))
     (rows.size - 1, rows[rows.size - 1].utf16_size())
@@ -51,7 +51,7 @@ test "a column finder that mixes units fails on a sample of one line" {
   ]
 }
 
-test "it fails if the target starts the text, and on the user's own character" {
+test "a column finder that mixes units fails if the target starts the text, and on a user's İ" {
   expect "{check_subtracting(make_probes(["[cat] sat"]), :utf16, :bytes)}".lines()[0]
     == "Failed: 7 of 44 answers are wrong."
 
@@ -71,7 +71,7 @@ test "a right column finder passes, and only its check asks about more than the 
     == "Passed: 45 of 45 answers are right."
 }
 
-test "the text with CR LF comes straight after its probe, and has that probe's insertion" {
+test "a line check's extra text comes straight after its probe, and has that probe's insertion" {
   report = check_subtracting(make_probes(["[cat] sat"]), :utf16, :utf16)
   asked = report.observations.map(each => each.probe)
   expect asked[..5].map(probe => probe.text)
@@ -79,7 +79,7 @@ test "the text with CR LF comes straight after its probe, and has that probe's i
   expect asked[2].insertion == asked[1].insertion and asked[4].insertion == asked[3].insertion
 }
 
-test "no CR LF is added where it would be a copy of the target" {
+test "a line check adds no CR LF where it would be a copy of the target" {
   probes = make_probes(["one[\n]two"])
   expect check_subtracting(probes, :utf16, :utf16).observations.size == probes.size
 }

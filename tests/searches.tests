@@ -24,7 +24,7 @@ test "a search passes in its own unit, and that unit is the diagnosis in any oth
   expect report.diagnoses == if claimed == actual { [] } else { [Convention { unit: actual }] }
 }
 
-test "several mistakes are diagnosed together" {
+test "a search's several mistakes are diagnosed together" {
   report = check_search(
     cat_probes(),
     utf16,
@@ -113,7 +113,7 @@ test "a search that returns its offset in the lowercased text is caught by İ" {
   expect "{right}" == "Passed: 49 of 49 answers are right."
 }
 
-test "a search that counts bytes is diagnosed from these probes too" {
+test "a search that counts bytes is diagnosed with the user's own characters among the probes" {
   report = check_search(
     cat_probes_with([dotted_i, thumbs_up]),
     Convention { unit: :utf16 },
@@ -206,7 +206,7 @@ test "a search that does what it claims passes, if the converted sample has one 
   }
 }
 
-test "so does one on any short sample of letters and line endings" {
+test "a search that does what it claims passes on any short sample of letters and line endings" {
   set_time_limit(120s)
   (line_endings, keeps_lone_cr) = (each(LineEndings.all), each(false, true))
   if keeps_lone_cr and line_endings is not :to_lf { return }

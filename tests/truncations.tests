@@ -200,7 +200,7 @@ fn limits_tried(report: Report, text: Str) -> List<Int> {
   })
 }
 
-test "a truncation is tried at every offset in the character" {
+test "a truncation is tried at every offset in a character of the user's own" {
   report = check_by_code_point("")
   expect limits_tried(report, "{thumbs_up}the cat sat")
     == [0, 1, 2, 3, 4, 5, 6, 7, 8, 12, 15, 18, 19]
@@ -214,7 +214,7 @@ test "a truncation is tried at every offset in the character" {
   expect report.splits().has(Split { character: thumbs_up, is_inside_code_point: false })
 }
 
-test "with an ellipsis, those offsets go up by its room" {
+test "the limits inside an inserted character go up by the room for an ellipsis" {
   expect limits_tried(check_by_code_point("..."), "{thumbs_up}the cat sat")
     == [3, 4, 5, 6, 7, 8, 9, 10, 11, 15, 18, 19]
 }
@@ -318,7 +318,7 @@ test "a truncation that trims before its ellipsis is diagnosed, and passes if it
   expect "{honest}" == "Passed: 343 of 343 answers are right."
 }
 
-test "an example shows whole answers" {
+test "a report's example shows a truncation's whole answers, with the ellipsis" {
   report = check_truncation(cat_probes(), bytes, (text, limit) => shorten(text, limit, 0, "…"), "…")
   expect "{report}".lines()
     .has(`  "the [cat] sat" cut at 7: expected "the \u{2026}", got "the cat\u{2026}"`)
@@ -483,7 +483,7 @@ test "any truncation is diagnosed, though it refuses a limit that has no room fo
   }
 }
 
-test "a report's verdict, diagnoses and splits are the model's" (
+test "with an ellipsis, a report's verdict, diagnoses and splits are the model's" (
   sample: AwkwardSample,
   own: OwnCharacters,
   claimed: Convention,
