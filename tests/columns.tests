@@ -3,7 +3,7 @@
 import scan
 import ../textpos { Convention, Probe, Report, Unit, check_line_column, check_search, make_probes }
 import ../src/awkward { AwkwardSample }
-import ../src/helpers { cat_probes, cat_probes_with, dotted_i, text_before_match, utf16 }
+import ../src/helpers { cat_probes, cat_probes_with, dotted_i, marked, text_before_match, utf16 }
 import ../src/model
 
 fn scan_position(probe: Probe) -> (Int, Int) {
@@ -77,6 +77,23 @@ test "a line check's extra text comes straight after its probe, and has that pro
   expect asked[..5].map(probe => probe.text)
     == ["cat sat", "xcat sat", "x\r\ncat sat", "écat sat", "é\r\ncat sat"]
   expect asked[2].insertion == asked[1].insertion and asked[4].insertion == asked[3].insertion
+}
+
+test "a line check asks about its extra text though the probes were filtered" {
+  probes = cat_probes().filter(probe => probe.insertion?.character == :emoji)
+  report = check_subtracting(probes, :utf16, :utf16)
+  expect probes.size == 4 and "{report}" == "Passed: 5 of 5 answers are right."
+  expect marked(report.observations[1].probe) == "😀\r\nthe [cat] sat"
+}
+
+data Unreadable { text: Text }
+
+test "a line finder's own failure on an extra text reaches the caller" {
+  extra = "x\r\nthe cat sat"
+  expect check_line_column(cat_probes(), utf16, probe => {
+    if probe.text == extra { fail Unreadable { text: probe.text } }
+    scan_position(probe)
+  }) fails Unreadable { text: extra }
 }
 
 test "a line check adds no CR LF where it would be a copy of the target" {

@@ -43,6 +43,12 @@ test "characters are tried in the order that they were given" {
     == "{thumbs_up}{dotted_i}".repeat(4)
 }
 
+test "each sample's probes, with the user's own characters, come before the next sample's" {
+  probes = make_probes_with(["the [cat]", "a [dog]"], [dotted_i]).map(marked)
+  expect probes.size == 98
+  expect probes[48] == "the [cat]İ" and probes[49] == "a [dog]" and probes[97] == "a [dog]İ"
+}
+
 test "probes can still be picked out by catalog character" {
   emoji = cat_probes_with([thumbs_up, "😀"]).filter(probe => probe.insertion?.character == :emoji)
   expect emoji.map(marked)

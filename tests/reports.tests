@@ -58,6 +58,14 @@ test "a report has a row for every diagnosis, with the nearest to the claim firs
   ]
 }
 
+test "a report prints its diagnoses in another order than it holds them" {
+  claimed = Convention { unit: :code_points }
+  report = check_search(cat_probes()[..1], claimed, probe => probe.start.code_points + 1)
+  expect report.diagnoses.size == 18
+  expect "{report}".lines()[2] == "  - numbers offsets from 1"
+  expect report.diagnoses[0] == Convention { ..bytes, base: 1 }
+}
+
 test "a truncation's example gives the limit" {
   report = check_truncation(cat_probes()[..1], bytes, (text, _) => copy text.bytes)
   expect "{report}".lines().has(`  "the [cat] sat" cut at 4: expected "the ", got "the cat sat"`)

@@ -7,7 +7,7 @@ import ../textpos {
 }
 import ../src/awkward { AwkwardSample, OwnCharacters }
 import ../src/helpers {
-  cat_probes, cat_probes_with, dotted_i, marked, text_before_match, thumbs_up, utf16,
+  bytes, cat_probes, cat_probes_with, dotted_i, marked, text_before_match, thumbs_up, utf16,
 }
 import ../src/model
 
@@ -111,6 +111,23 @@ test "a search that returns its offset in the lowercased text is caught by İ" {
 
   right = check_search(probes, claimed, probe => find(probe.text, probe.target()))
   expect "{right}" == "Passed: 49 of 49 answers are right."
+}
+
+fn find_ignoring_case(probe: Probe) -> Int? {
+  unicode.lower(probe.text).bytes.find_bytes(unicode.lower(probe.target()))
+}
+
+test "a search that ignores case finds an inserted x, and passes once those probes are left out" {
+  probes = make_probes(["plan [X] works"])
+  report = check_search(probes, bytes, find_ignoring_case)
+  expect "{report}".lines()[..2]
+    == ["Failed: 2 of 45 answers are wrong.", "No diagnosis predicts every answer."]
+  expect report.wrong_answers().map(each => marked(each.probe))
+    == ["xplan [X] works", "plan x[X] works"]
+
+  others = probes.filter(probe => probe.insertion?.text != "x")
+  expect "{check_search(others, bytes, find_ignoring_case)}"
+    == "Passed: 41 of 41 answers are right."
 }
 
 test "a search that counts bytes is diagnosed with the user's own characters among the probes" {

@@ -34,6 +34,25 @@ test "a highlighter isn't said to split a character that it can't have" {
   }
 }
 
+test "a split that a diagnosis makes is listed, though the function never made it" {
+  claimed = Convention { unit: :graphemes }
+  report = check_highlight(make_probes(["日本[語]です"]), claimed, (text, start, end) => {
+    text.bytes[start..end].utf8_lossy().into_bytes()
+  })
+
+  expect "{report}".lines()[0] == "Failed: 42 of 42 answers are wrong."
+  expect report.diagnoses.size == 20
+
+  separator = Split { character: "\u{2028}", is_inside_code_point: true }
+  expect report.splits().has(separator)
+  for observation in report.observations {
+    :highlight(start, end) = observation.question else panic("it's a highlight")
+    for at in [start, end] {
+      expect not model.splits_at(:bytes, observation.probe.text, at).has(separator)
+    }
+  }
+}
+
 test "a split is reported though the function changed a line ending before it" {
   report = check_truncation(make_probes(["one\r\n[é]"])[..1], bytes, (text, limit) => {
     cut_bytes(text.replace("\r\n", "\n"), limit)
