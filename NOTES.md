@@ -29,7 +29,7 @@
 - Room settings that give the ellipsis the same size are one diagnosis: the default if it's among them, else the first of bytes, 16-bit units, code points and visible characters. A fit unit that's the diagnosis's own unit is the default.
 - Checking with no probes panics, since any function would pass.
 - A truncation check that has probes, but no limit to try, passes with 0 of 0. That happens if the claim has an inclusive end and removes all of every probe's text, so that each limit would be -1.
-- Truncation is tried at the target's edges, at every offset in the inserted character (or in a plain sample's first target character), at the limit that keeps exactly each whole text under the claim, one unit short of that, and once beyond a plain sample's end. No limit is asked twice for a probe, and one below 0 is left out, with or without an ellipsis.
+- Truncation is tried at the target's edges, at every offset in the inserted character (or in a baseline probe's first target character), at the limit that keeps exactly each whole text under the claim, one unit short of that, and once beyond a baseline probe's end. No limit is asked twice for a probe, and one below 0 is left out, with or without an ellipsis.
 - With an ellipsis, the limits at the target's edges and in a character go up by the claim's room. The three that go by the whole text's length don't, and use the claim's fit unit. The one that's a unit short is left out if the room is more than it allows.
 - With an ellipsis, a text that fits has to come back whole: all of the converted text, all of the original, or under `:to_lf` all of it with only CR LF replaced. So the original may not lose a line ending at its end, even one that the claim removes.
 - Trimming removes code points that are Unicode White_Space from the end of the kept part. It stops at what's left of a cut code point. It splits a visible character that ends in a space, as U+0600 and a space do, and that's reported.

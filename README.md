@@ -28,7 +28,7 @@ For example:
 In a test, write `expect report.passed()`. A report also has `diagnoses`, `splits()`, `wrong_answers()` and `observations`. demo/main.stet tries a truncation and a highlighter too.
 
 ## Probes
-`make_probes` returns each sample as it is, and then with each character of the catalog at the start of the text, and before, inside and after each target. The catalog has x, é, 語, 😀, o with a combining accent, a flag, a family emoji, LF, CR LF, CR and U+2028.
+`make_probes` returns each sample as it is, which is its baseline probe, and then with each character of the catalog at the start of the text, and before, inside and after each target. The catalog has x, é, 語, 😀, o with a combining accent, a flag, a family emoji, LF, CR LF, CR and U+2028.
 
 - A probe has its `text`, its `target()`, and the target's `start` and `end` in every unit, as in `probe.start.utf16`.
 - If a sample has brackets of its own, pass other markers, such as `Markers { open: "«", close: "»" }`.
@@ -125,7 +125,7 @@ For example:
 - A text that fits, once its line endings are converted, has to come back whole and untrimmed, with no ellipsis. Under `overrun: :refuse`, a limit beyond its length is still refused.
 - Any other text is cut as usual, at the limit less the `room` for the ellipsis. It's then trimmed if the claim `trims`, and the ellipsis is added as it was given.
 - If the limit less the room falls before the start of a text that doesn't fit, giving no answer is right too. Your claim is never tried at such a limit, so this only matters to a diagnosis.
-- **A sample needs enough text after its target for a cut to happen there,** which is more than the ellipsis takes. Otherwise the whole text fits those limits. With "...", the plain sample "[a]b" is never cut at all.
+- **A sample needs enough text after its target for a cut to happen there,** which is more than the ellipsis takes. Otherwise the whole text fits those limits. With "...", the baseline probe of "[a]b" is never cut at all.
 - Trimming covers all of Unicode's whitespace. A function that only trims ASCII fails on U+2028, with no diagnosis.
 
 ## Conventions
@@ -193,7 +193,7 @@ Visible characters are as Stet's `unicode` package divides them. The proofs say 
 - The list of diagnoses rests on an assumption, which is tested: converting line endings to LF or CR LF doesn't change a count of visible characters.
 
 ### What's only tested
-These are compared on generated samples with plain versions, most of them in src/model.tests. Those share only the `unicode` package with the code.
+These are compared on generated samples with slow models, most of them in src/model.tests. Those share only the `unicode` package with the code.
 - The expected offsets, lines, columns and cuts under each convention, and how line endings are converted.
 - That a search which does what it claims passes, if the sample has one copy of the target once both are converted.
 - That a column finder fails if it takes the line's start in one unit from the target's offset in another, when the target is a word.

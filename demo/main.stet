@@ -1,4 +1,4 @@
-// Tries three everyday functions, each of which works on plain ASCII.
+// Tries three everyday functions, each of which works on ASCII.
 
 import textpos { Convention }
 

@@ -49,14 +49,15 @@ internal fn Convention.room_for(self, ellipsis: Str) -> Size {
   }
 }
 
-// Returns this convention with the settings for an ellipsis at their defaults.
-internal fn Convention.plain(self) -> Convention {
+// Returns this convention for a bare function, which adds no ellipsis: with the settings for one at
+// their defaults.
+internal fn Convention.bare(self) -> Convention {
   Convention { ..self, room: :cut_unit, fit: none, trims: false }
 }
 
 // Returns this convention with every combination of the settings for an ellipsis.
 internal fn Convention.ellipsis_variants(self) -> List<Convention> {
-  claim every variant: Convention { result.has(variant) == (variant.plain() == @plain()) }
+  claim every variant: Convention { result.has(variant) == (variant.bare() == @bare()) }
 
   rooms.flat_map(room => {
     fit_units.flat_map(fit => [false, true].map(trims => Convention { ..self, room, fit, trims }))
@@ -121,11 +122,11 @@ const combinations = Unit.all.size * 2 * End.all.size * LineEndings.all.size * 2
 
 // Returns every combination of the settings, apart from those for an ellipsis. They'd make the list
 // many times as long, for the checks that don't use them too.
-pub fn all_plain() -> List<Convention> {
-  claim every convention: Convention { result.has(convention.plain()) }
+pub fn all_bare() -> List<Convention> {
+  claim every convention: Convention { result.has(convention.bare()) }
 
   found = List.filled_by(combinations, number => numbered(number))
-  prove every convention: Convention { found[number_of(convention)] == convention.plain() }
+  prove every convention: Convention { found[number_of(convention)] == convention.bare() }
   found
 }
 

@@ -1,5 +1,5 @@
 // What a truncation that adds an ellipsis returns. The cut itself is left to the rules for one that
-// doesn't, which is called plain here.
+// doesn't, which is called a bare truncation.
 
 import unicode
 import ./conventions { Convention }
@@ -7,7 +7,7 @@ import ./cuts { Cut }
 import ./probes { Probe }
 import ./questions { Answer, Observation, Question }
 
-// What a truncation decides from the length of the whole text. `cut` holds the plain question,
+// What a truncation decides from the length of the whole text. `cut` holds the bare question,
 // whose limit leaves room for the ellipsis.
 pub type Plan = keep_whole | refuse | cut(Question)
 
@@ -29,9 +29,9 @@ pub fn expected_answer(convention: Convention, probe: Probe, limit: Int, ellipsi
   }
 }
 
-// Turns a plain truncation's answer into one with an ellipsis.
-fn finished(trims: Bool, plain: Answer, ellipsis: Str) -> Answer {
-  :piece(kept) = plain else return :nothing
+// Turns a bare truncation's answer into one with an ellipsis.
+fn finished(trims: Bool, bare: Answer, ellipsis: Str) -> Answer {
+  :piece(kept) = bare else return :nothing
   :piece(kept[..trimmed_size(trims, kept)] + ellipsis.bytes)
 }
 
@@ -54,8 +54,8 @@ pub fn fits(convention: Convention, observation: Observation, limit: Int) -> Boo
     :cut(_)
       if observation.answer is :nothing
         and cuts_before_start(convention, limit, observation.ellipsis) => true
-    :cut(question) => plain_truncations(convention, observation, question)
-      .any(plain => plain.fits_plainly(convention))
+    :cut(question) =>
+      bare_truncations(convention, observation, question).any(bare => bare.fits_bare(convention))
   }
 }
 
@@ -70,23 +70,23 @@ fn is_whole(convention: Convention, written: Str, bytes: [u8]) -> Bool {
     or (convention.line_endings is :to_lf and bytes == written.bytes.replace("\r\n", "\n"))
 }
 
-// Returns the answers to the plain `question` that this answer could have been made from. It's
+// Returns the answers to the bare `question` that this answer could have been made from. It's
 // right if any of them is.
-pub fn plain_truncations(
+pub fn bare_truncations(
   convention: Convention,
   observation: Observation,
   question: Question,
 ) -> List<Observation> {
-  plain_answers(convention, observation, question)
+  bare_answers(convention, observation, question)
     .filter(
       answer => finished(convention.trims, answer, observation.ellipsis) == observation.answer
     )
     .map(answer => Observation { probe: observation.probe, question, answer })
 }
 
-// Returns what the plain answer may have been. A trimmed piece doesn't show what was taken off it,
+// Returns what the bare answer may have been. A trimmed piece doesn't show what was taken off it,
 // so the expected cut is tried in each text that a piece may come from.
-fn plain_answers(
+fn bare_answers(
   convention: Convention,
   observation: Observation,
   question: Question,

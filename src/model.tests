@@ -1,5 +1,5 @@
-// A slow, plain version of the rules in README.md and NOTES.md, which walks the text a character at
-// a time. It mustn't call the code that it checks, or one slip would change both.
+// A slow model of the rules in README.md and NOTES.md, which walks the text a character at a time.
+// It mustn't call the code that it checks, or one slip would change both.
 
 import unicode
 import ./conventions { Convention, LineEndings }
@@ -374,13 +374,13 @@ fn before_ellipsis(convention: Convention, observation: Observation, limit: Int)
   }
 
   for piece in pieces {
-    plain = Observation {
+    bare = Observation {
       probe: observation.probe,
       question: :truncate(shorter),
       answer: :piece(piece),
     }
 
-    if trimmed(convention, piece) == kept and predicts(convention, plain) { return plain }
+    if trimmed(convention, piece) == kept and predicts(convention, bare) { return bare }
   }
 
   none
@@ -427,17 +427,17 @@ pub fn splits_by_cut(convention: Convention, observation: Observation) -> List<S
   written = observation.probe.text
   if observation.question is :truncate(limit) and observation.ellipsis != "" {
     if spare(convention, written, limit) >= 0 { return [] }
-    plain = before_ellipsis(convention, observation, limit) else return []
-    :piece(piece) = plain.answer else return []
+    bare = before_ellipsis(convention, observation, limit) else return []
+    :piece(piece) = bare.answer else return []
     taken_off = piece[trimmed(convention, piece).size..].utf8_lossy()
-    return splits_by_plain_cut(convention, plain, taken_off)
+    return splits_by_bare_cut(convention, bare, taken_off)
   }
 
-  splits_by_plain_cut(convention, observation, "")
+  splits_by_bare_cut(convention, observation, "")
 }
 
 // `taken_off` is what's trimmed from the piece's end.
-fn splits_by_plain_cut(
+fn splits_by_bare_cut(
   convention: Convention,
   observation: Observation,
   taken_off: Str,

@@ -14,8 +14,8 @@ pub type Placement = text_start | before | inside | after
 // user's own.
 pub data Insertion { character: Character?, text: Text, placement: Placement, at: Size }
 
-// A text with one target, which runs from `start` up to but not including `end`. Without an
-// insertion, the text is the sample's own.
+// A text with one target, which runs from `start` up to but not including `end`. The baseline
+// probe has no insertion, so its text is the sample's own.
 pub type Probe {
   pub readonly text: Text,
   pub readonly start: Position,

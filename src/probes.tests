@@ -271,6 +271,6 @@ test "adding characters never removes, changes or reorders a probe" (
 }
 
 test "every sample is tried, in order" {
-  plain = generate(["[a] [b]", "[c]"], Markers {}).filter(probe => probe.insertion is none)
-  expect plain.map(marked) == ["[a] b", "a [b]", "[c]"]
+  baselines = generate(["[a] [b]", "[c]"], Markers {}).filter(probe => probe.insertion is none)
+  expect baselines.map(marked) == ["[a] b", "a [b]", "[c]"]
 }

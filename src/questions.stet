@@ -85,7 +85,7 @@ pub fn expected_cut(convention: Convention, text: Str, question: Question) -> Cu
 
 // Returns the limits to truncate a probe at. They're the edges of its target, and every offset in
 // the inserted character, since a function that splits it is only caught by a limit inside it. A
-// plain sample has its target's first character tried that way, and a limit beyond its end. Every
+// baseline probe has its target's first character tried that way, and a limit beyond its end. Every
 // text gets the limit that it just fits and the one that it just exceeds, which catch a function
 // that's wrong about whether it fits. The limits that aim at a cut leave room for any `ellipsis`.
 pub fn truncation_limits(claimed: Convention, probe: Probe, ellipsis: Str = "") -> List<Int> {
@@ -207,7 +207,7 @@ internal fn Observation.expected(self, convention: Convention) -> Answer {
 // Returns true if a function that followed `convention` would have given this answer.
 pub fn Observation.fits(self, convention: Convention) -> Bool {
   claim if @question is not :truncate(_) or @ellipsis.is_empty() {
-    result == @fits_plainly(convention)
+    result == @fits_bare(convention)
   }
 
   // With an ellipsis too, the expected answer fits. Only line endings can let another in, or a
@@ -234,7 +234,7 @@ pub fn Observation.fits(self, convention: Convention) -> Bool {
 
   match @limit_with_ellipsis() {
     some(limit) => ellipses.fits(convention, self, limit)
-    none => @fits_plainly(convention)
+    none => @fits_bare(convention)
   }
 }
 
@@ -246,7 +246,7 @@ spec fn Observation.lacks_room(self, convention: Convention) -> Bool {
 }
 
 // The same, for a function that adds no ellipsis.
-internal fn Observation.fits_plainly(self, convention: Convention) -> Bool {
+internal fn Observation.fits_bare(self, convention: Convention) -> Bool {
   // The expected answer fits. No other does, unless it's text and line endings are converted.
   spec is_expected = @answer == expected_answer(convention, @probe, @question)
   claim if is_expected { result }

@@ -32,9 +32,9 @@ pub fn parse(marked: Str, markers: Markers = Markers {}) -> List<Sample> {
 fn read_targets(marked: Str, markers: Markers) -> List<Sample> {
   var text = "", ranges = List<(Size, Size)>(), rest = marked
   loop {
-    (plain, opened) = rest.cut_text(markers.open)
-    if plain.contains(markers.close) { fail SampleProblem.unbalanced_markers }
-    text.add(plain)
+    (unmarked, opened) = rest.cut_text(markers.open)
+    if unmarked.contains(markers.close) { fail SampleProblem.unbalanced_markers }
+    text.add(unmarked)
 
     (target, closed) = (opened else break).cut_text(markers.close)
     rest = closed else fail SampleProblem.unbalanced_markers

@@ -53,16 +53,16 @@ fn named_splits(
 
 fn at_predicted_cut(convention: Convention, observation: Observation) -> List<Split> {
   limit = observation.limit_with_ellipsis() else {
-    (text, cut) = plain_cut(convention, observation)
+    (text, cut) = bare_cut(convention, observation)
     return at_edges_of_cut(text, cut)
   }
 
   :cut(question) =
     ellipses.plan(convention, observation.probe.text, limit, observation.ellipsis) else return []
-  plain = ellipses.plain_truncations(convention, observation, question)
-      .first_where(each => each.fits_plainly(convention))
+  bare = ellipses.bare_truncations(convention, observation, question)
+      .first_where(each => each.fits_bare(convention))
     else panic("it fits")
-  (text, cut) = plain_cut(convention, plain)
+  (text, cut) = bare_cut(convention, bare)
   piece = cut.piece(text)
   taken_off = piece.size - ellipses.trimmed_size(convention.trims, piece)
   at_edges_of_cut(text, Cut { ..cut, end: cut.end - taken_off })
@@ -70,7 +70,7 @@ fn at_predicted_cut(convention: Convention, observation: Observation) -> List<Sp
 
 // Returns the text that a right piece was cut from, and where. A piece that's only in the original
 // text is judged by what it splits there.
-fn plain_cut(convention: Convention, observation: Observation) -> (Text, Cut) {
+fn bare_cut(convention: Convention, observation: Observation) -> (Text, Cut) {
   text = convention.line_endings.convert(observation.probe.text)
   cut = questions.expected_cut(convention, text, observation.question) else panic("it fits")
   if observation.answer != :piece(cut.piece(text))

@@ -27,12 +27,12 @@ pub fn Job.suspects(self, ellipsis: Str = "") -> List<Convention> {
     result.has(convention) == (@simplest(convention, ellipsis) == convention)
   }
 
-  plain = conventions.all_plain().filter(convention => @simplest_plain(convention) == convention)
-  if not @adds(ellipsis) { return plain }
-  variants = plain.flat_map(convention => convention.ellipsis_variants())
+  bare = conventions.all_bare().filter(convention => @simplest_bare(convention) == convention)
+  if not @adds(ellipsis) { return bare }
+  variants = bare.flat_map(convention => convention.ellipsis_variants())
   prove every convention: Convention {
     if @simplest(convention, ellipsis) == convention {
-      plain.has(convention.plain()) and variants.has(convention)
+      bare.has(convention.bare()) and variants.has(convention)
     }
   }
 
@@ -44,7 +44,7 @@ fn Job.adds(self, ellipsis: Str) -> Bool { self is :truncation and not ellipsis.
 // Resets each setting that can't affect this job's answers on any text. Without this, one diagnosis
 // would be listed many times, in forms that differ only in those settings.
 pub fn Job.simplest(self, convention: Convention, ellipsis: Str = "") -> Convention {
-  simple = @simplest_plain(convention)
+  simple = @simplest_bare(convention)
   if not @adds(ellipsis) { return simple }
   Convention {
     ..simple,
@@ -61,8 +61,8 @@ fn simplest_room(convention: Convention, ellipsis: Str) -> Room {
   ) else panic("its own room is one of them")
 }
 
-fn Job.simplest_plain(self, convention: Convention) -> Convention {
-  var simple = convention.plain()
+fn Job.simplest_bare(self, convention: Convention) -> Convention {
+  var simple = convention.bare()
   usual = Convention { unit: convention.unit }
 
   if self is :search | :line_column { simple.end = usual.end }
@@ -141,18 +141,18 @@ pub proof fn simplest_fits_alike(job: Job, convention: Convention, observation: 
   if observation.limit_with_ellipsis() is some(limit) {
     simplest_adds_alike(convention, observation, limit)
   } else {
-    simplest_fits_plainly(job, convention, observation.ellipsis, observation)
+    simplest_fits_bare(job, convention, observation.ellipsis, observation)
   }
 }
 
-proof fn simplest_fits_plainly(
+proof fn simplest_fits_bare(
   job: Job,
   convention: Convention,
   ellipsis: Str,
   observation: Observation,
 ) {
-  require job.asks(observation.question) and observation.fits_plainly(convention)
-  claim if observation.fits_plainly(job.simplest(convention, ellipsis)) returns fits { fits }
+  require job.asks(observation.question) and observation.fits_bare(convention)
+  claim if observation.fits_bare(job.simplest(convention, ellipsis)) returns fits { fits }
 
   simplest_answers_alike(job, convention, ellipsis, observation.probe, observation.question)
 }
@@ -169,11 +169,11 @@ proof fn simplest_adds_alike(convention: Convention, observation: Observation, l
     text = convention.line_endings.convert(observation.probe.text)
     prove questions.expected_cut(simple, text, question)
       == questions.expected_cut(convention, text, question)
-    sources = ellipses.plain_truncations(convention, observation, question)
-    prove ellipses.plain_truncations(simple, observation, question) == sources
-    if sources.first_where(each => each.fits_plainly(convention)) is some(plain) {
-      if plain.fits_plainly(convention) returns fits and fits {
-        simplest_fits_plainly(:truncation, convention, observation.ellipsis, plain)
+    sources = ellipses.bare_truncations(convention, observation, question)
+    prove ellipses.bare_truncations(simple, observation, question) == sources
+    if sources.first_where(each => each.fits_bare(convention)) is some(bare) {
+      if bare.fits_bare(convention) returns fits and fits {
+        simplest_fits_bare(:truncation, convention, observation.ellipsis, bare)
       }
     }
   }

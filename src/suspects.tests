@@ -48,9 +48,9 @@ test "the catalog tells apart every two ways to count offsets or columns" {
 
 test "no two suspects cut text alike" {
   job = each(Job.truncation, :highlight)
-  plain = probes.generate(["[a]\u{1f468}\u{200d}\u{1f469}\r\n\nb\rc"], Markers {})[..1]
+  baseline = probes.generate(["[a]\u{1f468}\u{200d}\u{1f469}\r\n\nb\rc"], Markers {})[..1]
   asked = [2, 4].flat_map(width => List.filled_by(22, at => question_for(job, at - width, at)))
-  expect behaviors(job, plain, asked).size == job.suspects().size
+  expect behaviors(job, baseline, asked).size == job.suspects().size
 }
 
 fn listed_room(unit: Unit, room: Room, ellipsis: Str) -> Room {

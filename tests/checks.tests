@@ -104,7 +104,7 @@ test "a report records each question that was asked, and its answer" (
   report = check_as(job, probes, claimed, actual)
   expect report.job == job and report.claimed == claimed
 
-  // src/probes.tests compares each extra probe with a plain version.
+  // src/probes.tests compares each extra probe with a model.
   asked = probes.flat_map(probe => {
     extra = if job is :line_column { probing.with_crlf_after_character(probe) } else { none }
     if extra is some(made) { [probe, made] } else { [probe] }

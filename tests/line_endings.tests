@@ -62,9 +62,9 @@ test "characters that meet once line endings are removed count as one" {
   (marked, line_endings) =
     each(("e\n[\u{301}]x", LineEndings.removed), ("e\r[\u{301}]x", :cr_removed))
   claimed = Convention { unit: :graphemes, line_endings }
-  plain = make_probes([marked])[..1]
-  expect check_span(plain, claimed, _ => (1, 1)).passed()
-  expect check_highlight(plain, claimed, (_, _, _) => List<u8>()).passed()
+  baseline = make_probes([marked])[..1]
+  expect check_span(baseline, claimed, _ => (1, 1)).passed()
+  expect check_highlight(baseline, claimed, (_, _, _) => List<u8>()).passed()
 }
 
 test "a function that counts CR LF as LF passes, though it leaves a lone CR alone" (
@@ -75,7 +75,7 @@ test "a function that counts CR LF as LF passes, though it leaves a lone CR alon
 ) {
   set_time_limit(120s)
   claimed = Convention { ..convention, line_endings: :to_lf }
-  plain = Convention { ..convention, line_endings: :as_written }
+  as_written = Convention { ..convention, line_endings: :as_written }
 
   // CR CR LF becomes one visible character, so a function that looks at those really does miscount.
   // Only one that the user wrote may be held against it.
@@ -89,35 +89,40 @@ test "a function that counts CR LF as LF passes, though it leaves a lone CR alon
 
   ellipsis = each("", mark.encoded)
   truncation = check_truncation(probes, claimed, (text, limit) => {
-    model.truncate(plain, text.replace("\r\n", "\n"), limit, ellipsis)
+    model.truncate(as_written, text.replace("\r\n", "\n"), limit, ellipsis)
   }, ellipsis)
 
   highlight = check_highlight(probes, claimed, (text, start, end) => {
-    model.cut(plain, text.replace("\r\n", "\n"), start, end)
+    model.cut(as_written, text.replace("\r\n", "\n"), start, end)
   })
 
   expect truncation.passed() and highlight.passed()
 }
 
-// Runs a function that deletes every CR, and then follows `plain` in what's left.
-fn check_without_crs(job: Job, probes: [Probe], claimed: Convention, plain: Convention) -> Report {
+// Runs a function that deletes every CR, and then follows `as_written` in what's left.
+fn check_without_crs(
+  job: Job,
+  probes: [Probe],
+  claimed: Convention,
+  as_written: Convention,
+) -> Report {
   match job {
-    :search => check_search(probes, claimed, probe => span_without_crs(plain, probe).0)
-    :span => check_span(probes, claimed, probe => span_without_crs(plain, probe))
+    :search => check_search(probes, claimed, probe => span_without_crs(as_written, probe).0)
+    :span => check_span(probes, claimed, probe => span_without_crs(as_written, probe))
     :line_column => panic("lines are counted in the text as it's written")
     :truncation => check_truncation(probes, claimed, (text, limit) => {
-      model.truncate(plain, text.replace("\r", ""), limit)
+      model.truncate(as_written, text.replace("\r", ""), limit)
     })
     :highlight => check_highlight(probes, claimed, (text, start, end) => {
-      model.cut(plain, text.replace("\r", ""), start, end)
+      model.cut(as_written, text.replace("\r", ""), start, end)
     })
   }
 }
 
-fn span_without_crs(plain: Convention, probe: Probe) -> (Int, Int) {
+fn span_without_crs(as_written: Convention, probe: Probe) -> (Int, Int) {
   (
-    model.start_after(plain, probe.text[..probe.start.bytes].replace("\r", "")),
-    model.end_of(plain, probe.text[..probe.end.bytes].replace("\r", "")),
+    model.start_after(as_written, probe.text[..probe.start.bytes].replace("\r", "")),
+    model.end_of(as_written, probe.text[..probe.end.bytes].replace("\r", "")),
   )
 }
 
@@ -128,11 +133,11 @@ test "a function that deletes every CR can claim that, and is diagnosed if it do
 ) {
   set_time_limit(120s)
   job = each(Job.search, :span, :truncation, :highlight)
-  plain = Convention { ..convention, line_endings: :as_written }
+  as_written = Convention { ..convention, line_endings: :as_written }
   probes = make_probes([sample.marked()]) catch _ { return }
-  actual = Convention { ..plain, line_endings: :cr_removed }
-  expect check_without_crs(job, probes, actual, plain).passed()
+  actual = Convention { ..as_written, line_endings: :cr_removed }
+  expect check_without_crs(job, probes, actual, as_written).passed()
 
-  report = check_without_crs(job, probes, claimed, plain)
+  report = check_without_crs(job, probes, claimed, as_written)
   expect report.passed() or report.diagnoses.has(job.simplest(actual))
 }

@@ -118,9 +118,9 @@ test "a highlighter's broken piece is a split, though it's nowhere in the text" 
   expect broken.question == :highlight(5, 8) and broken.answer == :piece([0xa9, 'C', 'A'])
   expect report.splits_in(broken) == [Split { character: "", is_inside_code_point: true }]
 
-  plain = report.observations[0]
-  expect plain.answer == :piece(['C', 'A', 'T']) and report.wrong_answers().has(plain)
-  expect report.splits_in(plain) == []
+  baseline = report.observations[0]
+  expect baseline.answer == :piece(['C', 'A', 'T']) and report.wrong_answers().has(baseline)
+  expect report.splits_in(baseline) == []
 }
 
 test "a piece of the original isn't said to split characters that only meet in the converted text" {

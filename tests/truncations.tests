@@ -236,8 +236,8 @@ fn verdict(report: Report) -> List<Text> {
     .map(line => "{line}")
 }
 
-// Returns each limit that the plain sample was tried at, with its answer.
-fn plain_answers(report: Report) -> List<(Int, Text)> {
+// Returns each limit that the baseline probe was tried at, with its answer.
+fn baseline_answers(report: Report) -> List<(Int, Text)> {
   report.observations.filter_map(observation => {
     if observation.probe.insertion is not none { return none }
     :truncate(limit) = observation.question else panic("it's a truncation")
@@ -254,7 +254,7 @@ test "a truncation that keeps room for its ellipsis passes" {
     ellipsis: "…",
   )
   expect "{report}" == "Passed: 343 of 343 answers are right."
-  expect plain_answers(report)
+  expect baseline_answers(report)
     == [(7, "the …"), (8, "the c…"), (10, "the cat…"), (11, "the cat sat"), (13, "the cat sat")]
 }
 
@@ -309,7 +309,7 @@ fn shorten_and_trim(text: Str, limit: Int) -> List<u8> {
 
 test "a truncation that trims before its ellipsis is diagnosed, and passes if it says so" {
   report = check_truncation(cat_probes(), bytes, shorten_and_trim, "…")
-  expect plain_answers(report)[0] == (7, "the…")
+  expect baseline_answers(report)[0] == (7, "the…")
   expect verdict(report)
     == ["Failed: 96 of 343 answers are wrong.", "  - trims whitespace before the ellipsis"]
 
@@ -375,7 +375,7 @@ test "a text isn't tried at a limit that's too short for the ellipsis" {
     "...",
   )
   expect report.passed()
-  expect plain_answers(report) == [(2, "ab"), (3, "ab"), (4, "ab")]
+  expect baseline_answers(report) == [(2, "ab"), (3, "ab"), (4, "ab")]
 }
 
 test "an ellipsis isn't taken for part of a character that it happens to start" {
@@ -395,16 +395,16 @@ test "an ellipsis isn't taken for part of a character that it happens to start" 
 
 test "the text's line endings are converted, and the ellipsis's aren't" {
   claimed = Convention { ..bytes, line_endings: :to_lf }
-  plain = make_probes(["a\r\n[b]cdefg"])[..1]
+  baseline = make_probes(["a\r\n[b]cdefg"])[..1]
   added = each("\r\n+", "\n+")
   report = check_truncation(
-    plain,
+    baseline,
     claimed,
     (text, limit) => shorten(text.replace("\r\n", "\n"), limit, 3, added),
     "\r\n+",
   )
   expect report.passed() == (added == "\r\n+")
-  expect plain_answers(report) == [
+  expect baseline_answers(report) == [
     (5, "a\n{added}"),
     (6, "a\nb{added}"),
     (7, "a\nbc{added}"),
