@@ -40,6 +40,27 @@ pub const rooms: List<Room> = [
 
 const fit_units: List<Unit?> = [none, :bytes, :utf16, :code_points, :graphemes]
 
+// Returns the length of `text` to a function that follows this convention.
+internal fn Convention.length_of(self, text: Str) -> Size {
+  // Every kind of line ending is one visible character, so converting them moves no offset.
+  if @unit is :graphemes and @line_endings is :to_lf | :to_crlf { return @unit.count(text) }
+  @unit.count(@line_endings.convert(text))
+}
+
+// The next four turn the length of the text before a place into that place's offset, and back. A
+// column is a start, and a truncation's limit is an end.
+internal fn Convention.start_for(self, length: Size) -> Int { length + @base }
+
+internal fn Convention.end_for(self, length: Size) -> Int { length + @base + @end.shift }
+
+// An offset in a question or an answer may be any number, so the length may be outside the text.
+// Saturating can't bring it back inside, and all of those past one end are treated alike.
+internal fn Convention.length_at_start(self, start: Int) -> Int { start.saturating_sub(@base) }
+
+internal fn Convention.length_at_end(self, end: Int) -> Int {
+  end.saturating_sub(@base + @end.shift)
+}
+
 // Returns how much of a truncation's limit is kept for its ellipsis.
 internal fn Convention.room_for(self, ellipsis: Str) -> Size {
   match @room {

@@ -60,7 +60,7 @@ pub fn fits(convention: Convention, observation: Observation, limit: Int) -> Boo
 }
 
 fn cuts_before_start(convention: Convention, limit: Int, ellipsis: Str) -> Bool {
-  limit < convention.base + convention.end.shift + convention.room_for(ellipsis)
+  convention.length_at_end(limit) < convention.room_for(ellipsis)
 }
 
 // As with a piece, the text's line endings may be converted or not, and a lone CR may be left.

@@ -5,7 +5,7 @@ import ./conventions { Convention, LineEndings }
 import ./cuts { Cut }
 import ./ellipses
 import ./probes { Probe }
-import ./units { Position, Unit }
+import ./units { Position }
 
 // `start`, `span` and `line_column` ask where the target is. `truncate` asks for the text up to an
 // end offset, and `highlight` for the text between two offsets.
@@ -33,7 +33,7 @@ pub fn start_offset(convention: Convention, probe: Probe) -> Int {
     result - convention.base == convention.unit.count(probe.text[..probe.start.bytes])
   }
 
-  units_before(convention, probe.text, probe.start) + convention.base
+  convention.start_for(units_before(convention, probe.text, probe.start))
 }
 
 pub fn end_offset(convention: Convention, probe: Probe) -> Int {
@@ -42,45 +42,31 @@ pub fn end_offset(convention: Convention, probe: Probe) -> Int {
       == convention.unit.count(probe.text[..probe.end.bytes])
   }
 
-  units_before(convention, probe.text, probe.end) + convention.base + convention.end.shift
+  convention.end_for(units_before(convention, probe.text, probe.end))
 }
 
 fn units_before(convention: Convention, text: Str, position: Position) -> Size {
   if convention.line_endings is :as_written { return position.offset(convention.unit) }
-  converted_length(convention.unit, convention.line_endings, text[..position.bytes])
-}
-
-fn converted_length(unit: Unit, line_endings: LineEndings, text: Str) -> Size {
-  // Every kind of line ending is one visible character, so converting them moves no offset.
-  if unit is :graphemes and line_endings is :to_lf | :to_crlf { return unit.count(text) }
-  unit.count(line_endings.convert(text))
+  convention.length_of(text[..position.bytes])
 }
 
 fn line_and_column(convention: Convention, prefix: Str) -> Answer {
   starts = convention.line_breaks.line_starts(prefix)
   line = starts.size - 1
   column = convention.unit.count(prefix[starts[line]..])
-  :line_column(line + convention.line_base, column + convention.base)
+  :line_column(line + convention.line_base, convention.start_for(column))
 }
 
 // Returns where `text` is cut, once its line endings are converted. Returns none if the cut is
 // refused, or if the question doesn't ask for one.
 pub fn expected_cut(convention: Convention, text: Str, question: Question) -> Cut? {
   (start, end): (Int, Int) = match question {
-    :truncate(limit) => (convention.base, limit)
-    :highlight(from, to) => (from, to)
+    :truncate(limit) => (0, convention.length_at_end(limit))
+    :highlight(from, to) => (convention.length_at_start(from), convention.length_at_end(to))
     :start | :span | :line_column => return none
   }
 
-  // A caller may build a question from any number. All of those past an end of the text cut alike.
-  cuts.place(
-    text,
-    convention.unit,
-    start.saturating_sub(convention.base),
-    end.saturating_sub(convention.base + convention.end.shift),
-    convention.rounding,
-    convention.overrun,
-  )
+  cuts.place(text, convention.unit, start, end, convention.rounding, convention.overrun)
 }
 
 // Returns the limits to truncate a probe at. They're the edges of its target, and every offset in
@@ -128,7 +114,7 @@ pub fn truncation_limits(claimed: Convention, probe: Probe, ellipsis: Str = "") 
 
   whole = limit_to_fit(claimed, probe.text, ellipsis)
   limits.push(whole)
-  if whole > limit_to_keep(claimed, "") + room { limits.push(whole - 1) }
+  if claimed.length_at_end(whole) > room { limits.push(whole - 1) }
   if probe.insertion is none { limits.push(whole + 2) }
 
   // With an inclusive end, the limit that keeps nothing may be -1.
@@ -164,9 +150,7 @@ fn limit_to_keep(convention: Convention, prefix: Str) -> Int {
       == convention.unit.count(prefix)
   }
 
-  converted_length(convention.unit, convention.line_endings, prefix)
-    + convention.base
-    + convention.end.shift
+  convention.end_for(convention.length_of(prefix))
 }
 
 // One call of the function that's being tested. The questions about a probe share it.

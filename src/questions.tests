@@ -5,6 +5,7 @@ import ./helpers { baseline_probe, bytes, observed }
 import ./model
 import ./probes
 import ./samples { Markers }
+import ./units { Unit }
 
 fn answer(marked: Str, question: Question, convention: Convention) -> Answer {
   expected_answer(convention, baseline_probe(marked), question)

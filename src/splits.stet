@@ -6,6 +6,7 @@ import ./cuts { Cut, Gap, replacement }
 import ./ellipses
 import ./probes { Probe }
 import ./questions { Observation }
+import ./units { Unit }
 
 // A visible character that an answer cuts in two. If the cut is inside one of its code points, as
 // in half of a surrogate pair, the pieces aren't even valid text. `character` is empty if the
@@ -93,13 +94,14 @@ fn find(claimed: Convention, observation: Observation) -> List<Split> {
   text = claimed.line_endings.convert(written)
   match observation.answer {
     :nothing => []
-    :offset(start) => at_offset(text, claimed, start, 0)
-    :span(start, end) =>
-      at_offset(text, claimed, start, 0) + at_offset(text, claimed, end, claimed.end.shift)
+    :offset(start) => after_length(text, claimed.unit, claimed.length_at_start(start))
+    :span(start, end) => after_length(text, claimed.unit, claimed.length_at_start(start))
+      + after_length(text, claimed.unit, claimed.length_at_end(end))
     :line_column(line, column) => {
       // A line may end between CR and LF, so the place is looked at in the whole text.
       (start, end) = line_range(written, claimed, line) else return []
-      gap = locate_answer(written[start..end], claimed, column, 0) else return []
+      length = claimed.length_at_start(column)
+      gap = gap_after(written[start..end], claimed.unit, length) else return []
       at_gap(written, Gap { before: start + gap.before, after: start + gap.after })
     }
     :piece(bytes) if observation.question is :truncate(_) => {
@@ -124,15 +126,14 @@ fn in_highlight(probe: Probe, line_endings: LineEndings, text: Str, piece: [u8])
     else at_edges_of_piece(text, line_endings.convert_bytes(piece), target_start)
 }
 
-fn at_offset(text: Str, claimed: Convention, answer: Int, shift: Int) -> List<Split> {
-  at_gap(text, locate_answer(text, claimed, answer, shift) else return [])
+fn after_length(text: Str, unit: Unit, length: Int) -> List<Split> {
+  at_gap(text, gap_after(text, unit, length) else return [])
 }
 
-// The answer may be any number at all. One that's outside the text splits nothing.
-fn locate_answer(text: Str, claimed: Convention, answer: Int, shift: Int) -> Gap? {
-  first = claimed.base + shift
-  if not (first <= answer <= first + claimed.unit.count(text)) { return none }
-  cuts.locate(text, claimed.unit, answer - first)
+// An answer may stand for any length at all. One that's outside the text splits nothing.
+fn gap_after(text: Str, unit: Unit, length: Int) -> Gap? {
+  if not (0 <= length <= unit.count(text)) { return none }
+  cuts.locate(text, unit, length)
 }
 
 fn line_range(text: Str, claimed: Convention, line: Int) -> (Size, Size)? {

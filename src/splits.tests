@@ -4,7 +4,6 @@ import ./helpers { baseline_probe, observed }
 import ./model
 import ./questions { Answer, Question }
 import ./samples
-import ./units { Unit }
 
 // Shows a split inside a code point with "!" after its character.
 fn shown(marked: Str, claimed: Convention, question: Question, answer: Answer) -> List<Text> {
