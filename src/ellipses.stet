@@ -7,9 +7,16 @@ import ./cuts { Cut }
 import ./probes { Probe }
 import ./questions { Answer, Observation, Question }
 
-// What a truncation decides from the length of the whole text. `cut` holds the bare question,
-// whose limit leaves room for the ellipsis.
-pub type Plan = keep_whole | refuse | cut(Question)
+// What a truncation decides from its limit and the length of the whole text. A cut holds the bare
+// question, whose limit leaves room for the ellipsis.
+pub type Plan =
+  | keep_whole
+  | refuse
+  | cut(Question)
+
+  // The limit has no room for the ellipsis, so the cut falls before the text's start. Even a
+  // function that accepts a limit beyond the end may have no answer there.
+  | cut_or_refuse(Question)
 
 pub fn plan(convention: Convention, written: Str, limit: Int, ellipsis: Str) -> Plan {
   whole = questions.limit_to_fit(convention, written, ellipsis)
@@ -17,14 +24,16 @@ pub fn plan(convention: Convention, written: Str, limit: Int, ellipsis: Str) -> 
   if limit >= whole { return :keep_whole }
 
   // A caller may build a question from any number. All of those before the text's start cut alike.
-  :cut(:truncate(limit.saturating_sub(convention.room_for(ellipsis))))
+  room = convention.room_for(ellipsis)
+  question = Question.truncate(limit.saturating_sub(room))
+  if convention.length_at_end(limit) < room { :cut_or_refuse(question) } else { :cut(question) }
 }
 
 pub fn expected_answer(convention: Convention, probe: Probe, limit: Int, ellipsis: Str) -> Answer {
   match plan(convention, probe.text, limit, ellipsis) {
     :keep_whole => :piece(convention.line_endings.convert_bytes(probe.text))
     :refuse => :nothing
-    :cut(question) =>
+    :cut(question) | :cut_or_refuse(question) =>
       finished(convention.trims, questions.expected_answer(convention, probe, question), ellipsis)
   }
 }
@@ -49,18 +58,14 @@ pub fn fits(convention: Convention, observation: Observation, limit: Int) -> Boo
   match plan(convention, written, limit, observation.ellipsis) {
     :keep_whole => observation.answer is :piece(bytes) and is_whole(convention, written, bytes)
     :refuse => observation.answer is :nothing
-
-    // Even a function that accepts a limit beyond the end may have no answer before the start.
-    :cut(_)
-      if observation.answer is :nothing
-        and cuts_before_start(convention, limit, observation.ellipsis) => true
-    :cut(question) =>
-      bare_truncations(convention, observation, question).any(bare => bare.fits_bare(convention))
+    :cut(question) => is_cut_right(convention, observation, question)
+    :cut_or_refuse(question) =>
+      observation.answer is :nothing or is_cut_right(convention, observation, question)
   }
 }
 
-fn cuts_before_start(convention: Convention, limit: Int, ellipsis: Str) -> Bool {
-  convention.length_at_end(limit) < convention.room_for(ellipsis)
+fn is_cut_right(convention: Convention, observation: Observation, question: Question) -> Bool {
+  bare_truncations(convention, observation, question).any(bare => bare.fits_bare(convention))
 }
 
 // As with a piece, the text's line endings may be converted or not, and a lone CR may be left.

@@ -58,8 +58,11 @@ fn at_predicted_cut(convention: Convention, observation: Observation) -> List<Sp
     return at_edges_of_cut(text, cut)
   }
 
-  :cut(question) =
-    ellipses.plan(convention, observation.probe.text, limit, observation.ellipsis) else return []
+  question = match ellipses.plan(convention, observation.probe.text, limit, observation.ellipsis) {
+    :keep_whole | :refuse => return []
+    :cut(asked) | :cut_or_refuse(asked) => asked
+  }
+
   bare = ellipses.bare_truncations(convention, observation, question)
       .first_where(each => each.fits_bare(convention))
     else panic("it fits")

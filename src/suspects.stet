@@ -165,7 +165,7 @@ proof fn simplest_adds_alike(convention: Convention, observation: Observation, l
 
   plan = ellipses.plan(convention, observation.probe.text, limit, observation.ellipsis)
   prove ellipses.plan(simple, observation.probe.text, limit, observation.ellipsis) == plan
-  if plan is :cut(question) {
+  if plan is :cut(question) | :cut_or_refuse(question) {
     text = convention.line_endings.convert(observation.probe.text)
     prove questions.expected_cut(simple, text, question)
       == questions.expected_cut(convention, text, question)
