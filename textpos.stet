@@ -6,6 +6,7 @@ pub module
 import ./src/catalog
 import ./src/conventions
 import ./src/cuts
+import ./src/limits
 import ./src/lines
 import ./src/probes as probing
 import ./src/questions
@@ -118,7 +119,7 @@ pub fn check_truncation<E>(
   ellipsis: Str = "",
 ) -> Report fails E {
   check(:truncation, probes, claimed, probe => {
-    questions.truncation_limits(claimed, probe, ellipsis).map(limit => {
+    limits.truncation_limits(claimed, probe, ellipsis).map(limit => {
       answer = piece(truncate(probe.text, limit))
       Observation { probe, question: :truncate(limit), answer, ellipsis }
     })

@@ -4,6 +4,7 @@
 import unicode
 import ./conventions { Convention }
 import ./cuts { Cut }
+import ./limits
 import ./probes { Probe }
 import ./questions { Answer, Observation, Question }
 
@@ -19,7 +20,7 @@ pub type Plan =
   | cut_or_refuse(Question)
 
 pub fn plan(convention: Convention, written: Str, limit: Int, ellipsis: Str) -> Plan {
-  whole = questions.limit_to_fit(convention, written, ellipsis)
+  whole = limits.limit_to_fit(convention, written, ellipsis)
   if limit > whole and convention.overrun is :refuse { return :refuse }
   if limit >= whole { return :keep_whole }
 
@@ -120,7 +121,7 @@ pub proof fn stays_within_bytes(observation: Observation, limit: Int) {
   spec claimed = Convention { unit: :bytes }
 
   require observation.question == :truncate(limit) and observation.fits(claimed)
-  require questions.truncation_limits(claimed, observation.probe, observation.ellipsis).has(limit)
+  require limits.truncation_limits(claimed, observation.probe, observation.ellipsis).has(limit)
 
   claim observation.answer is :piece(bytes) and bytes.size <= limit
 }
@@ -129,7 +130,7 @@ pub proof fn stays_within_bytes(observation: Observation, limit: Int) {
 pub proof fn excuses_no_refusal(claimed: Convention, observation: Observation, limit: Int) {
   require observation.question == :truncate(limit) and observation.answer is :nothing
   require observation.fits(claimed)
-  require questions.truncation_limits(claimed, observation.probe, observation.ellipsis).has(limit)
+  require limits.truncation_limits(claimed, observation.probe, observation.ellipsis).has(limit)
 
   claim if observation.expected(claimed) returns expected { expected is :nothing }
 }

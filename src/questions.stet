@@ -1,9 +1,9 @@
 // What a function is asked about a probe, and what it would answer under each convention.
 
-import unicode
 import ./conventions { Convention, LineEndings }
 import ./cuts { Cut }
 import ./ellipses
+import ./limits
 import ./probes { Probe }
 import ./units { Position }
 
@@ -67,90 +67,6 @@ pub fn expected_cut(convention: Convention, text: Str, question: Question) -> Cu
   }
 
   cuts.place(text, convention.unit, start, end, convention.rounding, convention.overrun)
-}
-
-// Returns the limits to truncate a probe at. They're the edges of its target, and every offset in
-// the inserted character, since a function that splits it is only caught by a limit inside it. A
-// baseline probe has its target's first character tried that way, and a limit beyond its end. Every
-// text gets the limit that it just fits and the one that it just exceeds, which catch a function
-// that's wrong about whether it fits. The limits that aim at a cut leave room for any `ellipsis`.
-pub fn truncation_limits(claimed: Convention, probe: Probe, ellipsis: Str = "") -> List<Int> {
-  spec at_start = start_offset(claimed, probe) + claimed.end.shift + claimed.room_for(ellipsis)
-  spec at_end = end_offset(claimed, probe) + claimed.room_for(ellipsis)
-  spec exact_fit = limit_to_fit(claimed, probe.text, ellipsis)
-
-  // Both edges of the target are tried, at the offsets that the claim gives them.
-  claim at_start < 0 or result.has(at_start)
-  claim at_end < 0 or result.has(at_end)
-
-  // So is the whole text's own length, and no limit is tried twice.
-  claim exact_fit < 0 or result.has(exact_fit)
-  claim every at in 1..result.size { result[at - 1] < result[at] }
-
-  // A function may take its limit as a size or an index, and neither is ever negative.
-  claim every limit in result { limit >= 0 }
-
-  // An answer can always be short enough: either the whole text fits, or the room does.
-  claim every limit in result {
-    limit >= limit_to_fit(claimed, probe.text, ellipsis)
-      or limit - claimed.base - claimed.end.shift >= claimed.room_for(ellipsis)
-  }
-
-  (at, character) = match probe.insertion {
-    some(insertion) => (insertion.at, insertion.text[..])
-    none => (probe.start.bytes, unicode.first_graphemes(probe.target(), 1))
-  }
-
-  room = claimed.room_for(ellipsis)
-  first = limit_to_keep(claimed, probe.text[..at])
-  last = limit_to_keep(claimed, probe.text[..at + character.size])
-  var limits = List.filled_by(last - first + 1, step => first + step + room)
-  up_to_target = limit_to_keep(claimed, probe.text[..probe.start.bytes])
-
-  // The text before the target is kept by a limit at the target's start.
-  prove up_to_target == start_offset(claimed, probe) + claimed.end.shift
-  limits.push(up_to_target + room)
-  limits.push(end_offset(claimed, probe) + room)
-
-  whole = limit_to_fit(claimed, probe.text, ellipsis)
-  limits.push(whole)
-  if claimed.length_at_end(whole) > room { limits.push(whole - 1) }
-  if probe.insertion is none { limits.push(whole + 2) }
-
-  // With an inclusive end, the limit that keeps nothing may be -1.
-  limits.retain(limit => limit >= 0)
-  limits.sort()
-  limits.dedup()
-  limits
-}
-
-// Returns the limit that a whole text exactly fits.
-pub fn limit_to_fit(convention: Convention, text: Str, ellipsis: Str) -> Int {
-  claim if convention.line_endings is :as_written {
-    result - convention.base + (if convention.end is :inclusive { 1 } else { 0 })
-      == (if ellipsis.is_empty() {
-        convention.unit
-      } else {
-        convention.fit else convention.unit
-      }).count(text)
-  }
-
-  unit = if convention.fit is some(named) and not ellipsis.is_empty() {
-    named
-  } else {
-    convention.unit
-  }
-
-  limit_to_keep(Convention { ..convention, unit }, text)
-}
-
-fn limit_to_keep(convention: Convention, prefix: Str) -> Int {
-  claim if convention.line_endings is :as_written {
-    result - convention.base + (if convention.end is :inclusive { 1 } else { 0 })
-      == convention.unit.count(prefix)
-  }
-
-  convention.end_for(convention.length_of(prefix))
 }
 
 // One call of the function that's being tested. The questions about a probe share it.
@@ -225,7 +141,7 @@ pub fn Observation.fits(self, convention: Convention) -> Bool {
 // The text has to be cut, and the limit is less than the room for its ellipsis.
 spec fn Observation.lacks_room(self, convention: Convention) -> Bool {
   @limit_with_ellipsis() is some(limit)
-    and limit < limit_to_fit(convention, @probe.text, @ellipsis)
+    and limit < limits.limit_to_fit(convention, @probe.text, @ellipsis)
     and limit - convention.base - convention.end.shift < convention.room_for(@ellipsis)
 }
 
