@@ -15,6 +15,7 @@ import ./src/samples
 import ./src/splits
 import ./src/suspects
 import ./src/units
+import ./src/verdicts
 
 // Samples and probes.
 pub type Marker = samples.Marker
@@ -43,7 +44,7 @@ pub type Room = conventions.Room
 pub type Job = suspects.Job
 pub type Question = questions.Question
 pub type Answer = questions.Answer
-pub type Observation = questions.Observation
+pub type Observation = verdicts.Observation
 pub type Split = splits.Split
 pub type Report = reports.Report
 

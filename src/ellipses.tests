@@ -1,7 +1,8 @@
 import ./awkward { AwkwardSample, Ellipsis }
-import ./conventions { End, LineEndings }
-import ./helpers { baseline_probe, bytes, observed }
+import ./conventions { End }
+import ./helpers { baseline_probe, bytes }
 import ./model
+import ./verdicts { Observation }
 
 fn expected_text(convention: Convention, limit: Int) -> Text? {
   probe = baseline_probe("é [cat] sat") catch _ { panic("it's well marked") }
@@ -63,64 +64,5 @@ test "every expected answer is the model's, and fits" (
     modeled = model.truncate(convention, probe.text, limit, ellipsis)
     expect answer == (modeled.map(piece => Answer.piece(piece)) else :nothing)
     expect Observation { probe, question: :truncate(limit), answer, ellipsis }.fits(convention)
-  }
-}
-
-test "the text before an ellipsis may keep its line endings, and so may a text that fits" {
-  ellipsis = "\r\n+"
-  to_lf = Convention { ..bytes, line_endings: :to_lf }
-  removed = Convention { ..bytes, line_endings: :removed }
-  expect observed("a\r\n[b]cdefg", :truncate(6), "a\nb\r\n+", ellipsis).fits(to_lf)
-  expect observed("a\r\n[b]cdefg", :truncate(6), "a\r\nb\r\n+", ellipsis).fits(to_lf)
-  expect not observed("a\r\n[b]cdefg", :truncate(6), "a\nb\n+", ellipsis).fits(to_lf)
-  expect not observed("a\r\n[b]cdefg", :truncate(6), "a\nb", ellipsis).fits(to_lf)
-  expect observed("a\r\n[b]cdefg", :truncate(8), "a\nbcdefg", ellipsis).fits(to_lf)
-  expect observed("a\r\n[b]cdefg", :truncate(8), "a\r\nbcdefg", ellipsis).fits(to_lf)
-  expect not observed("a\r\n[b]cdefg", :truncate(8), "a\nbcdefg\r\n+", ellipsis).fits(to_lf)
-  expect observed("a\r\n[b]\rc", :truncate(5), "a\nb\rc", ellipsis).fits(to_lf)
-
-  // A piece may leave out a removed line ending at its edge, but a whole text may not.
-  expect observed("a\n[b]\ncdef", :truncate(5), "a\nb\r\n+", ellipsis).fits(removed)
-  expect observed("a\n[b]\ncdef", :truncate(5), "a\nb\n\r\n+", ellipsis).fits(removed)
-  expect observed("a\n[b]\n", :truncate(2), "a\nb\n", ellipsis).fits(removed)
-  expect not observed("a\n[b]\n", :truncate(2), "a\nb", ellipsis).fits(removed)
-}
-
-test "a refusal fits if the text has to be cut and the limit has no room for the ellipsis" {
-  from_one = Convention { ..bytes, base: 1 }
-  inclusive = Convention { ..bytes, end: :inclusive }
-  expect observed("[a]bcde", :truncate(2), none, "…").fits(bytes)
-  expect not observed("[a]bcde", :truncate(3), none, "…").fits(bytes)
-  expect observed("[a]bcde", :truncate(3), none, "…").fits(from_one)
-  expect observed("[a]bcde", :truncate(1), none, "…").fits(inclusive)
-  expect not observed("[a]bcde", :truncate(2), none, "…").fits(inclusive)
-  expect not observed("[a]b", :truncate(2), none, "…").fits(bytes)
-  expect not observed("[a]bcde", :truncate(0), none, "").fits(from_one)
-}
-
-test "the answers that fit are the model's, whichever text they're cut from" (
-  sample: AwkwardSample,
-  convention: Convention,
-  mark: Ellipsis,
-) {
-  set_time_limit(120s)
-  probe = baseline_probe("\n\r" + sample.marked() + "\r\n.") catch _ { return }
-  ellipsis = mark.encoded
-  texts = LineEndings.all.map(line_endings => model.converted(line_endings, probe.text))
-    + [probe.text.replace("\r\n", "\n")]
-  var answers = Set.of([Answer.nothing])
-  for text in texts {
-    answers.add(:piece(copy text.bytes))
-    for end in 0..=text.size {
-      answers.add(:piece(concat([text.bytes[..end], ellipsis])))
-      answers.add(:piece(concat([text.bytes[..end].utf8_lossy(), ellipsis])))
-    }
-  }
-
-  for limit in -1..model.end_of(Convention { ..convention, unit: :bytes }, probe.text) + 2 {
-    for answer in answers {
-      observation = Observation { probe, question: :truncate(limit), answer, ellipsis }
-      expect observation.fits(convention) == model.predicts(convention, observation)
-    }
   }
 }

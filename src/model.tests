@@ -5,10 +5,11 @@ import unicode
 import ./conventions { Convention, LineEndings }
 import ./lines { LineBreaks }
 import ./probes { Probe }
-import ./questions { Answer, Observation, Question }
+import ./questions { Answer, Question }
 import ./splits { Split }
 import ./suspects { Job }
 import ./units { Unit }
+import ./verdicts { Observation }
 
 pub fn length(unit: Unit, text: Str) -> Int {
   match unit {

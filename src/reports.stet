@@ -1,9 +1,9 @@
 // Judges a function's answers, and finds the conventions that explain them.
 
 import ./conventions { Convention }
-import ./questions { Observation }
 import ./splits { Split }
 import ./suspects { Job }
+import ./verdicts { Observation }
 import ./wording
 
 pub type Report {

@@ -5,8 +5,9 @@ import ./conventions { Convention, LineEndings }
 import ./cuts { Cut, Gap, replacement }
 import ./ellipses
 import ./probes { Probe }
-import ./questions { Observation }
+import ./questions
 import ./units { Unit }
+import ./verdicts { Observation }
 
 // A visible character that an answer cuts in two. If the cut is inside one of its code points, as
 // in half of a surrogate pair, the pieces aren't even valid text. `character` is empty if the
@@ -63,7 +64,7 @@ fn at_predicted_cut(convention: Convention, observation: Observation) -> List<Sp
     :cut(asked) | :cut_or_refuse(asked) => asked
   }
 
-  bare = ellipses.bare_truncations(convention, observation, question)
+  bare = observation.bare_truncations(convention, question)
       .first_where(each => each.fits_bare(convention))
     else panic("it fits")
   (text, cut) = bare_cut(convention, bare)

@@ -4,8 +4,9 @@ import ./conventions { Convention, Room }
 import ./cuts { Rounding }
 import ./ellipses
 import ./probes { Probe }
-import ./questions { Observation, Question }
+import ./questions { Question }
 import ./units { Unit }
+import ./verdicts { Observation }
 
 // The kind of function that's being tested.
 pub type Job = search | span | line_column | truncation | highlight
@@ -158,10 +159,10 @@ proof fn simplest_fits_bare(
 }
 
 proof fn simplest_adds_alike(convention: Convention, observation: Observation, limit: Int) {
-  require not observation.ellipsis.is_empty() and ellipses.fits(convention, observation, limit)
+  require not observation.ellipsis.is_empty() and observation.fits_with_ellipsis(convention, limit)
 
   spec simple = Job.truncation.simplest(convention, observation.ellipsis)
-  claim if ellipses.fits(simple, observation, limit) returns fits { fits }
+  claim if observation.fits_with_ellipsis(simple, limit) returns fits { fits }
 
   plan = ellipses.plan(convention, observation.probe.text, limit, observation.ellipsis)
   prove ellipses.plan(simple, observation.probe.text, limit, observation.ellipsis) == plan
@@ -169,8 +170,8 @@ proof fn simplest_adds_alike(convention: Convention, observation: Observation, l
     text = convention.line_endings.convert(observation.probe.text)
     prove questions.expected_cut(simple, text, question)
       == questions.expected_cut(convention, text, question)
-    sources = ellipses.bare_truncations(convention, observation, question)
-    prove ellipses.bare_truncations(simple, observation, question) == sources
+    sources = observation.bare_truncations(convention, question)
+    prove observation.bare_truncations(simple, question) == sources
     if sources.first_where(each => each.fits_bare(convention)) is some(bare) {
       if bare.fits_bare(convention) returns fits and fits {
         simplest_fits_bare(:truncation, convention, observation.ellipsis, bare)

@@ -3,9 +3,10 @@
 import ./conventions { Convention, End, LineEndings }
 import ./cuts { Overrun, Rounding }
 import ./lines { LineBreaks }
-import ./questions { Answer, Observation }
+import ./questions { Answer }
 import ./reports { Report }
 import ./suspects { Job }
+import ./verdicts { Observation }
 
 // The report itself has all of the wrong answers.
 const examples_shown = 3
