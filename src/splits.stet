@@ -5,7 +5,7 @@ import ./conventions { Convention, LineEndings }
 import ./cuts { Cut, Gap, replacement }
 import ./ellipses
 import ./probes { Probe }
-import ./questions
+import ./sources { Origin }
 import ./units { Unit }
 import ./verdicts { Observation }
 
@@ -55,7 +55,7 @@ fn named_splits(
 
 fn at_predicted_cut(convention: Convention, observation: Observation) -> List<Split> {
   limit = observation.limit_with_ellipsis() else {
-    (text, cut) = bare_cut(convention, observation)
+    Origin { text, cut } = origin_of(convention, observation)
     return at_edges_of_cut(text, cut)
   }
 
@@ -67,23 +67,16 @@ fn at_predicted_cut(convention: Convention, observation: Observation) -> List<Sp
   bare = observation.bare_truncations(convention, question)
       .first_where(each => each.fits_bare(convention))
     else panic("it fits")
-  (text, cut) = bare_cut(convention, bare)
+  Origin { text, cut } = origin_of(convention, bare)
   piece = cut.piece(text)
   taken_off = piece.size - ellipses.trimmed_size(convention.trims, piece)
   at_edges_of_cut(text, Cut { ..cut, end: cut.end - taken_off })
 }
 
-// Returns the text that a right piece was cut from, and where. A piece that's only in the original
-// text is judged by what it splits there.
-fn bare_cut(convention: Convention, observation: Observation) -> (Text, Cut) {
-  text = convention.line_endings.convert(observation.probe.text)
-  cut = questions.expected_cut(convention, text, observation.question) else panic("it fits")
-  if observation.answer != :piece(cut.piece(text))
-      and observation.original_cut(convention) is some(original) {
-    return (observation.probe.text, original)
-  }
-
-  (text, cut)
+// A piece that's only in the original text is judged by what it splits there.
+fn origin_of(convention: Convention, bare: Observation) -> Origin {
+  :piece(bytes) = bare.answer else panic("only a piece was cut")
+  sources.origin_of(convention, bare.probe.text, bare.question, bytes) else panic("it fits")
 }
 
 fn at_edges_of_cut(text: Str, cut: Cut) -> List<Split> {

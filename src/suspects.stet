@@ -170,9 +170,9 @@ proof fn simplest_adds_alike(convention: Convention, observation: Observation, l
     text = convention.line_endings.convert(observation.probe.text)
     prove questions.expected_cut(simple, text, question)
       == questions.expected_cut(convention, text, question)
-    sources = observation.bare_truncations(convention, question)
-    prove observation.bare_truncations(simple, question) == sources
-    if sources.first_where(each => each.fits_bare(convention)) is some(bare) {
+    truncations = observation.bare_truncations(convention, question)
+    prove observation.bare_truncations(simple, question) == truncations
+    if truncations.first_where(each => each.fits_bare(convention)) is some(bare) {
       if bare.fits_bare(convention) returns fits and fits {
         simplest_fits_bare(:truncation, convention, observation.ellipsis, bare)
       }

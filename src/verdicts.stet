@@ -1,11 +1,11 @@
 // Judges whether a function that followed a convention could have given an answer.
 
 import ./conventions { Convention, LineEndings }
-import ./cuts { Cut }
 import ./ellipses
 import ./limits
 import ./probes { Probe }
 import ./questions { Answer, Question }
+import ./sources
 
 // One call of the function that's being tested. The questions about a probe share it.
 pub data Observation {
@@ -83,7 +83,7 @@ spec fn Observation.lacks_room(self, convention: Convention) -> Bool {
     and limit - convention.base - convention.end.shift < convention.room_for(@ellipsis)
 }
 
-// The same, for a function that adds no ellipsis.
+// Judges the answer of a function that adds no ellipsis.
 internal fn Observation.fits_bare(self, convention: Convention) -> Bool {
   // The expected answer fits. No other does, unless it's text and line endings are converted.
   spec is_expected = @answer == questions.expected_answer(convention, @probe, @question)
@@ -96,8 +96,8 @@ internal fn Observation.fits_bare(self, convention: Convention) -> Bool {
   claim if result and not is_expected and @answer is :piece(bytes) {
     questions.expected_answer(convention, @probe, @question) is :piece(wanted)
       and ((wanted == convention.line_endings.convert_bytes(bytes)
-          and @original_cut(convention) is some(cut)
-          and cut.piece(@probe.text) == bytes)
+          and sources.origin_of(convention, @probe.text, @question, bytes) is some(origin)
+          and origin.cut.piece(@probe.text) == bytes)
         or (convention.line_endings is :to_lf
           and wanted == bytes.replace("\r", "\n")
           and questions.expected_cut(convention, LineEndings.to_lf.convert(@probe.text), @question)
@@ -105,55 +105,17 @@ internal fn Observation.fits_bare(self, convention: Convention) -> Bool {
           and same.piece(@probe.text.replace("\r\n", "\n")) == bytes))
   }
 
-  expected = questions.expected_answer(convention, @probe, @question)
-  if @answer == expected { return true }
-  :piece(bytes) = @answer else return false
-  :piece(wanted) = expected else return false
-
-  // A function that counts in converted text may return a piece of either that or the original.
-  if wanted == convention.line_endings.convert_bytes(bytes)
-      and @original_cut(convention) is not none {
-    return true
+  match @answer {
+    :piece(bytes) => sources.origin_of(convention, @probe.text, @question, bytes) is not none
+    else => @answer == questions.expected_answer(convention, @probe, @question)
   }
-
-  // A lone CR counts the same as the LF that it would become, so it may be left alone.
-  convention.line_endings is :to_lf
-    and wanted == bytes.replace("\r", "\n")
-    and piece_with_lone_crs(convention, @probe.text, @question) == bytes
 }
 
-// Returns the expected piece, from a text in which only CR LF has become LF.
-fn piece_with_lone_crs(convention: Convention, written: Str, question: Question) -> List<u8>? {
-  require convention.line_endings is :to_lf
-
-  cut = try questions.expected_cut(convention, convention.line_endings.convert(written), question)
-  cut.piece(written.replace("\r\n", "\n"))
-}
-
-// Returns the cut of the text as it's written that's in the expected place and gives this answer.
-internal fn Observation.original_cut(self, convention: Convention) -> Cut? {
-  :piece(bytes) = @answer else return none
-  line_endings = convention.line_endings
-  text = line_endings.convert(@probe.text)
-  expected = try questions.expected_cut(convention, text, @question)
-  ends = line_endings.origins(@probe.text, expected.end)
-
-  // What's left of a code point is the same in either text, so the piece's size gives the range's.
-  size = try Size.of(expected.end - expected.start + bytes.size - expected.piece(text).size)
-  for start in line_endings.origins(@probe.text, expected.start) {
-    if @question is :truncate(_) and start > 0 { break }
-    cut = Cut { ..expected, start, end: start + size }
-    if ends.has(cut.end) and cut.piece(@probe.text) == bytes { return cut }
-  }
-
-  none
-}
-
-// The same, for a truncation that adds an ellipsis.
+// Judges the answer of a truncation that adds an ellipsis.
 internal fn Observation.fits_with_ellipsis(self, convention: Convention, limit: Int) -> Bool {
-  written = @probe.text
-  match ellipses.plan(convention, written, limit, @ellipsis) {
-    :keep_whole => @answer is :piece(bytes) and is_whole(convention, written, bytes)
+  match ellipses.plan(convention, @probe.text, limit, @ellipsis) {
+    :keep_whole =>
+      @answer is :piece(bytes) and sources.is_whole(convention.line_endings, @probe.text, bytes)
     :refuse => @answer is :nothing
     :cut(question) => @is_cut_right(convention, question)
     :cut_or_refuse(question) => @answer is :nothing or @is_cut_right(convention, question)
@@ -164,13 +126,6 @@ fn Observation.is_cut_right(self, convention: Convention, question: Question) ->
   @bare_truncations(convention, question).any(bare => bare.fits_bare(convention))
 }
 
-// As with a piece, the text's line endings may be converted or not, and a lone CR may be left.
-fn is_whole(convention: Convention, written: Str, bytes: [u8]) -> Bool {
-  bytes == written.bytes
-    or bytes == convention.line_endings.convert_bytes(written)
-    or (convention.line_endings is :to_lf and bytes == written.bytes.replace("\r\n", "\n"))
-}
-
 // Returns the answers to the bare `question` that this answer could have been made from. It's
 // right if any of them is.
 internal fn Observation.bare_truncations(
@@ -178,31 +133,17 @@ internal fn Observation.bare_truncations(
   convention: Convention,
   question: Question,
 ) -> List<Observation> {
-  @bare_answers(convention, question)
-    .filter(answer => ellipses.finished(convention.trims, answer, @ellipsis) == @answer)
-    .map(answer => Observation { probe: @probe, question, answer })
-}
-
-// Returns what the bare answer may have been. A trimmed piece doesn't show what was taken off it,
-// so the expected cut is tried in each text that a piece may come from.
-fn Observation.bare_answers(self, convention: Convention, question: Question) -> List<Answer> {
-  if not convention.trims { return [@kept_part()] }
-
-  written = @probe.text
-  text = convention.line_endings.convert(written)
-  cut = questions.expected_cut(convention, text, question) else return [:nothing]
-  var answers: List<Answer> = [:piece(cut.piece(text))]
-
-  // Any later place in the original only adds line endings, which are trimmed.
-  if convention.line_endings.origins(written, cut.end).first() is some(end) {
-    answers.push(:piece(Cut { ..cut, end }.piece(written)))
-  }
-
-  if convention.line_endings is :to_lf {
-    answers.push(:piece(cut.piece(written.replace("\r\n", "\n"))))
+  // A trimmed piece doesn't show what was taken off it, so each text's truncation is tried. A
+  // longer one would only add line endings, which are trimmed.
+  answers: List<Answer> = if convention.trims {
+    sources.truncations(convention, @probe, question)
+  } else {
+    [@kept_part()]
   }
 
   answers
+    .filter(answer => ellipses.finished(convention.trims, answer, @ellipsis) == @answer)
+    .map(answer => Observation { probe: @probe, question, answer })
 }
 
 // Under a claim that gives only bytes, a right answer to a limit that's tried is within that limit.
