@@ -174,21 +174,42 @@ fn adds_copy_of_target(
   old_target = line_endings.convert_bytes(sample.target())
   if old_target.is_empty() { return false }  // There's nothing for such a search to find.
 
-  text = line_endings.convert_bytes(changed.text)
+  // If the insertion changed the target, the search is for a new text, so any other copy is new.
   target = line_endings.convert_bytes(changed.target())
-  if target != old_target {
-    // The target itself is new, so any other copy is too. It's empty if LF took its only CR along.
-    start = line_endings.convert_bytes(changed.text[..changed.start]).size
-    return text.find_bytes(target) != start
-      or (start < text.size and text[start + 1..].contains(target))
-  }
+  if target != old_target { return has_second_copy(line_endings, changed, target) }
 
+  // Otherwise the sample's own copies don't count, and a new one has to be at the insertion.
+  has_copy_at_insertion(line_endings, sample, changed, insertion, target)
+}
+
+// Returns true if the converted `target` is anywhere in the converted text but its own place.
+fn has_second_copy(line_endings: LineEndings, changed: Sample, target: [u8]) -> Bool {
+  text = line_endings.convert_bytes(changed.text)
+  start = line_endings.convert_bytes(changed.text[..changed.start]).size
+
+  // The target may be empty, and so at the very end. `:removed` keeps a lone CR but removes CR LF,
+  // so a target of just CR vanishes once it's given an LF. An empty target is found everywhere.
+  text.find_bytes(target) != start or (start < text.size and text[start + 1..].contains(target))
+}
+
+// Returns true if a copy of the converted `target` overlaps what the insertion changed.
+fn has_copy_at_insertion(
+  line_endings: LineEndings,
+  sample: Sample,
+  changed: Sample,
+  insertion: Insertion,
+  target: [u8],
+) -> Bool {
+  text = line_endings.convert_bytes(changed.text)
   if text == line_endings.convert_bytes(sample.text) { return false }
 
-  // A new copy has to overlap the inserted character, or span the gap where LF took a CR along.
-  reach = target.size - 1
+  // An insertion can shorten the converted text. `:removed` keeps a lone CR, but removes it once an
+  // LF is put after it. The range is then empty, and a new copy has to span the gap that's left.
   end = line_endings.convert_bytes(changed.text[..insertion.at + insertion.text.size]).size
   start = min(line_endings.convert_bytes(changed.text[..insertion.at]).size, end)
+
+  // A copy that overlaps the range can have all but one of its bytes outside it.
+  reach = target.size - 1
   text[max(start - reach, 0)..min(end + reach, text.size)].contains(target)
 }
 
