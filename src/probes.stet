@@ -86,7 +86,10 @@ fn insertions_at(placement: Placement, at: Size, own: [Text]) -> List<Insertion>
 fn probe_with(sample: Sample, take insertion: Insertion) -> Probe? {
   claim if result is some(probe) { probe.insertion == old insertion }
 
-  measured(try fairly_inserted(sample, insertion), insertion)
+  changed = inserted(sample, insertion)
+  added = Added { start: insertion.at, end: insertion.at + insertion.text.size }
+  if not is_fair(sample, changed, added) { return none }
+  measured(changed, insertion)
 }
 
 // If a probe's inserted character starts its text, returns it with CR LF put after that character.
@@ -98,27 +101,35 @@ pub fn with_crlf_after_character(probe: Probe) -> Probe? {
   if insertion.at > 0 { return none }
 
   sample = Sample { text: probe.text, start: probe.start.bytes, end: probe.end.bytes }
-  crlf = Insertion { character: :crlf, text: "\r\n", placement: :before, at: insertion.text.size }
-  measured(try fairly_inserted(sample, crlf), insertion)
-}
 
-// Returns none if the insertion is left out, since a right function could be blamed for its answer.
-fn fairly_inserted(sample: Sample, insertion: Insertion) -> Sample? {
-  changed = inserted(sample, insertion)
-
-  // If the character merges with an edge of the target, as CR does with a target that starts with
-  // LF, there's no right position.
-  if not changed.has_whole_target() { return none }
-
-  // CR CR LF is two visible characters, but only one to a function that replaces just CR LF.
-  if changed.text.count("\r\r\n") > sample.text.count("\r\r\n") { return none }
-
-  // A search could rightly find another copy.
-  if LineEndings.all.any(each => adds_copy_of_target(each, sample, changed, insertion)) {
-    return none
+  // A character that starts the text is ahead of the target, so the CR LF moves the target on.
+  crlf = Character.crlf.encoded
+  at = insertion.text.size
+  changed = Sample {
+    text: sample.text[..at] + crlf + sample.text[at..],
+    start: sample.start + crlf.size,
+    end: sample.end + crlf.size,
   }
 
-  changed
+  if not is_fair(sample, changed, Added { start: at, end: at + crlf.size }) { return none }
+  measured(changed, insertion)
+}
+
+// The bytes of a changed sample that were inserted.
+data Added { start: Size, end: Size }
+
+// Returns false if the insertion is left out, since a right function could be blamed for its
+// answer.
+fn is_fair(sample: Sample, changed: Sample, added: Added) -> Bool {
+  // If the character merges with an edge of the target, as CR does with a target that starts with
+  // LF, there's no right position.
+  if not changed.has_whole_target() { return false }
+
+  // CR CR LF is two visible characters, but only one to a function that replaces just CR LF.
+  if changed.text.count("\r\r\n") > sample.text.count("\r\r\n") { return false }
+
+  // A search could rightly find another copy.
+  not LineEndings.all.any(each => adds_copy_of_target(each, sample, changed, added))
 }
 
 fn insertion_point(sample: Sample, placement: Placement) -> Size {
@@ -169,7 +180,7 @@ fn adds_copy_of_target(
   line_endings: LineEndings,
   sample: Sample,
   changed: Sample,
-  insertion: Insertion,
+  added: Added,
 ) -> Bool {
   old_target = line_endings.convert_bytes(sample.target())
   if old_target.is_empty() { return false }  // There's nothing for such a search to find.
@@ -179,7 +190,7 @@ fn adds_copy_of_target(
   if target != old_target { return has_second_copy(line_endings, changed, target) }
 
   // Otherwise the sample's own copies don't count, and a new one has to be at the insertion.
-  has_copy_at_insertion(line_endings, sample, changed, insertion, target)
+  has_copy_at_insertion(line_endings, sample, changed, added, target)
 }
 
 // Returns true if the converted `target` is anywhere in the converted text but its own place.
@@ -197,7 +208,7 @@ fn has_copy_at_insertion(
   line_endings: LineEndings,
   sample: Sample,
   changed: Sample,
-  insertion: Insertion,
+  added: Added,
   target: [u8],
 ) -> Bool {
   text = line_endings.convert_bytes(changed.text)
@@ -205,8 +216,8 @@ fn has_copy_at_insertion(
 
   // An insertion can shorten the converted text. `:removed` keeps a lone CR, but removes it once an
   // LF is put after it. The range is then empty, and a new copy has to span the gap that's left.
-  end = line_endings.convert_bytes(changed.text[..insertion.at + insertion.text.size]).size
-  start = min(line_endings.convert_bytes(changed.text[..insertion.at]).size, end)
+  end = line_endings.convert_bytes(changed.text[..added.end]).size
+  start = min(line_endings.convert_bytes(changed.text[..added.start]).size, end)
 
   // A copy that overlaps the range can have all but one of its bytes outside it.
   reach = target.size - 1
