@@ -42,13 +42,11 @@ fn named_splits(
   diagnoses: [Convention],
   observation: Observation,
 ) -> List<Split> {
-  if observation.answer is not :piece(_) { return find(claimed, observation) }
+  if observation.answer is not :piece(_) { return at_position(claimed, observation) }
 
   var fitting = diagnoses.filter(diagnosis => observation.fits(diagnosis))
   if fitting.is_empty() and observation.fits(claimed) { fitting.push(claimed) }
-  if fitting.is_empty() {
-    return find(claimed, Observation { ..observation, answer: observation.kept_part() })
-  }
+  if fitting.is_empty() { return at_guessed_cut(claimed, observation) }
 
   Set.of(fitting.flat_map(convention => at_predicted_cut(convention, observation))).keys()
 }
@@ -84,9 +82,8 @@ fn at_edges_of_cut(text: Str, cut: Cut) -> List<Split> {
   at_byte(text, cut.start) + at_byte(text, cut.end)
 }
 
-// Returns what each edge of the answer splits, when it's read as `claimed` says. A piece is looked
-// for in the text.
-fn find(claimed: Convention, observation: Observation) -> List<Split> {
+// Returns what an offset, a span or a column splits, when it's read as `claimed` says.
+fn at_position(claimed: Convention, observation: Observation) -> List<Split> {
   written = observation.probe.text
   text = claimed.line_endings.convert(written)
   match observation.answer {
@@ -101,15 +98,24 @@ fn find(claimed: Convention, observation: Observation) -> List<Split> {
       gap = gap_after(written[start..end], claimed.unit, length) else return []
       at_gap(written, Gap { before: start + gap.before, after: start + gap.after })
     }
-    :piece(bytes) if observation.question is :truncate(_) => {
-      intact = intact_part(bytes)
-      if written.bytes.starts_with(intact) and not text.bytes.starts_with(intact) {
-        at_end_of_prefix(written, bytes)
-      } else {
-        at_end_of_prefix(text, claimed.line_endings.convert_bytes(bytes))
-      }
-    }
-    :piece(bytes) => in_highlight(observation.probe, claimed.line_endings, text, bytes) else []
+    :piece(_) => panic("a piece has no position")
+  }
+}
+
+// Guesses where a piece that no convention predicts was cut, by looking for it in the text.
+fn at_guessed_cut(claimed: Convention, observation: Observation) -> List<Split> {
+  :piece(kept) = observation.kept_part() else panic("only a piece was cut")
+  written = observation.probe.text
+  text = claimed.line_endings.convert(written)
+  if observation.question is not :truncate(_) {
+    return in_highlight(observation.probe, claimed.line_endings, text, kept) else []
+  }
+
+  intact = intact_part(kept)
+  if written.bytes.starts_with(intact) and not text.bytes.starts_with(intact) {
+    at_end_of_prefix(written, kept)
+  } else {
+    at_end_of_prefix(text, claimed.line_endings.convert_bytes(kept))
   }
 }
 
@@ -166,8 +172,8 @@ fn at_end_of_prefix(text: Str, piece: [u8]) -> List<Split> {
 
   decoded = piece.utf8_lossy()
   end = text.common_prefix(decoded).size
-  is_broken = decoded[end..].starts_with(replacement) and is_multibyte(text, end)
-  at_byte(text, if is_broken { end + 1 } else { end })
+  replaces_code_point = decoded[end..].starts_with(replacement) and is_multibyte(text, end)
+  at_byte(text, if replaces_code_point { end + 1 } else { end })
 }
 
 // A highlighter doesn't say where its piece came from, so it's taken to be the copy that's nearest

@@ -7,8 +7,14 @@ import ./samples
 
 // Shows a split inside a code point with "!" after its character.
 fn shown(marked: Str, claimed: Convention, question: Question, answer: Answer) -> List<Text> {
-  find(claimed, Observation { probe: baseline_probe(marked), question, answer })
-    .map(split => split.character + if split.is_inside_code_point { "!" } else { "" })
+  observation = Observation { probe: baseline_probe(marked), question, answer }
+  found = if answer is :piece(_) {
+    at_guessed_cut(claimed, observation)
+  } else {
+    at_position(claimed, observation)
+  }
+
+  found.map(split => split.character + if split.is_inside_code_point { "!" } else { "" })
 }
 
 fn split_by(claimed: Convention, answer: Answer) -> List<Text> {
@@ -100,12 +106,12 @@ test "every offset and span is reported as what it splits" (
   for first in -1..beyond {
     start = first + claimed.base
     at_start = model.splits_at(claimed.unit, text, first)
-    expect find(claimed, Observation { probe, question: :start, answer: :offset(start) })
+    expect at_position(claimed, Observation { probe, question: :start, answer: :offset(start) })
       == at_start
 
     for last in -1..beyond {
       end = last + claimed.base - if claimed.end is :inclusive { 1 } else { 0 }
-      expect find(claimed, Observation { probe, question: :span, answer: :span(start, end) })
+      expect at_position(claimed, Observation { probe, question: :span, answer: :span(start, end) })
         == at_start + model.splits_at(claimed.unit, text, last)
     }
   }
@@ -117,7 +123,11 @@ fn split_by_column(
   line: Int,
   column: Int,
 ) -> List<Split> {
-  find(claimed, Observation { probe, question: :line_column, answer: :line_column(line, column) })
+  at_position(claimed, Observation {
+    probe,
+    question: :line_column,
+    answer: :line_column(line, column),
+  })
 }
 
 test "every line and column is reported as what it splits" (
@@ -154,7 +164,7 @@ fn split_by_cut(
   question: Question,
   piece: [u8],
 ) -> List<Split> {
-  find(claimed, Observation { probe, question, answer: :piece(piece) })
+  at_guessed_cut(claimed, Observation { probe, question, answer: :piece(piece) })
 }
 
 // Returns a function's cut from `first` to `last`, which doesn't spare any character.
