@@ -5,22 +5,24 @@ import ./conventions { Convention }
 import ./probes { Probe }
 import ./questions
 
-// Returns the limits to truncate a probe at. They're the edges of its target, and every offset in
-// the inserted character, since a function that splits it is only caught by a limit inside it. A
-// baseline probe has its target's first character tried that way, and a limit beyond its end. Every
-// text gets the limit that it just fits and the one that it just exceeds, which catch a function
-// that's wrong about whether it fits. The limits that aim at a cut leave room for any `ellipsis`.
+// Returns the limits to truncate a probe at, in order. They're these, less any that's negative:
+// - The edges of its target, and every offset in the inserted character, since a function that
+//   splits it is only caught by a limit inside it. A baseline probe has its target's first
+//   character tried that way. All of these are raised by the room for any `ellipsis`.
+// - The limit that the text just fits, and the one that it just exceeds if that has the room. They
+//   catch a function that's wrong about whether a text fits.
+// - For a baseline probe, a limit beyond its end.
 pub fn truncation_limits(claimed: Convention, probe: Probe, ellipsis: Str = "") -> List<Int> {
   spec at_start =
     questions.start_offset(claimed, probe) + claimed.end.shift + claimed.room_for(ellipsis)
   spec at_end = questions.end_offset(claimed, probe) + claimed.room_for(ellipsis)
   spec exact_fit = limit_to_fit(claimed, probe.text, ellipsis)
 
-  // Both edges of the target are tried, at the offsets that the claim gives them.
+  // Both edges of the target are tried, at the offsets that the claim gives them, if not negative.
   claim at_start < 0 or result.has(at_start)
   claim at_end < 0 or result.has(at_end)
 
-  // So is the whole text's own length, and no limit is tried twice.
+  // The same goes for the whole text's own length, and no limit is tried twice.
   claim exact_fit < 0 or result.has(exact_fit)
   claim every at in 1..result.size { result[at - 1] < result[at] }
 

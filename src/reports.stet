@@ -15,7 +15,7 @@ pub type Report {
   pub readonly observations: List<Observation>,
 
   // Each convention that predicts all of the answers. It's empty if the function passed, and also
-  // if its answers are wrong in some other way.
+  // if its answers are wrong in some other way. This isn't the order that they're printed in.
   pub readonly diagnoses: List<Convention>,
 }
   // A diagnosis is given only if it predicts every answer.
@@ -107,7 +107,7 @@ proof fn simplest_fits_all(
   }
 }
 
-// Returns true if every answer is the one that the claimed convention calls for.
+// Returns true if every answer is one that the claimed convention allows.
 pub fn Report.passed(self) -> Bool {
   claim result == every observation in @observations { observation.fits(@claimed) }
 
@@ -123,8 +123,8 @@ pub fn Report.wrong_answers(self) -> List<Observation> {
   @observations.filter(observation => not observation.fits(@claimed))
 }
 
-// Returns the characters that an answer splits. A right answer has some only if the claim
-// allows that.
+// Returns the characters that an answer splits. A piece has the splits of every diagnosis, though
+// the function may have made only some of them. In a report that passes, the claim allows each.
 pub fn Report.splits_in(self, observation: Observation) -> List<Split> {
   // Every broken piece is reported as a split inside a code point.
   claim if observation.kept_part() is :piece(bytes)

@@ -42,7 +42,9 @@ internal fn Observation.expected(self, convention: Convention) -> Answer {
   }
 }
 
-// Returns true if a function that followed `convention` would have given this answer.
+// Returns true if a function that followed `convention` could have given this answer. Several
+// answers may fit one question: pieces that differ in their line endings, or a refusal as well as
+// a piece if the limit has no room for the ellipsis.
 pub fn Observation.fits(self, convention: Convention) -> Bool {
   claim if @question is not :truncate(_) or @ellipsis.is_empty() {
     result == @fits_bare(convention)
