@@ -99,6 +99,7 @@ internal fn Observation.fits_bare(self, convention: Convention) -> Bool {
     questions.expected_answer(convention, @probe, @question) is :piece(wanted)
       and ((wanted == convention.line_endings.convert_bytes(bytes)
           and sources.origin_of(convention, @probe.text, @question, bytes) is some(origin)
+          and origin.text == @probe.text
           and origin.cut.piece(@probe.text) == bytes)
         or (convention.line_endings is :to_lf
           and wanted == bytes.replace("\r", "\n")
